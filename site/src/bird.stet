@@ -80,7 +80,7 @@ fn Bird.next_speed(self, footing: Footing, is_laden: Bool) -> Size {
 // The speed that the legs work toward, which falls as the spring unwinds.
 fn pace(spring: Size, footing: Footing, is_laden: Bool) -> Int {
   load_percent = if is_laden { 100 } else { 145 }
-  (1300 + 6 * spring) * load_percent * pace_percent(footing) / 10_000
+  (1700 + 6 * spring) * load_percent * pace_percent(footing) / 10_000
 }
 
 table pace_percent(footing: Footing) -> Int {

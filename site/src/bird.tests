@@ -7,11 +7,11 @@ fn after_strides(plan: Plan, count: Int, footing: Footing, is_laden: Bool) -> Bi
 const straight = Plan { clicks: 12, heading: 0, grip: 1 }
 
 test "the first stride is a twelfth of the pace" {
-  // Twelve clicks are 300 ticks, for a pace of 1300 + 6 × 300 = 3100.
-  expect after_strides(straight, 1, :tin, true).place == Point { x: 258 }
-  expect after_strides(straight, 1, :tin, false).place == Point { x: 374 }
-  expect after_strides(straight, 1, :puddle, true).place == Point { x: 155 }
-  expect after_strides(straight, 1, :hay, true).place == Point { x: 103 }
+  // Twelve clicks are 300 ticks, for a pace of 1700 + 6 × 300 = 3500.
+  expect after_strides(straight, 1, :tin, true).place == Point { x: 291 }
+  expect after_strides(straight, 1, :tin, false).place == Point { x: 422 }
+  expect after_strides(straight, 1, :puddle, true).place == Point { x: 175 }
+  expect after_strides(straight, 1, :hay, true).place == Point { x: 116 }
 }
 
 test "a click lasts a quarter of a second" {

@@ -1,7 +1,7 @@
 // What stands on a course, and what each thing does to whoever meets it.
 import ./space { Point, crosses, mm }
 
-pub const finish_line = 1400 * mm
+pub const finish_line = 1300 * mm
 pub const half_width = 150 * mm
 
 // How far an awning's cloth hangs below its top.

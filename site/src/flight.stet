@@ -1,0 +1,23 @@
+// The jockey in the air.
+import ./course { Course }
+import ./space { Point }
+
+const gravity = 50
+
+pub data Flight { place: Point, velocity: Point }
+
+// The flight one tick later, if nothing is in the way. Only gravity and awnings act on it.
+pub fn Flight.after_tick(self, course: Course) -> Flight {
+  claim result.velocity.x == @velocity.x and result.velocity.y.abs() == @velocity.y.abs()
+
+  velocity = Point { ..@velocity, z: @velocity.z - gravity }
+  place = @place.plus(velocity)
+  awning = course.awning_under(@place, place) else return Flight { place, velocity }
+
+  is_leaving_track = (place.y > 0) == (velocity.y > 0)
+  sideways = if awning.is_slanted and is_leaving_track { -velocity.y } else { velocity.y }
+  Flight {
+    place: Point { ..place, z: awning.height },
+    velocity: Point { x: velocity.x, y: sideways, z: -velocity.z * 9 / 10 },
+  }
+}

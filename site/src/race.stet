@@ -1,0 +1,193 @@
+// One race, a tick at a time. Nothing but `Race.step` can change a race, so its claims are the
+// rules of the game.
+import ./bird { Bird, saddle_height, ticks_per_click }
+import ./course { Course, Obstacle, finish_line }
+import ./flight { Flight }
+import ./plan { Grip, Plan }
+import ./space { Point, crosses, mm }
+
+// The jockey has to come down this near the middle of the saddle.
+pub const saddle_reach = 18 * mm
+
+// The bird is followed this far past the finish.
+const run_out = 70 * mm
+
+pub type Jockey = seated | flying(Flight) | down(Point)
+
+// Whether the bird has crossed the line, and if so whether that counted.
+pub type Finish = ahead | counted | void
+
+// The moment when a flight came down to the saddle's height, or was cut short.
+pub data Descent { tick: Int, jockey: Point, saddle: Point }
+
+pub type Race {
+  pub readonly grip: Grip,
+  pub readonly bird: Bird,
+  pub readonly jockey: Jockey = :seated,
+  pub readonly tick: Size = 0,
+  // The jolt that the bird took in this tick, in tenths of a notch of grip.
+  pub readonly jolt: Int = 0,
+  pub readonly has_remounted: Bool = false,
+  pub readonly last_descent: Descent? = none,
+  pub readonly stopped_by: Obstacle? = none,
+  pub readonly finish: Finish = :ahead,
+}
+
+pub fn Race.new(plan: Plan) -> Race {
+  claim result.bird.spring == plan.clicks * ticks_per_click and result.grip == plan.grip
+  claim result.is_seated() and not result.has_remounted and result.finish == :ahead
+
+  Race { grip: plan.grip, bird: Bird(plan) }
+}
+
+pub fn Race.is_seated(self) -> Bool { @jockey is :seated }
+
+pub fn Race.is_flying(self) -> Bool { @jockey is :flying(_) }
+
+pub fn Race.jockey_place(self) -> Point {
+  match @jockey {
+    :seated => @bird.saddle()
+    :flying(flight) => flight.place
+    :down(place) => place
+  }
+}
+
+pub fn Race.is_over(self) -> Bool {
+  is_wedged = @is_seated() and @stopped_by is not none
+  has_stopped = @bird.has_run_down() or @bird.place.x >= finish_line + run_out
+  is_wedged or (has_stopped and not @is_flying())
+}
+
+pub fn Race.step(edit self, course: Course) {
+  spec before = old self
+  claim @grip == before.grip
+
+  // The spring never regains anything.
+  claim @bird.spring <= before.bird.spring
+
+  // The jockey comes off when a jolt exceeds his grip, and at no other time.
+  claim if before.is_seated() { @is_seated() == (@jolt <= 10 * @grip) }
+
+  // A jolt comes only from a bump that the bird has just run over.
+  claim if @jolt != 0 {
+    any bump in course.bumps {
+      before.bird.place.x < bump.x <= @bird.place.x and bump.right <= @bird.place.y <= bump.left
+    }
+  }
+
+  // He leaves from the saddle, at the speed with which it was carrying him over the ground.
+  claim if before.is_seated() and not @is_seated() {
+    @jockey is :flying(flight)
+      and flight.place == @bird.saddle()
+      and flight.velocity.x == @bird.place.x - before.bird.place.x
+      and flight.velocity.y == @bird.place.y - before.bird.place.y
+  }
+
+  // He keeps that speed for as long as he flies, though an awning may turn him.
+  claim if before.jockey is :flying(earlier) and @jockey is :flying(later) {
+    later.place.x - earlier.place.x == earlier.velocity.x
+      and (later.place.y - earlier.place.y).abs() == earlier.velocity.y.abs()
+      and later.velocity.x == earlier.velocity.x
+      and later.velocity.y.abs() == earlier.velocity.y.abs()
+  }
+
+  // He remounts only by falling onto the saddle from above it.
+  claim if not before.is_seated() and @is_seated() {
+    before.jockey is :flying(flight)
+      and flight.place.z > saddle_height
+      and flight.after_tick(course).place.z <= saddle_height
+      and is_within_reach(flight.place, flight.velocity, @bird.place)
+  }
+
+  claim @has_remounted == (before.has_remounted or (not before.is_seated() and @is_seated()))
+
+  // A race counts just when the bird carries a jockey who has remounted over the line.
+  claim if before.finish != :ahead {
+    @finish == before.finish
+  } else {
+    (@finish == :counted)
+      == (before.bird.place.x < finish_line <= @bird.place.x
+        and before.has_remounted
+        and before.is_seated()
+        and @is_seated())
+  }
+
+  // However he travels, he never gets past a fence except over its top.
+  claim every fence in course.fences {
+    if before.jockey_place().x < fence.x <= @jockey_place().x { @jockey_place().z > fence.height }
+  }
+
+  was_back_in_saddle = @is_seated() and @has_remounted
+  start = @bird.place
+  @tick += 1
+  @jolt = 0
+  match copy @jockey {
+    :seated => @ride(course)
+    :flying(flight) => {
+      @run_alone(course)
+      @fly(flight, course)
+    }
+    :down(_) => @run_alone(course)
+  }
+
+  if @finish == :ahead and crosses(start, @bird.place, finish_line) {
+    @finish = if was_back_in_saddle and @is_seated() { :counted } else { :void }
+  }
+}
+
+// Whether one more tick of flight brings the jockey over the saddle.
+spec fn is_within_reach(place: Point, velocity: Point, saddle: Point) -> Bool {
+  along = place.x + velocity.x - saddle.x
+  across = place.y + velocity.y - saddle.y
+  along * along + across * across <= saddle_reach * saddle_reach
+}
+
+fn Race.ride(edit self, course: Course) {
+  next = @bird.after_stride(course.footing(@bird.place), true)
+  @stopped_by = course.obstacle(@bird.saddle(), next.saddle())
+  if @stopped_by is not none {
+    @bird = @bird.halted()
+    return
+  }
+
+  @jolt = course.bump_size(@bird.place, next.place) * next.speed / 100
+  @bird = next
+  if @jolt > 10 * @grip {
+    velocity = Point { ..@bird.velocity(), z: lift(@jolt, @grip) }
+    @jockey = :flying(Flight { place: @bird.saddle(), velocity })
+  }
+}
+
+// How fast a jolt tosses the jockey upward. Some of it is spent in breaking his grip.
+fn lift(jolt: Int, grip: Grip) -> Int { 1200 + 24 * jolt - 150 * grip }
+
+fn Race.run_alone(edit self, course: Course) {
+  @bird = @bird.after_stride(course.footing(@bird.place), false)
+}
+
+fn Race.fly(edit self, flight: Flight, course: Course) {
+  next = flight.after_tick(course)
+  saddle = @bird.saddle()
+  was_above_saddle = flight.place.z > saddle_height
+
+  @stopped_by = course.obstacle(flight.place, next.place)
+  if @stopped_by is not none {
+    @jockey = :down(flight.place)
+    if was_above_saddle {
+      @last_descent = Descent { tick: @tick, jockey: flight.place, saddle }
+    }
+
+    return
+  }
+
+  @jockey = if next.place.z > 0 { :flying(next) } else { :down(Point { ..next.place, z: 0 }) }
+  if was_above_saddle and next.place.z <= saddle_height {
+    @last_descent = Descent { tick: @tick, jockey: next.place, saddle }
+
+    // A saddle that's within reach is no use to him if it's on the other side of a fence.
+    if next.place.is_near(saddle, saddle_reach) and course.obstacle(flight.place, saddle) is none {
+      @jockey = :seated
+      @has_remounted = true
+    }
+  }
+}
