@@ -102,4 +102,41 @@ nav {
   p { margin: 0; color: var(--ink); font-size: 1rem }
 }
 
-#stage { display: block; width: 100% }
+#stage { display: block; width: 100%; cursor: crosshair; touch-action: pan-y }
+
+.controls {
+  display: grid;
+  grid-template-columns: repeat(3, 1fr) 13rem;
+  gap: 12px;
+}
+
+.dial {
+  display: grid;
+  grid-template-columns: auto 1fr auto;
+  align-items: center;
+  align-content: start;
+  gap: 2px 10px;
+  padding: 8px 14px;
+  border: 2px solid var(--ink);
+  border-radius: 12px;
+  background: var(--cream);
+
+  .reading, small { grid-column: 1 / -1 }
+  .reading { display: flex; align-items: baseline; justify-content: space-between; margin: 0 }
+  .reading span { font-size: 0.85rem; font-weight: 700; letter-spacing: 0.14em; text-transform: uppercase }
+  .reading b { color: var(--red); font-family: var(--font-heading); font-size: 1.35rem }
+  small { color: #5d5060; font-size: 0.9rem }
+  input { width: 100%; min-width: 0; accent-color: var(--red) }
+
+  button {
+    width: 38px;
+    height: 38px;
+    padding: 0;
+    border: 2px solid var(--ink);
+    border-radius: 50%;
+    background: var(--gold);
+    color: var(--ink);
+  }
+
+  button:hover:enabled { background: #ffd466 }
+}

@@ -1,4 +1,5 @@
 import ./card
+import ./controls { Controls }
 import ./game
 import ./stage { Stage }
 
@@ -15,6 +16,7 @@ view Page() {
       </hgroup>
       <Stage/>
     </div>
+    <Controls/>
   </main>
 }
 

@@ -11,3 +11,42 @@ pub type Heading = Int where -max_heading <= it <= max_heading
 pub type Grip = Int where 1 <= it <= max_grip
 
 pub data Plan { clicks: Clicks, heading: Heading, grip: Grip }
+
+pub type Dial = clicks | heading | grip
+
+pub table Dial.range(self) -> (Int, Int) {
+  :clicks  => (1, max_clicks)
+  :heading => (-max_heading, max_heading)
+  :grip    => (1, max_grip)
+}
+
+pub fn Plan.setting(self, dial: Dial) -> Int {
+  match dial {
+    :clicks => @clicks
+    :heading => @heading
+    :grip => @grip
+  }
+}
+
+// A dial that's turned too far stops at its end.
+pub fn Plan.turned(self, dial: Dial, setting: Int) -> Plan {
+  claim result.setting(dial) == setting.clamp(dial.range().0, dial.range().1)
+  claim every other: Dial { other == dial or result.setting(other) == @setting(other) }
+
+  (low, high) = dial.range()
+  allowed = setting.clamp(low, high)
+  match dial {
+    :clicks => Plan { ..self, clicks: allowed }
+    :heading => Plan { ..self, heading: allowed }
+    :grip => Plan { ..self, grip: allowed }
+  }
+}
+
+pub fn Plan.reading(self, dial: Dial) -> Text {
+  match dial {
+    :clicks => @clicks.with_noun("click", "clicks")
+    :heading if @heading == 0 => "straight"
+    :heading => "{@heading.abs()}° {if @heading > 0 { "left" } else { "right" }}"
+    :grip => "{@grip}"
+  }
+}

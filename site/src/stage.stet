@@ -1,4 +1,4 @@
-// The canvas that shows the toy.
+// The canvas that shows the toy, on which the player can also point out a heading.
 import browser
 import ./art/camera { Frame }
 import ./art/scene
@@ -7,13 +7,21 @@ import ./game
 const frame = Frame { width: 1920.0, height: 700.0 }
 
 pub view Stage() {
+  var is_aiming = false
+
   task paint {
-    restart on game.event
+    restart on game.event, game.chosen
 
     await next_draw()
-    canvas = document.element("canvas#stage")
-    pen = canvas.get_context("2d") else return
-    scene.draw(pen, frame, game.event)
+    pen = document.element("canvas#stage").get_context("2d") else return
+    scene.draw(pen, frame, game.event, game.chosen, game.outlook)
+  }
+
+  fn aim(pointer: PointerEvent) {
+    if not @is_aiming { return }
+    scale = frame.width / pointer.width
+    degrees = camera.heading_toward((pointer.x * scale, pointer.y * scale), frame)
+    game.turn(:heading, degrees.round().to_int_clamped())
   }
 
   <canvas
@@ -22,5 +30,12 @@ pub view Stage() {
     height={frame.height}
     role="img"
     aria-label="The course"
+    on.pointerdown={
+      @is_aiming = event.button == 0
+      aim(event)
+    }
+    on.pointermove={aim(event)}
+    on.pointerup={@is_aiming = false}
+    on.pointercancel={@is_aiming = false}
   ></canvas>
 }

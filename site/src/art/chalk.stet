@@ -1,0 +1,46 @@
+// The marks that help the player to plan.
+import browser
+import ../forecast { Forecast, Jolt }
+import ../space { Point }
+import ./ink { Pen, Spot }
+
+pub fn draw_route(pen: Pen, forecast: Forecast) {
+  ink.dashed(pen, forecast.route.map(ink.spot_below), "#a8502f", 2.5, 10, 9)
+}
+
+pub fn draw_flight(pen: Pen, forecast: Forecast) {
+  arc = forecast.flight.map(ink.spot_of)
+  ink.dashed(pen, arc, ink.cream, 8, 0.1, 13)
+  ink.dashed(pen, arc, ink.red, 5, 0.1, 13)
+  if forecast.collision is some(place) {
+    cross(pen, ink.spot_of(place))
+  } else if forecast.flight.last() is some(place) {
+    plumb_line(pen, place, ink.red)
+  }
+
+  for jolt in forecast.jolts { tag(pen, jolt) }
+}
+
+// Shows which part of the track a place in the air is over.
+pub fn plumb_line(pen: Pen, place: Point, color: Str) {
+  ink.dashed(pen, [ink.spot_of(place), ink.spot_below(place)], color, 1.2, 3, 5)
+  ink.on_ground(pen, place, () => {
+    ink.circle(pen, (0.0, 0.0), 12)
+    ink.stroke(pen, color, 2.5)
+  })
+}
+
+fn cross(pen: Pen, at: Spot) {
+  ink.disc(pen, at, 12, ink.cream, edge: 1.5)
+  for slope in [-5.5, 5.5] {
+    ink.line(pen, [(at.0 - 5.5, at.1 - slope), (at.0 + 5.5, at.1 + slope)], ink.red, 3.5)
+  }
+}
+
+fn tag(pen: Pen, jolt: Jolt) {
+  (x, y) = ink.spot_below(jolt.place)
+  (paper, text) = if jolt.throws_him { (ink.red, ink.cream) } else { (ink.cream, ink.black) }
+  ink.line(pen, [(x, y), (x, y + 16.0)], ink.black, 1.5)
+  ink.box(pen, (x - 39.0, y + 14.0), (78.0, 24.0), 6, paper, edge: 1.2)
+  ink.write(pen, "jolt {jolt.figure()}", (x, y + 27.0), 16, text)
+}

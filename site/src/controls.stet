@@ -1,0 +1,44 @@
+// The three dials.
+import icons { Icon }
+import ./game
+import ./plan { Dial }
+
+pub view Controls() {
+  <section class="controls" aria-label="Controls">
+    <DialControl dial={:clicks} title="Spring" less="Wind less" more="Wind more">
+      "More clicks run faster and further."
+    </DialControl>
+    <DialControl dial={:heading} title="Heading" less="Steer left" more="Steer right">
+      "Or point at the track."
+    </DialControl>
+    <DialControl dial={:grip} title="Grip" less="Loosen grip" more="Tighten grip">
+      {game.outlook.summary()}
+    </DialControl>
+  </section>
+}
+
+view DialControl(dial: Dial, title: Str, less: Str, more: Str, children: view()) {
+  // A heading counts degrees to the left, so its slider runs the other way.
+  live sense = if dial == :heading { -1 } else { 1 }
+  live position = @sense * game.chosen.setting(dial)
+
+  <div class="dial {dial.name}">
+    <p class="reading"><span>{title}</span><b>{game.chosen.reading(dial)}</b></p>
+    <button aria-label={less} on.click={game.nudge(dial, -@sense)}>
+      <Icon name={if dial == :heading { icons.arrow_up_right } else { icons.minus }}/>
+    </button>
+    <input
+      type="range"
+      aria-label={title}
+      aria-valuetext={game.chosen.reading(dial)}
+      min={dial.range().0}
+      max={dial.range().1}
+      value={@position}
+      on.input={game.turn(dial, @sense * value)}
+    />
+    <button aria-label={more} on.click={game.nudge(dial, @sense)}>
+      <Icon name={if dial == :heading { icons.arrow_down_right } else { icons.plus }}/>
+    </button>
+    <small>children()</small>
+  </div>
+}

@@ -1,0 +1,23 @@
+import ./card
+
+fn forecast(event: card.Number, clicks: Int, heading: Int, grip: Int) -> Forecast {
+  Forecast(card.fixture(event).course, Plan { clicks, heading, grip })
+}
+
+test "the summary says which jolts he holds, and which throws him" {
+  expect forecast(2, 18, 0, 8).summary() == "A jolt of 8.2 throws him."
+  expect forecast(2, 18, 0, 9).summary() == "He holds 8.2, and 14.9 throws him."
+  expect forecast(2, 18, 0, 16).summary() == "He holds 8.2 and 14.9, and stays on."
+  expect forecast(7, 18, 0, 1).summary() == "He meets no bump."
+}
+
+test "only the first of two flights is given away" {
+  twice = forecast(5, 18, -1, 11)
+  expect twice.jolts.size == 1 and twice.flight.all(place => place.x < 670_000)
+}
+
+test "a collision is marked, whether he's flying or riding" {
+  expect forecast(2, 18, 0, 10).collision is none
+  expect forecast(2, 18, 0, 16).collision is some(place) and 585_000 < place.x < 590_000
+  expect forecast(2, 18, 0, 14).collision is some(place) and place.z > 100_000
+}
