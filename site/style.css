@@ -140,3 +140,22 @@ nav {
 
   button:hover:enabled { background: #ffd466 }
 }
+
+.release {
+  height: auto;
+  min-height: 56px;
+  border: 2px solid var(--ink);
+  border-radius: 12px;
+  background: var(--red);
+  box-shadow: inset 0 0 0 3px var(--red), inset 0 0 0 5px var(--gold);
+  color: var(--cream);
+  font-family: var(--font-heading);
+  font-size: 1.6rem;
+  font-weight: 700;
+  line-height: 1.15;
+  white-space: normal;
+
+  &:hover { background: #dd4436 }
+}
+
+main :focus-visible { outline: 3px solid #4aa8ff; outline-offset: 2px }

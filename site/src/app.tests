@@ -1,4 +1,4 @@
-import test_tabs { BrowserTab, css, open_tab }
+import test_tabs { BrowserTab, becomes_true, css, open_tab, wait }
 
 with test_tabs
 
@@ -53,4 +53,34 @@ test "dragging on the track sets the heading, and hovering doesn't" {
   tab.pointer_up()
   point_at_track(tab, 300.0, 0.0)
   expect tab.texts(css(".heading b")) == ["4° right"]
+}
+
+test "the spring only runs down during a race, and the dials are locked until it's over" {
+  tab = open_tab("/")
+  tab.set_frame_rate(10)
+  tab.click("Release!")
+  expect tab.texts(css(".clicks small")) == ["20 clicks left."]
+  expect ["Wind more", "Spring", "Heading", "Grip"].all(control => tab.is_disabled(control))
+  point_at_track(tab, 570.0, 100.0)
+  tab.pointer_down()
+  tab.pointer_up()
+
+  // At 85 ticks a second, this is about 115 ticks, of which 100 make four whole clicks.
+  wait(1350ms)
+  expect tab.texts(css(".clicks small")) == ["16 clicks left."]
+  expect becomes_true(6s, () => tab.is_visible("Run it again"))
+  expect tab.is_enabled("Wind more")
+  expect tab.texts(css(".reading b")) == ["20 clicks", "straight", "6"]
+}
+
+test "a race can be skipped, run again, or called off by changing events" {
+  tab = open_tab("/")
+  tab.set_frame_rate(10)
+  tab.click("Release!")
+  tab.click("Skip to the finish")
+  tab.click("Run it again")
+  expect tab.texts(css(".clicks small")) == ["20 clicks left."]
+  tab.click("Event 2: Hold Tight")
+  wait(10s)
+  expect tab.is_visible("Release!")
 }

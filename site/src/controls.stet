@@ -1,4 +1,4 @@
-// The three dials.
+// The three dials, and the button that lets the bird go.
 import icons { Icon }
 import ./game
 import ./plan { Dial }
@@ -6,7 +6,11 @@ import ./plan { Dial }
 pub view Controls() {
   <section class="controls" aria-label="Controls">
     <DialControl dial={:clicks} title="Spring" less="Wind less" more="Wind more">
-      "More clicks run faster and further."
+      if game.is_racing {
+        "{game.clicks_left.with_noun("click", "clicks")} left."
+      } else {
+        "More clicks run faster and further."
+      }
     </DialControl>
     <DialControl dial={:heading} title="Heading" less="Steer left" more="Steer right">
       "Or point at the track."
@@ -14,6 +18,13 @@ pub view Controls() {
     <DialControl dial={:grip} title="Grip" less="Loosen grip" more="Tighten grip">
       {game.outlook.summary()}
     </DialControl>
+    <button id="release" class="release" on.click={game.release_or_skip()}>
+      match game.phase {
+        :planning => "Release!"
+        :racing => "Skip to the finish"
+        :finished => "Run it again"
+      }
+    </button>
   </section>
 }
 
@@ -24,19 +35,20 @@ view DialControl(dial: Dial, title: Str, less: Str, more: Str, children: view())
 
   <div class="dial {dial.name}">
     <p class="reading"><span>{title}</span><b>{game.chosen.reading(dial)}</b></p>
-    <button aria-label={less} on.click={game.nudge(dial, -@sense)}>
+    <button disabled={game.is_racing} aria-label={less} on.click={game.nudge(dial, -@sense)}>
       <Icon name={if dial == :heading { icons.arrow_up_right } else { icons.minus }}/>
     </button>
     <input
       type="range"
       aria-label={title}
       aria-valuetext={game.chosen.reading(dial)}
+      disabled={game.is_racing}
       min={dial.range().0}
       max={dial.range().1}
       value={@position}
       on.input={game.turn(dial, @sense * value)}
     />
-    <button aria-label={more} on.click={game.nudge(dial, @sense)}>
+    <button disabled={game.is_racing} aria-label={more} on.click={game.nudge(dial, @sense)}>
       <Icon name={if dial == :heading { icons.arrow_down_right } else { icons.plus }}/>
     </button>
     <small>children()</small>

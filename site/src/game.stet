@@ -1,19 +1,73 @@
 // What the player has chosen, and how far the race has got.
 import ./card
+import ./film { Film }
 import ./forecast { Forecast }
 import ./plan { Dial, Plan }
+import ./playback
 
 // This clears the first fence, and misses the saddle by a little.
 const first_plan = Plan { clicks: 20, heading: 0, grip: 6 }
 
+pub type Phase = planning | racing | finished
+
 pub var event: card.Number = 1
 pub var chosen = first_plan
+pub var phase = Phase.planning
+
+// How far the film has played, in ticks.
+pub var time = 0.0
+
+// The last race that was run to its end in this event.
+pub var last_try: Film? = none
 
 pub live fixture = card.fixture(@event)
 pub live outlook = Forecast(@fixture.course, @chosen)
+pub live footage = Film(@fixture.course, @chosen)
+pub live is_racing = @phase == :racing
+pub live clicks_left = @footage.frames[playback.tick_at(@footage, @time)].bird.clicks_left()
 
-pub fn enter(number: card.Number) { @event = number }
+// A race that's under way is called off.
+pub fn enter(number: card.Number) {
+  if number != @event { @last_try = none }
+  @event = number
+  @phase = :planning
+}
 
-pub fn turn(dial: Dial, setting: Int) { @chosen = @chosen.turned(dial, setting) }
+// Nothing can be turned once the bird has been let go, least of all its key.
+pub fn turn(dial: Dial, setting: Int) {
+  if @is_racing { return }
+  @chosen = @chosen.turned(dial, setting)
+  @phase = :planning
+}
 
 pub fn nudge(dial: Dial, amount: Int) { turn(dial, @chosen.setting(dial) + amount) }
+
+pub fn release_or_skip() {
+  if @is_racing {
+    finish()
+  } else {
+    @time = 0.0
+    @phase = :racing
+  }
+}
+
+task play {
+  run while @is_racing
+
+  var last_frame = await Window.next_frame()
+  while @time < playback.end(@footage) {
+    now = await Window.next_frame()
+
+    // A hidden tab gets no frames, so a long gap counts as a short one.
+    @time = playback.advance(@footage, @time, min(now - last_frame, 100.0) / 1000.0)
+    last_frame = now
+  }
+
+  finish()
+}
+
+fn finish() {
+  @time = playback.end(@footage)
+  @last_try = @footage
+  @phase = :finished
+}

@@ -10,11 +10,17 @@ pub view Stage() {
   var is_aiming = false
 
   task paint {
-    restart on game.event, game.chosen
+    restart on game.event, game.chosen, game.phase, game.time
 
     await next_draw()
     pen = document.element("canvas#stage").get_context("2d") else return
-    scene.draw(pen, frame, game.event, game.chosen, game.outlook)
+    if game.phase == :planning {
+      scene.draw_plan(pen, frame, game.event, game.footage, game.outlook)
+      if game.last_try is some(film) { scene.draw_ghosts(pen, game.fixture.course, film) }
+    } else {
+      is_still = Window.matches_media("(prefers-reduced-motion: reduce)")
+      scene.draw_race(pen, frame, game.event, game.footage, game.time, is_still)
+    }
   }
 
   fn aim(pointer: PointerEvent) {

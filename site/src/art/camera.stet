@@ -1,5 +1,8 @@
 // Which part of the toy the canvas shows.
 import browser
+import ../film { Film }
+import ../playback
+import ../race { Race }
 import ./ink { Pen, Spot }
 
 // A canvas's size in pixels.
@@ -16,6 +19,38 @@ const lowest_y = 150.0
 pub fn overview(frame: Frame) -> Camera {
   height = resting_width * frame.height / frame.width
   Camera { x: resting_x, y: lowest_y - height / 2.0, width: resting_width }
+}
+
+// Moves in on the pair after the release, keeps them both in view, and draws back at the end.
+pub fn following(film: Film, time: F64, frame: Frame) -> Camera {
+  // An average over the frames on either side takes the jerks out.
+  var close = Camera { x: 0.0, y: 0.0, width: 0.0 }
+  for i in 0..41 {
+    race = film.frames[playback.tick_at(film, time + F64(2 * i - 30))]
+    close = close.toward(framing(race, frame), 1.0 / F64(i + 1))
+  }
+
+  share = min(ink.ease(time / 45.0), ink.ease((playback.end(film) - time) / playback.curtain))
+  overview(frame).toward(close, share)
+}
+
+fn framing(race: Race, frame: Frame) -> Camera {
+  (bird, jockey) = (ink.spot_of(race.bird.place), ink.spot_of(race.jockey_place()))
+  aspect = frame.width / frame.height
+  bottom = min(max(bird.1, jockey.1) + 70.0, lowest_y)
+  height = max(bottom - min(bird.1, jockey.1) + 100.0, 345.0)
+  width = min(max(height * aspect, (bird.0 - jockey.0).abs() + 330.0), resting_width)
+  slack = (resting_width - width) / 2.0
+  x = ((bird.0 + jockey.0) / 2.0 + 20.0).clamp(resting_x - slack, resting_x + slack + 80.0)
+  Camera { x, y: bottom - width / aspect / 2.0, width }
+}
+
+fn Camera.toward(self, other: Camera, share: F64) -> Camera {
+  Camera {
+    x: ink.blend(@x, other.x, share),
+    y: ink.blend(@y, other.y, share),
+    width: ink.blend(@width, other.width, share),
+  }
 }
 
 pub fn Camera.pan(self) -> F64 { @x - resting_x }

@@ -1,5 +1,6 @@
 // The marks that help the player to plan.
 import browser
+import ../film { Film }
 import ../forecast { Forecast, Jolt }
 import ../space { Point }
 import ./ink { Pen, Spot }
@@ -19,6 +20,15 @@ pub fn draw_flight(pen: Pen, forecast: Forecast) {
   }
 
   for jolt in forecast.jolts { tag(pen, jolt) }
+}
+
+// The line that the jockey has drawn through the air, up to a tick.
+pub fn draw_trail(pen: Pen, film: Film, tick: Int) {
+  for race in film.frames[..tick + 1] {
+    if race.is_flying() and race.tick % 4 == 0 {
+      ink.disc(pen, ink.spot_of(race.jockey_place()), 2.2, "white", edge: 0.5)
+    }
+  }
 }
 
 // Shows which part of the track a place in the air is over.

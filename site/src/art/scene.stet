@@ -1,31 +1,101 @@
 // Puts the whole picture together, from the back to the front.
-import ../bird { saddle_height }
+import browser
+import math { tau }
 import ../card
+import ../course { Course }
+import ../cues
+import ../film { Film }
 import ../forecast { Forecast }
-import ../plan { Plan }
-import ../space { Point }
+import ../playback
 import ./backdrop
-import ./camera { Frame }
+import ./camera { Camera, Frame }
 import ./chalk
 import ./figures
-import ./ink { Pen }
+import ./flourishes
+import ./ink { Pen, Spot }
+import ./pose { Pose }
 import ./props
 import ./track
 
-pub fn draw(pen: Pen, frame: Frame, event: card.Number, plan: Plan, forecast: Forecast) {
+// The pair wait at the start, with the plan chalked ahead of them.
+pub fn draw_plan(pen: Pen, frame: Frame, event: card.Number, film: Film, forecast: Forecast) {
   course = card.fixture(event).course
-  lens = camera.overview(frame)
+  draw_setting(pen, frame, camera.overview(frame), event)
+  chalk.draw_route(pen, forecast)
+  draw_cast(pen, course, Pose(course, film, 0.0))
+  chalk.draw_flight(pen, forecast)
+}
+
+pub fn draw_race(
+  pen: Pen,
+  frame: Frame,
+  event: card.Number,
+  film: Film,
+  time: F64,
+  is_still: Bool,
+) {
+  course = card.fixture(event).course
+  lens = if is_still { camera.overview(frame) } else { camera.following(film, time, frame) }
+  draw_setting(pen, frame, lens, event)
+  chalk.draw_trail(pen, film, playback.tick_at(film, time))
+
+  pose = Pose(course, film, time)
+  draw_cast(pen, course, pose)
+  if pose.race.jockey is :down(_) { stars(pen, ink.spot_of(pose.jockey_place), time) }
+  if time < playback.end(film) { flourishes.draw(pen, cues.of(film), time) }
+}
+
+// Leaves a faint copy of the pair where an earlier flight ended, for the next plan to improve on.
+pub fn draw_ghosts(pen: Pen, course: Course, film: Film) {
+  descent = film.ending().last_descent else return
+  pose = Pose(course, film, F64(descent.tick))
+  pen.save()
+  pen.global_alpha = 0.45
+  chalk.draw_trail(pen, film, descent.tick)
+  ink.placed(pen, ink.spot_of(pose.bird_place), () => figures.ostrich(pen, pose.ostrich))
+  ink.placed(pen, ink.spot_of(descent.jockey), () => figures.jockey(pen, pose.jockey))
+  pen.restore()
+}
+
+fn draw_setting(pen: Pen, frame: Frame, lens: Camera, event: card.Number) {
+  course = card.fixture(event).course
   lens.aim(pen, frame)
   backdrop.draw(pen, event, lens.pan())
   track.draw(pen, course)
   props.draw_shadows(pen, course)
-  chalk.draw_route(pen, forecast)
-  for prop in props.of(course).sorted_by(it => -it.depth(Point {})) { prop.draw(pen) }
-  figures.ostrich(pen, figures.Ostrich { key_angle: 0.8 * F64(plan.clicks) })
-  ink.placed(
-    pen,
-    ink.spot_of(Point { z: saddle_height }),
-    () => figures.jockey(pen, figures.Jockey {}),
-  )
-  chalk.draw_flight(pen, forecast)
+}
+
+// A jockey who is off the ground and out of the saddle is drawn last, so that he's never lost.
+fn draw_cast(pen: Pen, course: Course, pose: Pose) {
+  ink.on_ground(pen, pose.bird_place, () => ink.oval(pen, (0.0, 0.0), (30.0, 13.0), ink.shade))
+  ink.on_ground(pen, pose.jockey_place, () => ink.disc(pen, (0.0, 0.0), 12, ink.shade))
+
+  bird = pose.bird_place
+  flats = props.of(course).sorted_by(prop => -prop.depth(bird))
+  behind = flats.count(prop => prop.depth(bird) >= ink.millimeters(bird.y))
+  for prop in flats[..behind] { prop.draw(pen) }
+  ink.placed(pen, (0.0, -pose.hop), () => {
+    ink.placed(pen, ink.spot_of(bird), () => figures.ostrich(pen, pose.ostrich))
+    if pose.race.is_seated() { draw_jockey(pen, pose) }
+  })
+
+  for prop in flats[behind..] { prop.draw(pen) }
+  if not pose.race.is_seated() { draw_jockey(pen, pose) }
+}
+
+fn draw_jockey(pen: Pen, pose: Pose) {
+  ink.placed(pen, ink.spot_of(pose.jockey_place), () => figures.jockey(pen, pose.jockey))
+}
+
+fn stars(pen: Pen, over: Spot, time: F64) {
+  for i in 0..3 {
+    angle = time / 14.0 + tau * F64(i) / 3.0
+    ink.disc(
+      pen,
+      (over.0 + 17.0 * angle.cos(), over.1 - 40.0 + 5.0 * angle.sin()),
+      2.6,
+      ink.gold,
+      edge: 0.8,
+    )
+  }
 }
