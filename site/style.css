@@ -159,3 +159,69 @@ nav {
 }
 
 main :focus-visible { outline: 3px solid #4aa8ff; outline-offset: 2px }
+
+.scene { position: relative }
+.scene:has(.results) #stage { animation: flash 0.5s ease-out }
+
+.results {
+  position: absolute;
+  inset: 50% auto auto 50%;
+  display: grid;
+  grid-template-columns: 1.12fr 1fr;
+  align-items: center;
+  gap: 26px;
+  width: min(94%, max(46rem, 68%));
+  padding: 16px 24px 16px 20px;
+  translate: -50% -50%;
+  border: 2px solid var(--ink);
+  border-radius: 14px;
+  background: var(--paper);
+  box-shadow: 0 14px 40px rgb(20 10 20 / 0.5);
+  animation: deal 0.45s ease-out;
+
+  figure {
+    margin: 0;
+    padding: 9px 9px 4px;
+    rotate: -1.5deg;
+    background: #fffdf6;
+    box-shadow: 0 3px 10px rgb(40 20 10 / 0.4);
+  }
+
+  canvas { display: block; width: 100% }
+  figcaption { margin: 3px 0 0; color: #5d5060; font-size: 0.9rem; font-style: italic; text-align: center }
+}
+
+.report {
+  display: grid;
+  justify-items: start;
+  gap: 8px;
+  line-height: 1.3;
+
+  h3, p { margin: 0 }
+  h3 { font-size: 1.7rem; line-height: 1.1 }
+  .finding { font-size: 1.1rem }
+  .advice { color: #5d5060; font-size: 1rem; font-style: italic }
+  .row { --gap: 8px; margin-top: 4px }
+  button { border-color: var(--ink); font-size: 1rem }
+}
+
+.stamp {
+  padding: 2px 9px;
+  rotate: -2deg;
+  border: 2px solid;
+  border-radius: 5px;
+  color: #a82a20;
+  font-size: 0.8rem;
+  font-weight: 700;
+  letter-spacing: 0.14em;
+  text-transform: uppercase;
+
+  .counts & { color: #12665f }
+}
+
+@keyframes flash { from { filter: brightness(1.7) } }
+@keyframes deal { from { opacity: 0; rotate: 3deg; scale: 0.9 } }
+
+@media (prefers-reduced-motion: reduce) {
+  .results, .scene:has(.results) #stage { animation: none }
+}

@@ -1,6 +1,7 @@
 import ./card
 import ./controls { Controls }
 import ./game
+import ./results { Results }
 import ./stage { Stage }
 
 view Page() {
@@ -14,7 +15,12 @@ view Page() {
         <h2>"{game.event}. {game.fixture.title}"</h2>
         <p>{game.fixture.advice}</p>
       </hgroup>
-      <Stage/>
+      <div class="scene">
+        <Stage/>
+        <div role="status">
+          if game.phase == :finished { <Results/> }
+        </div>
+      </div>
     </div>
     <Controls/>
   </main>

@@ -1,0 +1,73 @@
+// The verdict in words.
+import ./course { Obstacle }
+import ./film { Film }
+import ./race { Descent, saddle_reach }
+import ./space { mm }
+import ./verdict { Side, from_line }
+
+pub data Report { headline: Text, finding: Text, advice: Text }
+
+pub fn Report.new(film: Film) -> Report {
+  match verdict.outcome(film) {
+    :counts(descent) => Report {
+      headline: "Together again!",
+      finding: "He landed {off_center(descent)}, with {from_line(descent.saddle)} mm to go.",
+      advice: "They crossed the line in {verdict.seconds(film.finish_tick() else 0)}.",
+    }
+    :too_late(descent) => Report {
+      headline: "Reunited, too late",
+      finding: "He landed {off_center(descent)}, but {from_line(descent.saddle)} mm past the line.",
+      advice: "A tighter grip makes for a shorter flight.",
+    }
+    :ran_down(descent) => Report {
+      headline: "The spring ran out",
+      finding: "He landed {off_center(descent)}, but they stopped {shortfall(film)} mm short of the line.",
+      advice: "Try another click.",
+    }
+    :missed(descent) => Report {
+      headline: "They finish separately",
+      finding: "He came down {off_center(descent)}, and can reach only {saddle_reach / mm} mm.",
+      advice: advice_for_miss(verdict.side(descent)),
+    }
+    :struck(obstacle) => Report {
+      headline: "They finish separately",
+      finding: "He flew into {name(obstacle)}.",
+      advice: "A looser grip or a faster bird throws him higher and further.",
+    }
+    :wedged(obstacle) => Report {
+      headline: "Too tall!",
+      finding: "He was still in the saddle when they met {name(obstacle)}.",
+      advice: "Only the bird can get through. He needs a jolt that beats his grip, or a way around.",
+    }
+    :never_thrown => Report {
+      headline: "The spring ran out",
+      finding: "They stopped {shortfall(film)} mm short of the line, and he never left the saddle.",
+      advice: "Wind it a good deal more.",
+    }
+  }
+}
+
+fn shortfall(film: Film) -> Int { from_line(film.ending().bird.place) }
+
+fn off_center(descent: Descent) -> Text {
+  "{verdict.gap(descent)} mm {relation(verdict.side(descent))} the saddle's center"
+}
+
+table relation(side: Side) -> Str {
+  :behind => "behind"
+  :ahead  => "ahead of"
+  :left   => "left of"
+  :right  => "right of"
+}
+
+table advice_for_miss(side: Side) -> Str {
+  :behind => "The bird got away. Try fewer clicks, or more hay or water in its path."
+  :ahead  => "The bird fell behind. Try more clicks, or less hay or water in its path."
+  else    => "Their paths parted at the rail. Try another heading."
+}
+
+table name(obstacle: Obstacle) -> Str {
+  :fence    => "a fence"
+  :haystack => "a haystack"
+  :awning   => "an awning"
+}

@@ -1,0 +1,36 @@
+import ./card
+import ./plan { Plan }
+
+fn finding(event: card.Number, clicks: Int, heading: Int, grip: Int) -> Text {
+  Report(Film(card.fixture(event).course, Plan { clicks, heading, grip })).finding
+}
+
+// The distances come from the separate model that the courses were laid out with.
+test "each way for a race to end is reported with its distances" {
+  expect finding(1, 18, 0, 6) == "He landed 8 mm ahead of the saddle's center, with 417 mm to go."
+  expect finding(1, 20, 0, 6)
+    == "He came down 29 mm behind the saddle's center, and can reach only 18 mm."
+  expect finding(1, 17, 0, 10)
+    == "He came down 30 mm ahead of the saddle's center, and can reach only 18 mm."
+  expect finding(1, 18, 15, 3)
+    == "He came down 327 mm left of the saddle's center, and can reach only 18 mm."
+  expect finding(1, 18, -15, 3)
+    == "He came down 327 mm right of the saddle's center, and can reach only 18 mm."
+  expect finding(1, 17, 0, 14) == "He flew into a haystack."
+  expect finding(1, 18, 0, 20) == "He was still in the saddle when they met a fence."
+  expect finding(1, 16, 4, 1)
+    == "He landed 5 mm ahead of the saddle's center, but they stopped 2 mm short of the line."
+  expect finding(1, 4, 0, 20)
+    == "They stopped 1068 mm short of the line, and he never left the saddle."
+  expect finding(6, 17, -15, 8)
+    == "He landed 7 mm behind the saddle's center, but 29 mm past the line."
+}
+
+test "the report never disagrees with the race" (event: card.Number, plan: Plan) {
+  film = Film(card.fixture(event).course, plan)
+  outcome = verdict.outcome(film)
+  expect (outcome is :counts(_)) == film.counts()
+  if outcome.descent() is some(descent) {
+    expect (verdict.gap(descent) <= 18) == film.ending().is_seated()
+  }
+}

@@ -1,0 +1,47 @@
+// The photo finish and the stewards' report, which cover the toy once a race is over.
+import browser
+import ./art/photo
+import ./game
+import ./report { Report }
+
+pub view Results() {
+  live words = Report(game.footage)
+
+  <section class="results" class.counts={game.footage.counts()} aria-label="Photo finish">
+    <figure>
+      <canvas
+        id="photo"
+        width={photo.frame.width}
+        height={photo.frame.height}
+        role="img"
+        aria-label="Photo finish. {@words.finding}"
+        on.mount={
+          if element.get_context("2d") is some(pen) {
+            photo.draw(pen, game.fixture.course, game.footage)
+          }
+        }
+      ></canvas>
+      <figcaption>"Photo finish"</figcaption>
+    </figure>
+    <div class="report">
+      <p class="stamp">
+        if game.footage.counts() { "The race counts" } else { "No race" }
+      </p>
+      <h3>{@words.headline}</h3>
+      <p class="finding">{@words.finding}</p>
+      <p class="advice">{@words.advice}</p>
+      <div class="row">
+        if game.footage.counts() and game.event < 8 {
+          <button class="primary" on.click={leave_for(game.event + 1)}>"Next event"</button>
+        }
+        <button on.click={leave_for(game.event)}>"Back to the start"</button>
+      </div>
+    </div>
+  </section>
+}
+
+// The button that was pressed is about to go, so the focus needs somewhere else to be.
+fn leave_for(event: Int) {
+  game.enter(event)
+  Window.focus("release")
+}

@@ -1,0 +1,47 @@
+import test_tabs { BrowserTab, becomes_true, css, open_tab }
+import ./player { run_race }
+
+with test_tabs
+
+fn report(tab: BrowserTab) -> List<Text> { tab.texts(css(".report > :is(p, h3)")) }
+
+test "a race that's watched to its end gets a photo finish" {
+  tab = open_tab("/")
+  tab.set_frame_rate(10)
+  tab.click("Release!")
+  expect becomes_true(8s, () => tab.is_visible("Photo finish"))
+  expect report(tab) == [
+    "No race",
+    "They finish separately",
+    "He came down 29 mm behind the saddle's center, and can reach only 18 mm.",
+    "The bird got away. Try fewer clicks, or more hay or water in its path.",
+  ]
+  expect not tab.is_visible("Next event")
+
+  // The page's advice is good.
+  tab.click("Wind less")
+  expect not tab.is_visible("Photo finish")
+  tab.click("Release!")
+  tab.click("Skip to the finish")
+  expect tab.is_visible("The race counts")
+}
+
+test "a race that counts leads on to the next event" {
+  tab = open_tab("/")
+  run_race(tab, 18, 0, 6)
+  expect report(tab) == [
+    "The race counts",
+    "Together again!",
+    "He landed 8 mm ahead of the saddle's center, with 417 mm to go.",
+    "They crossed the line in 3.79 s.",
+  ]
+  tab.click("Next event")
+  expect tab.texts(css("h2")) == ["2. Hold Tight"] and tab.is_focused("Release!")
+}
+
+test "the last event leads nowhere" {
+  tab = open_tab("/")
+  tab.click("Event 8: The Grand Ostrich National")
+  run_race(tab, 22, -12, 16)
+  expect tab.is_visible("The race counts") and not tab.is_visible("Next event")
+}

@@ -1,0 +1,73 @@
+// The stewards' reading of a film: how the race ended, and how close it was.
+import ./bird { saddle_height }
+import ./course { Obstacle, finish_line }
+import ./film { Film }
+import ./race { Descent, saddle_reach }
+import ./space { Point, mm, ticks_per_second }
+
+pub type Outcome =
+  | counts(Descent)
+  | too_late(Descent)
+  | ran_down(Descent)
+  | missed(Descent)
+  | struck(Obstacle)
+  | wedged(Obstacle)
+  | never_thrown
+
+pub fn outcome(film: Film) -> Outcome {
+  claim if result is :counts(_) { film.counts() }
+
+  race = film.ending()
+  if race.last_descent is some(descent) {
+    if film.counts() { return :counts(descent) }
+
+    // Whatever he hits after he has fallen past the saddle is beside the point.
+    is_wide = not descent.jockey.is_near(descent.saddle, saddle_reach)
+    if is_wide and descent.jockey.z <= saddle_height { return :missed(descent) }
+  }
+
+  if race.stopped_by is some(obstacle) {
+    return if race.is_seated() { :wedged(obstacle) } else { :struck(obstacle) }
+  }
+
+  descent = race.last_descent else return :never_thrown
+  if not race.is_seated() { return :missed(descent) }
+  if race.finish == :void { :too_late(descent) } else { :ran_down(descent) }
+}
+
+// The moment that the photograph measures, if he came down to the saddle's height.
+pub fn Outcome.descent(self) -> Descent? {
+  match self {
+    :counts(descent) | :too_late(descent) | :ran_down(descent) | :missed(descent) => descent
+    :struck(_) | :wedged(_) | :never_thrown => none
+  }
+}
+
+// How far he was from the middle of the saddle, in millimeters. It's rounded up, so that a miss
+// never reads as a distance that's within his reach.
+pub fn gap(descent: Descent) -> Size {
+  claim descent.jockey.is_near(descent.saddle, result * mm)
+  claim result == 0 or not descent.jockey.is_near(descent.saddle, (result - 1) * mm)
+
+  var reach: Size = 0
+  while not descent.jockey.is_near(descent.saddle, reach * mm) { reach += 1 }
+  reach
+}
+
+pub type Side = behind | ahead | left | right
+
+pub fn side(descent: Descent) -> Side {
+  offset = descent.jockey.minus(descent.saddle)
+  if offset.y.abs() > offset.x.abs() {
+    return if offset.y > 0 { :left } else { :right }
+  }
+
+  if offset.x > 0 { :ahead } else { :behind }
+}
+
+// How far a place is from the finish, on either side of it, in millimeters rounded up.
+pub fn from_line(place: Point) -> Int { (finish_line - place.x).abs().ceil_div(mm) }
+
+pub fn seconds(tick: Int) -> Text {
+  "{tick / ticks_per_second}.{(tick % ticks_per_second).zero_pad(2)} s"
+}
