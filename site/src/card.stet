@@ -55,16 +55,16 @@ pub const fixtures: List<Fixture> = [
   },
   Fixture {
     title: "Market Day",
-    advice: "One toss won't clear both fences. Drop him on the awning, and he'll bounce.",
+    advice: "It's a long way between the fences. Drop him on the awning, and he'll bounce.",
     course: Course {
-      bumps: [bump(140, 3)],
-      fences: [fence(250, 100), fence(850, 105)],
-      haystacks: [haystack(710, -65, 85, 110)],
-      puddles: [puddle(960, -80, 65)],
-      awnings: [awning(430, 600, -150, 20, 165)],
+      bumps: [bump(110, 5)],
+      fences: [fence(290, 165), fence(990, 105)],
+      haystacks: [haystack(860, -65, 75, 95)],
+      puddles: [puddle(1100, -40, 50)],
+      awnings: [awning(550, 750, -150, 20, 140)],
     },
-    ring: at(425, -5, 200),
-    tip: Plan { clicks: 19, heading: -5, grip: 5 },
+    ring: at(455, -10, 265),
+    tip: Plan { clicks: 17, heading: -3, grip: 12 },
   },
   Fixture {
     title: "Twice Thrown",

@@ -8,7 +8,7 @@ test "the stable lad's tip counts in every event" {
 // courses.
 test "the tips finish when they should" {
   expect fixtures.map(event => Film(event.course, event.tip).finish_tick() else 0)
-    == [379, 397, 413, 373, 380, 500, 418, 315]
+    == [379, 397, 413, 364, 380, 500, 418, 315]
 }
 
 test "every race is over within ten seconds, with the jockey out of the air" (

@@ -9,5 +9,5 @@ expect kinds(1, 20, 0, 6) == [:thrown, :flopped]
 expect kinds(1, 17, 0, 14) == [:thrown, :crashed]
 expect kinds(1, 18, 0, 20) == [:held, :crashed]
 expect kinds(2, 18, 0, 10) == [:held, :thrown, :remounted, :won]
-expect kinds(4, 19, -5, 5) == [:thrown, :bounced, :remounted, :won]
+expect kinds(4, 17, -3, 12) == [:thrown, :bounced, :remounted, :won]
 expect kinds(5, 18, -1, 11) == [:thrown, :remounted, :thrown, :remounted, :won]
