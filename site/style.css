@@ -24,10 +24,10 @@ body {
 /* The width follows the window's height, so that the toy and its controls show together. */
 main {
   display: grid;
-  gap: 12px;
-  width: min(100%, max(62rem, (100dvh - 270px) * 2.74));
+  gap: 10px;
+  width: min(100%, max(62rem, (100dvh - 280px) * 2.74));
   margin: 0 auto;
-  padding: 12px 16px;
+  padding: 8px 16px;
 }
 
 .masthead {
@@ -202,7 +202,8 @@ main :focus-visible { outline: 3px solid #4aa8ff; outline-offset: 2px }
   .finding { font-size: 1.1rem }
   .advice { color: #5d5060; font-size: 1rem; font-style: italic }
   .row { --gap: 8px; margin-top: 4px }
-  button { border-color: var(--ink); font-size: 1rem }
+  button { border: 2px solid var(--ink); font-size: 1rem }
+  button:not(.primary) { background: var(--cream) }
 }
 
 .stamp {
@@ -217,6 +218,53 @@ main :focus-visible { outline: 3px solid #4aa8ff; outline-offset: 2px }
   text-transform: uppercase;
 
   .counts & { color: #12665f }
+}
+
+.tally { margin: 0 0 0 auto; font-size: 0.95rem; font-style: italic }
+.reunion { --ribbon: #4a9be0 }
+.bullseye { --ribbon: #e5513f }
+.ring { --ribbon: var(--gold) }
+
+.pips {
+  display: flex;
+  gap: 2px;
+
+  i { width: 8px; height: 8px; border-radius: 50%; background: rgb(140 140 140 / 0.4) }
+  .won { background: var(--ribbon) }
+}
+
+.prizes {
+  display: flex;
+  flex-wrap: wrap;
+  gap: 4px 18px;
+  margin: 0;
+  padding: 0;
+  list-style: none;
+
+  li { display: flex; align-items: center; gap: 7px; margin: 0; line-height: 1.1 }
+  b, small { display: block; color: inherit }
+  b { font-size: 0.9rem }
+  small { font-size: 0.8rem; opacity: 0.85 }
+  svg { width: 24px; fill: none; stroke: currentColor; opacity: 0.4 }
+  .pleats { stroke-dasharray: 1 2.14; stroke-width: 3 }
+  .won svg { fill: var(--ribbon); stroke: var(--ink); opacity: 1 }
+  .won .pleats { stroke: rgb(0 0 0 / 0.25) }
+  .won .boss { fill: var(--cream) }
+}
+
+.report .prizes {
+  gap: 4px 12px;
+
+  li:not(.won), small { display: none }
+}
+
+main > footer {
+  display: flex;
+  flex-wrap: wrap;
+  align-items: center;
+  justify-content: space-between;
+  gap: 10px 24px;
+  color: var(--cream);
 }
 
 @keyframes flash { from { filter: brightness(1.7) } }

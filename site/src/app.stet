@@ -1,6 +1,7 @@
 import ./card
 import ./controls { Controls }
 import ./game
+import ./prizes { Pips, Prizes }
 import ./results { Results }
 import ./stage { Stage }
 
@@ -8,6 +9,7 @@ view Page() {
   <main>
     <header class="masthead">
       <h1>"Ostrich " <i>"and"</i> " Jockey " <small>"Finish Separately"</small></h1>
+      <p class="tally">"{game.tally} of {3 * card.count} rosettes"</p>
       <RaceCard/>
     </header>
     <div class="toy">
@@ -23,12 +25,15 @@ view Page() {
       </div>
     </div>
     <Controls/>
+    <footer>
+      <Prizes won={game.won_in(game.event)} label="Rosettes in this event"/>
+    </footer>
   </main>
 }
 
 view RaceCard() {
   <nav aria-label="Events">
-    for number in 1..=8 {
+    for number in card.numbers {
       <button
         class="plain"
         aria-label="Event {number}: {card.fixture(number).title}"
@@ -36,6 +41,7 @@ view RaceCard() {
         on.click={game.enter(number)}
       >
         "{number}"
+        <Pips event={number}/>
       </button>
     }
   </nav>

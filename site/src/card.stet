@@ -13,7 +13,11 @@ pub data Fixture {
   tip: Plan,
 }
 
-pub type Number = Int where 1 <= it <= 8
+pub const count = 8
+
+pub type Number = Int where 1 <= it <= count
+
+pub const numbers = List.filled_by(count, i => i + 1)
 
 pub fn fixture(number: Number) -> read Fixture { fixtures[number - 1] }
 

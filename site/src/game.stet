@@ -1,9 +1,11 @@
 // What the player has chosen, and how far the race has got.
+import storage
 import ./card
 import ./film { Film }
 import ./forecast { Forecast }
 import ./plan { Dial, Plan }
 import ./playback
+import ./rosettes { Award, Cabinet, Rosette }
 
 // This clears the first fence, and misses the saddle by a little.
 const first_plan = Plan { clicks: 20, heading: 0, grip: 6 }
@@ -20,11 +22,19 @@ pub var time = 0.0
 // The last race that was run to its end in this event.
 pub var last_try: Film? = none
 
+live cabinet = storage.slot("ostrich-rosettes", Cabinet {})
+
 pub live fixture = card.fixture(@event)
 pub live outlook = Forecast(@fixture.course, @chosen)
 pub live footage = Film(@fixture.course, @chosen)
 pub live is_racing = @phase == :racing
 pub live clicks_left = @footage.frames[playback.tick_at(@footage, @time)].bird.clicks_left()
+pub live prizes = rosettes.earned(@footage, @fixture.ring)
+pub live tally = card.numbers.sum(number => won_in(number).size)
+
+pub fn won_in(number: Int) -> List<Rosette> {
+  Rosette.all.filter(rosette => @cabinet.value.has(number, rosette))
+}
 
 // A race that's under way is called off.
 pub fn enter(number: card.Number) {
@@ -70,4 +80,8 @@ fn finish() {
   @time = playback.end(@footage)
   @last_try = @footage
   @phase = :finished
+  for rosette in @prizes {
+    award = Award { event: @event, rosette }
+    @cabinet.change(it => it.add(award))
+  }
 }

@@ -1,7 +1,9 @@
 // The photo finish and the stewards' report, which cover the toy once a race is over.
 import browser
 import ./art/photo
+import ./card
 import ./game
+import ./prizes { Prizes }
 import ./report { Report }
 
 pub view Results() {
@@ -30,8 +32,9 @@ pub view Results() {
       <h3>{@words.headline}</h3>
       <p class="finding">{@words.finding}</p>
       <p class="advice">{@words.advice}</p>
+      if game.footage.counts() { <Prizes won={game.prizes} label="Won in this race"/> }
       <div class="row">
-        if game.footage.counts() and game.event < 8 {
+        if game.footage.counts() and game.event < card.count {
           <button class="primary" on.click={leave_for(game.event + 1)}>"Next event"</button>
         }
         <button on.click={leave_for(game.event)}>"Back to the start"</button>

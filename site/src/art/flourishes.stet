@@ -14,6 +14,7 @@ table noise(kind: cues.Kind) -> Str {
   :crashed   => "OOF!"
   :flopped   => "CLONK!"
   :won       => "HURRAH!"
+  :ringed    => "TING!"
 }
 
 pub fn draw(pen: Pen, moments: [Cue], time: F64) {
@@ -37,7 +38,7 @@ fn burst(pen: Pen, kind: cues.Kind, age: F64) {
     (46.0 * reach * angle.cos(), 25.0 * reach * angle.sin())
   })
 
-  is_good = kind is :remounted | :won
+  is_good = kind is :remounted | :won | :ringed
   ink.polygon(pen, points, if is_good { ink.gold } else { ink.cream }, edge: 1.2)
   ink.write(pen, noise(kind), (0.0, 1.0), 13, if is_good { ink.black } else { ink.red })
 }

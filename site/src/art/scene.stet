@@ -7,6 +7,8 @@ import ../cues
 import ../film { Film }
 import ../forecast { Forecast }
 import ../playback
+import ../rosettes
+import ../space { Point }
 import ./backdrop
 import ./camera { Camera, Frame }
 import ./chalk
@@ -23,6 +25,7 @@ pub fn draw_plan(pen: Pen, frame: Frame, event: card.Number, film: Film, forecas
   draw_setting(pen, frame, camera.overview(frame), event)
   chalk.draw_route(pen, forecast)
   draw_cast(pen, course, Pose(course, film, 0.0))
+  draw_ring(pen, card.fixture(event).ring)
   chalk.draw_flight(pen, forecast)
 }
 
@@ -41,8 +44,17 @@ pub fn draw_race(
 
   pose = Pose(course, film, time)
   draw_cast(pen, course, pose)
+
+  ring = card.fixture(event).ring
+  if rosettes.ring_tick(film, ring) is some(tick) and tick <= pose.race.tick {
+    (x, y) = ink.spot_of(pose.jockey_place)
+    brass(pen, (x + 24.0, y - 16.0), 7)
+  } else {
+    draw_ring(pen, ring)
+  }
+
   if pose.race.jockey is :down(_) { stars(pen, ink.spot_of(pose.jockey_place), time) }
-  if time < playback.end(film) { flourishes.draw(pen, cues.of(film), time) }
+  if time < playback.end(film) { flourishes.draw(pen, cues.of(film, ring), time) }
 }
 
 // Leaves a faint copy of the pair where an earlier flight ended, for the next plan to improve on.
@@ -85,6 +97,22 @@ fn draw_cast(pen: Pen, course: Course, pose: Pose) {
 
 fn draw_jockey(pen: Pen, pose: Pose) {
   ink.placed(pen, ink.spot_of(pose.jockey_place), () => figures.jockey(pen, pose.jockey))
+}
+
+// The ring hangs from a balloon.
+fn draw_ring(pen: Pen, ring: Point) {
+  (x, y) = ink.spot_of(ring)
+  chalk.plumb_line(pen, ring, "rgb(150 105 10 / 0.55)")
+  ink.line(pen, [(x, y - 14.0), (x, y - 50.0)], ink.black, 1)
+  ink.polygon(pen, [(x - 3.0, y - 46.0), (x, y - 52.0), (x + 3.0, y - 46.0)], ink.blue, edge: 1.0)
+  ink.oval(pen, (x, y - 70.0), (17.0, 20.0), ink.blue, edge: 1.2)
+  ink.oval(pen, (x - 6.0, y - 77.0), (3.0, 6.0), "#9cc4ea", angle: 0.5)
+  brass(pen, (x, y), 14)
+}
+
+fn brass(pen: Pen, at: Spot, radius: F64) {
+  ink.circle(pen, at, radius)
+  ink.tube(pen, ink.gold, radius / 3.5)
 }
 
 fn stars(pen: Pen, over: Spot, time: F64) {

@@ -1,0 +1,42 @@
+import test_tabs { BrowserTab, css, open_tab }
+import ./player { run_race }
+
+with test_tabs
+
+fn cabinet(tab: BrowserTab) -> List<Text> { tab.texts(css("footer .won b")) }
+
+test "rosettes add up over races, belong to their event, and outlast a reload" {
+  tab = open_tab("/")
+  run_race(tab, 20, 0, 6)
+  expect cabinet(tab).is_empty()
+  run_race(tab, 17, -4, 9)
+  expect cabinet(tab) == ["Reunion", "Bullseye", "Brass ring"]
+
+  // A worse race wins less, and takes nothing away.
+  run_race(tab, 18, 0, 6)
+  expect tab.texts(css(".report .won b")) == ["Reunion"]
+  tab.reload()
+  expect cabinet(tab) == ["Reunion", "Bullseye", "Brass ring"]
+  tab.click("Event 2: Hold Tight")
+  expect cabinet(tab).is_empty() and tab.texts(css(".tally")) == ["3 of 24 rosettes"]
+  expect tab.count(css("nav button:first-of-type .won")) == 3 and tab.count(css("nav .won")) == 3
+}
+
+test "a race that's called off wins nothing, in either event" {
+  tab = open_tab("/")
+  player.set_dials(tab, 18, 0, 6)
+  tab.click("Release!")
+  tab.click("Event 2: Hold Tight")
+  test_tabs.wait(10s)
+  expect tab.texts(css(".tally")) == ["0 of 24 rosettes"]
+}
+
+test "two tabs fill the same cabinet" {
+  (first, second) = (open_tab("/"), open_tab("/"))
+  second.click("Event 2: Hold Tight")
+  player.set_dials(second, 18, 0, 10)
+  second.click("Release!")
+  run_race(first, 18, 0, 6)
+  second.click("Skip to the finish")
+  expect [first, second].all(tab => tab.texts(css(".tally")) == ["2 of 24 rosettes"])
+}

@@ -1,0 +1,54 @@
+// The three prizes in each event, and the cabinet that they're kept in.
+import json { Json }
+import ./film { Film }
+import ./space { Point, mm }
+import ./verdict
+
+pub const bullseye_gap = 3
+pub const ring_reach = 20 * mm
+
+pub table Rosette | title: Str   | challenge: Str {
+  reunion         | "Reunion"    | "Finish together"
+  bullseye        | "Bullseye"   | "Land within 3 mm"
+  ring            | "Brass ring" | "Grab it on the way"
+}
+
+pub Rosette is Json
+
+// The tick in which the jockey first comes within reach of the ring.
+pub fn ring_tick(film: Film, ring: Point) -> Int? {
+  film.frames.find_where(race => {
+    rise = race.jockey_place().z - ring.z
+    race.jockey_place().squared_gap(ring) + rise * rise <= ring_reach * ring_reach
+  })
+}
+
+pub fn earned(film: Film, ring: Point) -> List<Rosette> {
+  // A race that doesn't count wins nothing, however stylish it was.
+  claim if not film.counts() { result.is_empty() }
+
+  :counts(descent) = verdict.outcome(film) else return []
+  var prizes: List<Rosette> = [:reunion]
+  if verdict.gap(descent) <= bullseye_gap { prizes.push(:bullseye) }
+  if ring_tick(film, ring) is not none { prizes.push(:ring) }
+  prizes
+}
+
+pub data Award { event: Int, rosette: Rosette }
+pub Award is Json
+
+pub data Cabinet { awards: List<Award> = [] }
+pub Cabinet is Json
+
+pub fn Cabinet.has(self, event: Int, rosette: Rosette) -> Bool {
+  @awards.has(Award { event, rosette })
+}
+
+pub fn Cabinet.add(edit self, award: Award) {
+  // It gains this award, and no other is gained or lost.
+  claim every other: Award {
+    @awards.has(other) == (other == award or old @awards.has(other))
+  }
+
+  if not @awards.has(award) { @awards.push(award) }
+}
