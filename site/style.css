@@ -262,9 +262,32 @@ main > footer {
   display: flex;
   flex-wrap: wrap;
   align-items: center;
-  justify-content: space-between;
-  gap: 10px 24px;
+  gap: 8px;
   color: var(--cream);
+
+  > button {
+    border: 1px solid rgb(255 246 223 / 0.35);
+    background: none;
+    color: var(--cream);
+    font-size: 0.95rem;
+  }
+
+  > button:hover { background: rgb(255 246 223 / 0.15) }
+}
+
+.whisper { flex: 1; margin: 0 6px; color: var(--gold); font-style: italic; text-align: right }
+
+.instructions {
+  width: min(40rem, 94vw);
+  max-width: none;
+  border: 2px solid var(--ink);
+  background: var(--cream);
+  color: var(--ink);
+  font-size: 1rem;
+
+  h2 { color: var(--red); font-size: 1.5rem }
+  li + li { margin-top: 4px }
+  .shortcuts { display: block; columns: 14rem; column-gap: 32px }
 }
 
 @keyframes flash { from { filter: brightness(1.7) } }

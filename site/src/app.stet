@@ -1,12 +1,26 @@
+import widgets/shortcuts
 import ./card
 import ./controls { Controls }
 import ./game
+import ./help { Instructions, StableLad }
 import ./prizes { Pips, Prizes }
 import ./results { Results }
 import ./stage { Stage }
 
 view Page() {
-  <main>
+  var keys = shortcuts.Listener()
+  var shows_help = false
+
+  fn obey(key: KeyEvent) {
+    match @keys.press(key, help.commands) {
+      some(:nudge(dial, amount)) => game.nudge(dial, amount)
+      some(:release) if not key.repeat => game.release_or_skip()
+      some(:help) => @shows_help = true
+      else => return
+    }
+  }
+
+  <main on.keydown={obey(event)}>
     <header class="masthead">
       <h1>"Ostrich " <i>"and"</i> " Jockey " <small>"Finish Separately"</small></h1>
       <p class="tally">"{game.tally} of {3 * card.count} rosettes"</p>
@@ -27,7 +41,10 @@ view Page() {
     <Controls/>
     <footer>
       <Prizes won={game.won_in(game.event)} label="Rosettes in this event"/>
+      <StableLad key={game.event}/>
+      <button on.click={@shows_help = true}>"How to play"</button>
     </footer>
+    if @shows_help { <Instructions on.close={@shows_help = false}/> }
   </main>
 }
 

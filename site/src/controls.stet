@@ -18,7 +18,13 @@ pub view Controls() {
     <DialControl dial={:grip} title="Grip" less="Loosen grip" more="Tighten grip">
       {game.outlook.summary()}
     </DialControl>
-    <button id="release" class="release" on.click={game.release_or_skip()}>
+    // The second half of a double click, or a key that's held down, would skip the race.
+    <button
+      id="release"
+      class="release"
+      on.click={if event.click_count < 2 { game.release_or_skip() }}
+      on.keydown.enter={if event.repeat { event.prevent_default() }}
+    >
       match game.phase {
         :planning => "Release!"
         :racing => "Skip to the finish"

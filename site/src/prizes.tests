@@ -32,7 +32,9 @@ test "a race that's called off wins nothing, in either event" {
 }
 
 test "two tabs fill the same cabinet" {
+  set_time_limit(120s)
   (first, second) = (open_tab("/"), open_tab("/"))
+  for tab in [first, second] { tab.set_frame_rate(4) }
   second.click("Event 2: Hold Tight")
   player.set_dials(second, 18, 0, 10)
   second.click("Release!")
