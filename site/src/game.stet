@@ -1,5 +1,6 @@
 // What the player has chosen, and how far the race has got.
 import storage
+import ./address
 import ./card
 import ./film { Film }
 import ./forecast { Forecast }
@@ -12,8 +13,8 @@ const first_plan = Plan { clicks: 20, heading: 0, grip: 6 }
 
 pub type Phase = planning | racing | finished
 
-pub var event: card.Number = 1
-pub var chosen = first_plan
+pub var event: card.Number = address.event() else 1
+pub var chosen = address.plan() else first_plan
 pub var phase = Phase.planning
 
 // How far the film has played, in ticks.
@@ -21,6 +22,9 @@ pub var time = 0.0
 
 // The last race that was run to its end in this event.
 pub var last_try: Film? = none
+
+// How the dials were left in the other events.
+var shelved_plans = Map<Int, Plan>()
 
 live cabinet = storage.slot("ostrich-rosettes", Cabinet {})
 
@@ -39,8 +43,11 @@ pub fn won_in(number: Int) -> List<Rosette> {
 // A race that's under way is called off.
 pub fn enter(number: card.Number) {
   if number != @event { @last_try = none }
+  @shelved_plans[@event] = @chosen
+  @chosen = @shelved_plans.get(number) else first_plan
   @event = number
   @phase = :planning
+  address.show(@event, @chosen)
 }
 
 // Nothing can be turned once the bird has been let go, least of all its key.
@@ -58,6 +65,7 @@ pub fn release_or_skip() {
   } else {
     @time = 0.0
     @phase = :racing
+    address.show(@event, @chosen)
   }
 }
 

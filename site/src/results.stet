@@ -38,9 +38,22 @@ pub view Results() {
           <button class="primary" on.click={leave_for(game.event + 1)}>"Next event"</button>
         }
         <button on.click={leave_for(game.event)}>"Back to the start"</button>
+        <CopyLink/>
       </div>
     </div>
   </section>
+}
+
+view CopyLink() {
+  var was_copied: Bool? = none
+
+  <button on.click={@was_copied = await Clipboard.write(window.location.href)}>
+    match @was_copied {
+      none => "Copy link"
+      some(true) => "Copied"
+      some(false) => "Copy it from the address bar"
+    }
+  </button>
 }
 
 // The button that was pressed is about to go, so the focus needs somewhere else to be.
