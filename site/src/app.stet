@@ -1,3 +1,4 @@
+import icons { Icon }
 import widgets/shortcuts
 import ./card
 import ./controls { Controls }
@@ -5,6 +6,7 @@ import ./game
 import ./help { Instructions, StableLad }
 import ./prizes { Pips, Prizes }
 import ./results { Results }
+import ./sound
 import ./stage { Stage }
 
 view Page() {
@@ -43,6 +45,9 @@ view Page() {
       <Prizes won={game.won_in(game.event)} label="Rosettes in this event"/>
       <StableLad key={game.event}/>
       <button on.click={@shows_help = true}>"How to play"</button>
+      <button aria-label="Sound" aria-pressed={sound.is_on} on.click={sound.toggle()}>
+        <Icon name={if sound.is_on { icons.volume_2 } else { icons.volume_x }}/>
+      </button>
     </footer>
     if @shows_help { <Instructions on.close={@shows_help = false}/> }
   </main>

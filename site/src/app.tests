@@ -84,3 +84,11 @@ test "a race can be skipped, run again, or called off by changing events" {
   wait(10s)
   expect tab.is_visible("Release!")
 }
+
+test "the sound stays off once it's been turned off" {
+  tab = open_tab("/")
+  expect tab.attribute("Sound", "aria-pressed") == some("true")
+  tab.click("Sound")
+  tab.reload()
+  expect tab.attribute("Sound", "aria-pressed") == some("false")
+}

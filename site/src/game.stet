@@ -2,14 +2,19 @@
 import storage
 import ./address
 import ./card
+import ./cues
 import ./film { Film }
 import ./forecast { Forecast }
 import ./plan { Dial, Plan }
 import ./playback
 import ./rosettes { Award, Cabinet, Rosette }
+import ./sound
+import ./space { mm }
 
 // This clears the first fence, and misses the saddle by a little.
 const first_plan = Plan { clicks: 20, heading: 0, grip: 6 }
+
+const step_length = 44 * mm
 
 pub type Phase = planning | racing | finished
 
@@ -31,6 +36,7 @@ live cabinet = storage.slot("ostrich-rosettes", Cabinet {})
 pub live fixture = card.fixture(@event)
 pub live outlook = Forecast(@fixture.course, @chosen)
 pub live footage = Film(@fixture.course, @chosen)
+live moments = cues.of(@footage, @fixture.ring)
 pub live is_racing = @phase == :racing
 pub live clicks_left = @footage.frames[playback.tick_at(@footage, @time)].bird.clicks_left()
 pub live prizes = rosettes.earned(@footage, @fixture.ring)
@@ -53,7 +59,9 @@ pub fn enter(number: card.Number) {
 // Nothing can be turned once the bird has been let go, least of all its key.
 pub fn turn(dial: Dial, setting: Int) {
   if @is_racing { return }
-  @chosen = @chosen.turned(dial, setting)
+  turned = @chosen.turned(dial, setting)
+  if turned != @chosen { sound.click(turned.setting(dial)) }
+  @chosen = turned
   @phase = :planning
 }
 
@@ -77,12 +85,24 @@ task play {
     now = await Window.next_frame()
 
     // A hidden tab gets no frames, so a long gap counts as a short one.
-    @time = playback.advance(@footage, @time, min(now - last_frame, 100.0) / 1000.0)
+    later = playback.advance(@footage, @time, min(now - last_frame, 100.0) / 1000.0)
+    make_noises(playback.tick_at(@footage, @time), playback.tick_at(@footage, later))
+    @time = later
     last_frame = now
   }
 
   finish()
 }
+
+fn make_noises(from: Int, to: Int) {
+  for cue in @moments {
+    if from < cue.tick <= to { sound.announce(cue.kind) }
+  }
+
+  if steps_taken(to) > steps_taken(from) { sound.footstep() }
+}
+
+fn steps_taken(tick: Int) -> Int { @footage.frames[tick].bird.place.x / step_length }
 
 fn finish() {
   @time = playback.end(@footage)
