@@ -296,3 +296,29 @@ main > footer {
 @media (prefers-reduced-motion: reduce) {
   .results, .scene:has(.results) #stage { animation: none }
 }
+
+/* In a small window the results won't fit over the toy, so they cover the page instead. */
+@media (max-width: 60rem) {
+  .controls { grid-template-columns: 1fr 1fr; gap: 8px }
+  .tally { display: none }
+  .results { position: fixed; z-index: 1; max-height: 96dvh; overflow: auto }
+}
+
+@media (max-width: 40rem) {
+  main { gap: 8px; padding: 8px 10px 16px }
+  h1 { font-size: 1.35rem }
+  h1 small { margin: 0; font-size: 0.6rem; letter-spacing: 0.08em }
+  nav { flex: 1 0 100%; gap: 4px }
+  nav button { flex: 1; width: auto; min-width: 0 }
+  .billing { padding: 6px 12px }
+  .billing p { font-size: 0.9rem; line-height: 1.25 }
+  .controls { grid-template-columns: 1fr; gap: 6px }
+  .dial { gap: 0 10px; padding: 3px 12px 5px }
+  .dial .reading b { font-size: 1.1rem }
+  .dial:not(.grip) small { display: none }
+  .release { order: -1 }
+  .results { grid-template-columns: 1fr; gap: 16px; padding: 16px }
+  main > footer { justify-content: center }
+  main > footer .prizes { flex: 1 0 100%; justify-content: space-between; gap: 4px }
+  .whisper { flex-basis: 100%; text-align: center }
+}

@@ -1,4 +1,5 @@
 import test_tabs { BrowserTab, becomes_true, css, open_tab, wait }
+import ./player
 
 with test_tabs
 
@@ -91,4 +92,19 @@ test "the sound stays off once it's been turned off" {
   tab.click("Sound")
   tab.reload()
   expect tab.attribute("Sound", "aria-pressed") == some("false")
+}
+
+test "the page and its results fit a phone" {
+  tab = open_tab("/")
+  tab.resize(360, 700)
+  expect not tab.overflows_horizontally(css("html"))
+  player.run_race(tab, 17, -4, 9)
+  wait(1s)
+  box = tab.bounding_box(css(".results"))
+  expect box.x >= 0.0
+    and box.x + box.width <= 360.0
+    and box.y >= 0.0
+    and box.y + box.height <= 700.0
+  tab.click("Try again")
+  expect tab.is_visible("Release!")
 }

@@ -24,7 +24,7 @@ pub fn fixture(number: Number) -> read Fixture { fixtures[number - 1] }
 pub const fixtures: List<Fixture> = [
   Fixture {
     title: "The First Bump",
-    advice: "The bump throws him over the fence. The hay holds the bird back until he comes down.",
+    advice: "The bump throws the jockey, and the hay slows the bird. Land him back in the saddle.",
     course: Course {
       bumps: [bump(200, 4)],
       fences: [fence(380, 110)],

@@ -37,7 +37,7 @@ pub view Results() {
         if game.footage.counts() and game.event < card.count {
           <button class="primary" on.click={leave_for(game.event + 1)}>"Next event"</button>
         }
-        <button on.click={leave_for(game.event)}>"Back to the start"</button>
+        <button on.click={leave_for(game.event)}>"Try again"</button>
         <CopyLink/>
       </div>
     </div>
