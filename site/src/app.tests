@@ -1,4 +1,4 @@
-import test_tabs { BrowserTab, becomes_true, css, open_tab, wait }
+import test_tabs { becomes_true, css, open_tab, wait }
 import ./player
 
 with test_tabs
@@ -33,36 +33,13 @@ test "the grip's note follows the dials" {
   expect tab.texts(css(".grip small")) == ["He holds 8.2, and 14.9 throws him."]
 }
 
-// Points at a place on the track, which is given in millimeters from the start.
-fn point_at_track(tab: BrowserTab, along: F64, left: F64) {
-  box = tab.bounding_box(css("#stage"))
-  scale = box.width / 1660.0
-  tab.point_at(
-    css("#stage"),
-    (158.0 + along + 0.42 * left) * scale,
-    box.height - (150.0 + 0.52 * left) * scale,
-  )
-}
-
-test "dragging on the track sets the heading, and hovering doesn't" {
-  tab = open_tab("/")
-  point_at_track(tab, 570.0, 100.0)
-  expect tab.texts(css(".heading b")) == ["straight"]
-  tab.pointer_down()
-  expect tab.texts(css(".heading b")) == ["10° left"]
-  point_at_track(tab, 1000.0, -70.0)
-  tab.pointer_up()
-  point_at_track(tab, 300.0, 0.0)
-  expect tab.texts(css(".heading b")) == ["4° right"]
-}
-
 test "the spring only runs down during a race, and the dials are locked until it's over" {
   tab = open_tab("/")
   tab.set_frame_rate(10)
   tab.click("Release!")
   expect tab.texts(css(".clicks small")) == ["20 clicks left."]
   expect ["Wind more", "Spring", "Heading", "Grip"].all(control => tab.is_disabled(control))
-  point_at_track(tab, 570.0, 100.0)
+  tab.point_at(css("#stage"), 400.0, 100.0)
   tab.pointer_down()
   tab.pointer_up()
 
@@ -107,4 +84,11 @@ test "the page and its results fit a phone" {
     and box.y + box.height <= 700.0
   tab.click("Try again")
   expect tab.is_visible("Release!")
+}
+
+test "pressing things at random breaks nothing" {
+  set_time_limit(120s)
+  tab = open_tab("/")
+  tab.set_frame_rate(4)
+  tab.run_random_steps(60)
 }

@@ -45,3 +45,24 @@ test "the last event leads nowhere" {
   run_race(tab, 22, -12, 16)
   expect tab.is_visible("The race counts") and not tab.is_visible("Next event")
 }
+
+// Reads a pixel of the photograph, which is 900 wide.
+fn is_red(tab: BrowserTab, x: F64, y: F64) -> Bool {
+  scale = tab.bounding_box(css("#photo")).width / 900.0
+  color = tab.color_at(css("#photo"), x * scale, y * scale)
+  color.r > 180 and color.g < 100
+}
+
+// The inset's center is at (788, 112), and a miss of more than 25 mm is drawn 76 pixels from it.
+test "the photograph shows which side of the saddle he came down on" {
+  tab = open_tab("/")
+  tab.set_reduced_motion(true)
+  run_race(tab, 20, 0, 6)
+  expect is_red(tab, 713.0, 112.0) and not is_red(tab, 863.0, 112.0)
+  run_race(tab, 17, 0, 10)
+  expect is_red(tab, 863.0, 112.0) and not is_red(tab, 713.0, 112.0)
+
+  // This one is 171 mm behind and 278 mm to the left.
+  run_race(tab, 18, 15, 3)
+  expect is_red(tab, 748.0, 47.0) and not is_red(tab, 748.0, 177.0)
+}

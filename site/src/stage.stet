@@ -12,7 +12,9 @@ fn frame_for_window() -> Frame {
 
 pub view Stage() {
   var frame = frame_for_window()
-  var is_aiming = false
+
+  // During a drag, this is the heading to go back to if the browser takes over to scroll.
+  var heading_before: Int? = none
 
   task fit_window {
     loop {
@@ -35,8 +37,21 @@ pub view Stage() {
     }
   }
 
+  // A press beside the results puts them away, and leaves the plan alone.
+  fn press(pointer: PointerEvent) {
+    if pointer.button != 0 { return }
+    match game.phase {
+      :planning => {
+        @heading_before = game.chosen.heading
+        aim(pointer)
+      }
+      :racing => return
+      :finished => game.enter(game.event)
+    }
+  }
+
   fn aim(pointer: PointerEvent) {
-    if not @is_aiming { return }
+    if @heading_before is none or game.phase != :planning { return }
     scale = @frame.width / pointer.width
     degrees = camera.heading_toward((pointer.x * scale, pointer.y * scale), @frame)
     game.turn(:heading, degrees.round().to_int_clamped())
@@ -48,12 +63,9 @@ pub view Stage() {
     height={@frame.height}
     role="img"
     aria-label="The course for {game.fixture.title}"
-    on.pointerdown={
-      @is_aiming = event.button == 0
-      aim(event)
-    }
+    on.pointerdown={press(event)}
     on.pointermove={aim(event)}
-    on.pointerup={@is_aiming = false}
-    on.pointercancel={@is_aiming = false}
+    on.pointerup={@heading_before = none}
+    on.pointercancel={if @heading_before.take() is some(heading) { game.turn(:heading, heading) }}
   ></canvas>
 }

@@ -24,8 +24,8 @@ pub fn draw_plan(pen: Pen, frame: Frame, event: card.Number, film: Film, forecas
   course = card.fixture(event).course
   draw_setting(pen, frame, camera.overview(frame), event)
   chalk.draw_route(pen, forecast)
-  draw_cast(pen, course, Pose(course, film, 0.0))
   draw_ring(pen, card.fixture(event).ring)
+  draw_cast(pen, course, Pose(course, film, 0.0))
   chalk.draw_flight(pen, forecast)
 }
 
@@ -43,17 +43,14 @@ pub fn draw_race(
   chalk.draw_trail(pen, film, playback.tick_at(film, time))
 
   pose = Pose(course, film, time)
+  ring = card.fixture(event).ring
+  has_ring = rosettes.ring_tick(film, ring) is some(tick) and tick <= pose.race.tick
+  if not has_ring { draw_ring(pen, ring) }
   draw_cast(pen, course, pose)
 
-  ring = card.fixture(event).ring
-  if rosettes.ring_tick(film, ring) is some(tick) and tick <= pose.race.tick {
-    (x, y) = ink.spot_of(pose.jockey_place)
-    brass(pen, (x + 24.0, y - 16.0), 7)
-  } else {
-    draw_ring(pen, ring)
-  }
-
-  if pose.race.jockey is :down(_) { stars(pen, ink.spot_of(pose.jockey_place), time) }
+  (x, y) = ink.spot_of(pose.jockey_place)
+  if has_ring { brass(pen, (x + 24.0, y - 16.0), 7) }
+  if pose.race.jockey is :down(_) { stars(pen, (x, y), time) }
   if time < playback.end(film) { flourishes.draw(pen, cues.of(film, ring), time) }
 }
 

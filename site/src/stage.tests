@@ -1,0 +1,84 @@
+import test_tabs { BrowserTab, TestColor, css, open_blank_tab, open_tab }
+import ./player
+
+with test_tabs
+
+const stage = "#stage"
+
+// Where the overview draws a place, which is given in millimeters from the start.
+fn pixel(tab: BrowserTab, along: F64, left: F64, up: F64) -> (F64, F64) {
+  box = tab.bounding_box(css(stage))
+  scale = box.width / 1660.0
+  ((158.0 + along + 0.42 * left) * scale, box.height - (150.0 + 0.52 * left + up) * scale)
+}
+
+fn point_at_track(tab: BrowserTab, along: F64, left: F64) {
+  (x, y) = pixel(tab, along, left, 0.0)
+  tab.point_at(css(stage), x, y)
+}
+
+fn color(tab: BrowserTab, along: F64, left: F64, up: F64) -> TestColor {
+  (x, y) = pixel(tab, along, left, up)
+  tab.color_at(css(stage), x, y)
+}
+
+fn is_red(it: TestColor) -> Bool { it.r > 150 and it.g < 130 and it.b < 110 }
+
+fn heading(tab: BrowserTab) -> Text { tab.texts(css(".heading b")).join("") }
+
+test "dragging on the track sets the heading, and hovering doesn't" {
+  tab = open_tab("/")
+  point_at_track(tab, 570.0, 100.0)
+  expect heading(tab) == "straight"
+  tab.pointer_down()
+  expect heading(tab) == "10° left"
+  point_at_track(tab, 1000.0, -70.0)
+  tab.pointer_up()
+  point_at_track(tab, 300.0, 0.0)
+  expect heading(tab) == "4° right"
+}
+
+test "a touch that turns into a scroll leaves the heading as it was" {
+  tab = open_blank_tab()
+  tab.add_touch_screen()
+  tab.visit("/")
+  (x, y) = pixel(tab, 570.0, 100.0, 0.0)
+  tab.finger_down(css(stage), x, y)
+  expect heading(tab) == "10° left"
+  tab.cancel_touch()
+  expect heading(tab) == "straight"
+}
+
+test "a press beside the results puts them away without steering" {
+  tab = open_tab("/")
+  player.run_race(tab, 20, 0, 6)
+  point_at_track(tab, -50.0, 140.0)
+  tab.pointer_down()
+  point_at_track(tab, 570.0, 100.0)
+  tab.pointer_up()
+  expect tab.is_visible("Release!") and heading(tab) == "straight"
+}
+
+test "the chalked route follows the heading" {
+  tab = open_tab("/")
+  tab.type("Heading", "-5")
+
+  // Five degrees is 87.5 mm in 1000. The line is dashed, so this looks along a stretch of it.
+  stretch = [1000.0, 1005.0, 1010.0, 1015.0]
+  expect stretch.any(x => is_red(color(tab, x, 0.0875 * x, 0.0)))
+  expect not stretch.any(x => is_red(color(tab, x, -0.0875 * x, 0.0)))
+}
+
+// The mark is a ring on the ground, with a radius of 12 mm.
+fn is_marked(tab: BrowserTab, along: F64) -> Bool {
+  [-13.0, -12.0, -11.0].any(left => is_red(color(tab, along - 2.0, left, 0.0)))
+}
+
+test "the chalked flight ends where he'll come down" {
+  tab = open_tab("/")
+
+  // The separate model has him down at 988 mm with 20 clicks, and at 891 mm with 18.
+  expect is_marked(tab, 988.0) and not is_marked(tab, 891.0)
+  tab.type("Spring", "18")
+  expect is_marked(tab, 891.0) and not is_marked(tab, 988.0)
+}
