@@ -36,8 +36,8 @@ pub fn Report.new(film: Film) -> Report {
     }
     :wedged(obstacle) => Report {
       headline: "Too tall!",
-      finding: "He was still in the saddle when they met {name(obstacle)}.",
-      advice: "Only the bird can get through. He needs a jolt that beats his grip, or a way around.",
+      finding: "He was in the saddle when they met {name(obstacle)}.",
+      advice: advice_when_wedged(obstacle),
     }
     :never_thrown => Report {
       headline: "The spring ran out",
@@ -50,14 +50,23 @@ pub fn Report.new(film: Film) -> Report {
 fn shortfall(film: Film) -> Int { from_line(film.ending().bird.place) }
 
 fn off_center(descent: Descent) -> Text {
-  "{verdict.gap(descent)} mm {relation(verdict.side(descent))} the saddle's center"
+  offset = descent.jockey.minus(descent.saddle)
+  along = if offset.x > 0 { "ahead of" } else { "behind" }
+  across = if offset.y > 0 { "left of" } else { "right of" }
+  direction = if not verdict.is_wide(descent) {
+    along
+  } else if 3 * offset.x.abs() < offset.y.abs() {
+    across
+  } else {
+    "{along} and {across}"
+  }
+
+  "{verdict.gap(descent)} mm {direction} the saddle's center"
 }
 
-table relation(side: Side) -> Str {
-  :behind => "behind"
-  :ahead  => "ahead of"
-  :left   => "left of"
-  :right  => "right of"
+table advice_when_wedged(obstacle: Obstacle) -> Str {
+  :fence => "Only the bird fits under. He needs a jolt that beats his grip before they get there."
+  else   => "Only the bird can get through. Steer around it, or have him in the air by then."
 }
 
 table advice_for_miss(side: Side) -> Str {

@@ -13,11 +13,12 @@ test "each way for a race to end is reported with its distances" {
   expect finding(1, 17, 0, 10)
     == "He came down 30 mm ahead of the saddle's center, and can reach only 18 mm."
   expect finding(1, 18, 15, 3)
-    == "He came down 327 mm left of the saddle's center, and can reach only 18 mm."
+    == "He came down 327 mm behind and left of the saddle's center, and can reach only 18 mm."
   expect finding(1, 18, -15, 3)
-    == "He came down 327 mm right of the saddle's center, and can reach only 18 mm."
+    == "He came down 327 mm behind and right of the saddle's center, and can reach only 18 mm."
+  expect finding(7, 16, 11, 6) == "He landed 16 mm right of the saddle's center, with 215 mm to go."
   expect finding(1, 17, 0, 14) == "He flew into a haystack."
-  expect finding(1, 18, 0, 20) == "He was still in the saddle when they met a fence."
+  expect finding(1, 18, 0, 20) == "He was in the saddle when they met a fence."
   expect finding(1, 16, 4, 1)
     == "He landed 5 mm ahead of the saddle's center, but they stopped 2 mm short of the line."
   expect finding(1, 4, 0, 20)

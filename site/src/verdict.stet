@@ -22,8 +22,8 @@ pub fn outcome(film: Film) -> Outcome {
     if film.counts() { return :counts(descent) }
 
     // Whatever he hits after he has fallen past the saddle is beside the point.
-    is_wide = not descent.jockey.is_near(descent.saddle, saddle_reach)
-    if is_wide and descent.jockey.z <= saddle_height { return :missed(descent) }
+    is_out_of_reach = not descent.jockey.is_near(descent.saddle, saddle_reach)
+    if is_out_of_reach and descent.jockey.z <= saddle_height { return :missed(descent) }
   }
 
   if race.stopped_by is some(obstacle) {
@@ -63,6 +63,12 @@ pub fn side(descent: Descent) -> Side {
   }
 
   if offset.x > 0 { :ahead } else { :behind }
+}
+
+// Whether enough of a miss is sideways for a view from the side to understate it.
+pub fn is_wide(descent: Descent) -> Bool {
+  offset = descent.jockey.minus(descent.saddle)
+  3 * offset.y.abs() > offset.x.abs()
 }
 
 // How far a place is from the finish, on either side of it, in millimeters rounded up.

@@ -125,11 +125,20 @@ fn measure(pen: Pen, descent: Descent, lens: Camera) {
   ink.dashed(pen, [(pixels[0], 0.0), (pixels[0], frame.height)], ink.black, 2, 10, 8)
   ink.line(pen, [(pixels[1], 0.0), (pixels[1], frame.height)], ink.red, 2.5)
 
-  middle = (pixels[0] + pixels[1]) / 2.0
-  ink.line(pen, [(pixels[0], 84.0), (pixels[1], 84.0)], ink.red, 7)
-  ink.box(pen, (middle - 80.0, 18.0), (160.0, 48.0), 6, ink.red)
-  ink.write(pen, "{verdict.gap(descent)} mm", (middle, 43.0), 34, ink.cream)
+  // The figure goes beside whichever view shows the whole of the gap.
+  if verdict.is_wide(descent) {
+    gap_label(pen, descent, (frame.width - 112.0, 272.0))
+  } else {
+    ink.line(pen, [(pixels[0], 84.0), (pixels[1], 84.0)], ink.red, 7)
+    gap_label(pen, descent, ((pixels[0] + pixels[1]) / 2.0, 42.0))
+  }
+
   ink.placed(pen, (frame.width - 112.0, 112.0), () => from_above(pen, descent))
+}
+
+fn gap_label(pen: Pen, descent: Descent, at: Spot) {
+  ink.box(pen, (at.0 - 80.0, at.1 - 24.0), (160.0, 48.0), 6, ink.red)
+  ink.write(pen, "{verdict.gap(descent)} mm", (at.0, at.1 + 1.0), 34, ink.cream)
 }
 
 // The side view can't show a miss to the left or right, so an inset looks down on the saddle.
