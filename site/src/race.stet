@@ -68,6 +68,13 @@ pub fn Race.step(edit self, course: Course) {
   // The jockey comes off when a jolt exceeds his grip, and at no other time.
   claim if before.is_seated() { @is_seated() == (@jolt <= 10 * @grip) }
 
+  // Every bump that he rides over jolts him, by at least its size times the bird's speed.
+  claim every bump in course.bumps {
+    is_met =
+      before.bird.place.x < bump.x <= @bird.place.x and bump.right <= @bird.place.y <= bump.left
+    if before.is_seated() and is_met { @jolt >= bump.size * @bird.speed / 100 }
+  }
+
   // A jolt comes only from a bump that the bird has just run over.
   claim if @jolt != 0 {
     any bump in course.bumps {
@@ -97,6 +104,16 @@ pub fn Race.step(edit self, course: Course) {
       and flight.place.z > saddle_height
       and flight.after_tick(course).place.z <= saddle_height
       and is_within_reach(flight.place, flight.velocity, @bird.place)
+  }
+
+  // A fair landing is never refused, unless something stands in its way.
+  claim if before.jockey is :flying(flight) and flight.place.z > saddle_height {
+    next = flight.after_tick(course).place
+    is_clear = course.obstacle(flight.place, next) is none
+      and course.obstacle(flight.place, @bird.saddle()) is none
+    if is_clear and next.z <= saddle_height and next.is_near(@bird.place, saddle_reach) {
+      @is_seated()
+    }
   }
 
   claim @has_remounted == (before.has_remounted or (not before.is_seated() and @is_seated()))
