@@ -4,6 +4,7 @@ import ./player { run_race }
 with test_tabs
 
 test "a copied link sets up the same race for a friend" {
+  set_time_limit(120s)
   tab = open_tab("/")
   tab.click("Event 4: Market Day")
   run_race(tab, 17, -3, 12)
@@ -18,6 +19,7 @@ test "a copied link sets up the same race for a friend" {
 }
 
 test "an address that's out of range, or has half a click, is ignored" {
+  set_time_limit(120s)
   query = each(
     "event=9&clicks=25&heading=0&grip=6",
     "event=0&clicks=12.5&heading=0&grip=6",

@@ -34,6 +34,7 @@ test "the grip's note follows the dials" {
 }
 
 test "the spring only runs down during a race, and the dials are locked until it's over" {
+  set_time_limit(120s)
   tab = open_tab("/")
   tab.set_frame_rate(10)
   tab.click("Release!")

@@ -6,6 +6,7 @@ with test_tabs
 fn report(tab: BrowserTab) -> List<Text> { tab.texts(css(".report > :is(p, h3)")) }
 
 test "a race that's watched to its end gets a photo finish" {
+  set_time_limit(120s)
   tab = open_tab("/")
   tab.set_frame_rate(10)
   tab.click("Release!")

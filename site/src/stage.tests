@@ -82,3 +82,16 @@ test "the chalked flight ends where he'll come down" {
   tab.type("Spring", "18")
   expect is_marked(tab, 891.0) and not is_marked(tab, 988.0)
 }
+
+test "a bird that finishes alone is drawn 70 mm past the line, with an empty saddle" {
+  tab = open_tab("/")
+  tab.set_reduced_motion(true)
+  expect not is_red(color(tab, 1372.0, 0.0, 57.0))
+  player.run_race(tab, 20, 0, 6)
+  expect is_red(color(tab, 1372.0, 0.0, 57.0))
+
+  // A jockey's cap would be here.
+  expect not is_red(color(tab, 1381.0, 0.0, 94.0))
+  tab.click("Try again")
+  expect is_red(color(tab, 9.0, 0.0, 94.0))
+}
