@@ -67,3 +67,13 @@ test "the photograph shows which side of the saddle he came down on" {
   run_race(tab, 18, 15, 3)
   expect is_red(tab, 748.0, 47.0) and not is_red(tab, 748.0, 177.0)
 }
+
+// He's 29 mm behind, in a picture that's 240 mm wide and centered 22 mm ahead of the pair.
+test "the photograph's red hairline goes through the jockey" {
+  tab = open_tab("/")
+  tab.set_reduced_motion(true)
+  run_race(tab, 20, 0, 6)
+  nearby = [-4.0, -2.0, 0.0, 2.0, 4.0]
+  expect nearby.any(dx => is_red(tab, 315.0 + dx, 300.0))
+  expect not nearby.any(dx => is_red(tab, 423.0 + dx, 300.0))
+}

@@ -95,3 +95,15 @@ test "a bird that finishes alone is drawn 70 mm past the line, with an empty sad
   tab.click("Try again")
   expect is_red(color(tab, 9.0, 0.0, 94.0))
 }
+
+test "the last try leaves a ghost where he came down, but not in another event" {
+  tab = open_tab("/")
+  tab.set_reduced_motion(true)
+  player.run_race(tab, 20, 0, 6)
+  tab.click("Try again")
+
+  // The track is pale, and the bird's body is dark.
+  expect color(tab, 1017.0, 0.0, 33.0).r < 190
+  tab.click("Event 2: Hold Tight")
+  expect color(tab, 1017.0, 0.0, 33.0).r > 220
+}
