@@ -47,9 +47,8 @@ It's all in site/src. The rules use whole numbers, so a plan gives the same race
 | Views | `app`, `stage`, `controls`, `results`, `prizes` and `help` |
 | Drawing | `art/`, starting from `scene` and `photo` |
 
-The page uses Stet's look, icons, dialog and shortcuts. It leaves out these parts:
+The page uses Stet's look, icons, tabs, dialog and shortcuts. It leaves out these parts:
 
 - The dialog, for the results, since it's modal and the dials should stay usable beside them.
-- Tabs, for the events, which all share one panel and one set of dials.
 - Toasts, since the one notice, "Copied", fits on its own button.
 - extra/gestures, since aiming needs only the pointer's place, and nothing is panned or zoomed by hand.

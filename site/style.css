@@ -59,9 +59,13 @@ h1 {
   }
 }
 
-nav {
+.race-card {
   display: flex;
   gap: 6px;
+  margin: 0;
+  overflow: visible;
+  border: 0;
+  box-shadow: none;
 
   button {
     display: grid;
@@ -69,6 +73,10 @@ nav {
     justify-items: center;
     width: 40px;
     height: 44px;
+    margin: 0;
+    padding: 0;
+    gap: 3px;
+    box-shadow: none;
     border: 1px solid rgb(255 246 223 / 0.35);
     border-radius: 8px;
     color: var(--cream);
@@ -78,10 +86,12 @@ nav {
   }
 
   button:hover { background: rgb(255 246 223 / 0.15) }
-  button[aria-current="true"] { background: var(--cream); color: var(--red) }
+  button[aria-selected="true"] { background: var(--cream); color: var(--red) }
 }
 
 .toy {
+  margin: 0;
+  padding: 0;
   position: relative;
   overflow: hidden;
   border: 3px solid var(--ink);
@@ -308,8 +318,8 @@ main > footer {
   main { gap: 8px; padding: 8px 10px 16px }
   h1 { font-size: 1.35rem }
   h1 small { margin: 0; font-size: 0.6rem; letter-spacing: 0.08em }
-  nav { flex: 1 0 100%; gap: 4px }
-  nav button { flex: 1; width: auto; min-width: 0 }
+  .race-card { flex: 1 0 100%; gap: 4px }
+  .race-card button { flex: 1; width: auto; min-width: 0 }
   .billing { padding: 6px 12px }
   .billing p { font-size: 0.9rem; line-height: 1.25 }
   .controls { grid-template-columns: 1fr; gap: 6px }

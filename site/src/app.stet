@@ -1,5 +1,6 @@
 import icons { Icon }
 import widgets/shortcuts
+import widgets/tabs
 import ./card
 import ./controls { Controls }
 import ./game
@@ -28,7 +29,7 @@ view Page() {
       <p class="tally">"{game.tally} of {3 * card.count} rosettes"</p>
       <RaceCard/>
     </header>
-    <div class="toy">
+    <tabs.Panel id="events" class="toy">
       <hgroup class="billing">
         <h2>"{game.event}. {game.fixture.title}"</h2>
         <p>{game.fixture.advice}</p>
@@ -39,7 +40,7 @@ view Page() {
           if game.phase == :finished { <Results/> }
         </div>
       </div>
-    </div>
+    </tabs.Panel>
     <Controls/>
     <footer>
       <Prizes won={game.won_in(game.event)} label="Rosettes in this event"/>
@@ -54,17 +55,18 @@ view Page() {
 }
 
 view RaceCard() {
-  <nav aria-label="Events">
-    for number in card.numbers {
-      <button
-        class="plain"
-        aria-label="Event {number}: {card.fixture(number).title}"
-        aria-current={number == game.event}
-        on.click={game.enter(number)}
-      >
-        "{number}"
-        <Pips event={number}/>
-      </button>
+  <tabs.Tabs
+    id="events"
+    class="race-card"
+    aria-label="Events"
+    items={card.numbers}
+    selected={game.event}
+    on.select={game.enter(value)}
+  >
+    view label(number) {
+      <span class="sr-only">"Event {number}: {card.fixture(number).title}"</span>
+      <span class="numeral" aria-hidden="true">"{number}"</span>
+      <Pips event={number}/>
     }
-  </nav>
+  </tabs.Tabs>
 }

@@ -8,7 +8,7 @@ test "the page opens on the first event, and any other can be chosen" {
   expect tab.texts(css("h2")) == ["1. The First Bump"]
   tab.click("Event 4: Market Day")
   expect tab.texts(css("h2")) == ["4. Market Day"]
-  expect tab.texts(css("nav [aria-current=true]")) == ["4"]
+  expect tab.texts(css("[aria-selected=true] .numeral")) == ["4"]
 }
 
 test "the dials turn in whole steps, and stop at their ends" {

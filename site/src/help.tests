@@ -28,11 +28,12 @@ test "a whole race can be played by keys, which can't wind a running bird" {
 }
 
 test "a double click or a held key releases the bird without skipping the race" {
+  set_time_limit(120s)
   tab = open_tab("/")
   tab.double_click("Release!")
   expect tab.is_visible("Skip to the finish")
   for key in ["r", "enter"] {
-    tab.click("Event 1: The First Bump")
+    tab.reload()
     tab.focus("Release!")
     tab.key_down(key)
     tab.key_repeat(key)

@@ -19,7 +19,8 @@ test "rosettes add up over races, belong to their event, and outlast a reload" {
   expect cabinet(tab) == ["Reunion", "Bullseye", "Brass ring"]
   tab.click("Event 2: Hold Tight")
   expect cabinet(tab).is_empty() and tab.texts(css(".tally")) == ["3 of 24 rosettes"]
-  expect tab.count(css("nav button:first-of-type .won")) == 3 and tab.count(css("nav .won")) == 3
+  expect tab.count(css(".race-card button:first-of-type .won")) == 3
+    and tab.count(css(".race-card .won")) == 3
 }
 
 test "a race that's called off wins nothing, in either event" {
