@@ -25,6 +25,8 @@ body {
 main {
   display: grid;
   gap: 10px;
+  align-content: center;
+  min-height: 100dvh;
   width: min(100%, max(62rem, (100dvh - 280px) * 2.74));
   margin: 0 auto;
   padding: 8px 16px;
@@ -315,7 +317,7 @@ main > footer {
 }
 
 @media (max-width: 40rem) {
-  main { gap: 8px; padding: 8px 10px 16px }
+  main { align-content: start; gap: 8px; padding: 8px 10px 16px }
   h1 { font-size: 1.35rem }
   h1 small { margin: 0; font-size: 0.6rem; letter-spacing: 0.08em }
   .race-card { flex: 1 0 100%; gap: 4px }
