@@ -45,6 +45,9 @@ pub view Instructions(on.close) {
         <b>"The race counts"</b>
         " if he drops into the saddle from above, and they cross the line together."
       </li>
+      <li>
+        <b>"The brass ring"</b>" lights up when the chalked flight passes near enough to grab it."
+      </li>
     </ul>
     <shortcuts.Sheet commands={commands}/>
     <button class="primary" on.click={on.close()}>"To the races"</button>

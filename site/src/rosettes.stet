@@ -15,12 +15,14 @@ pub table Rosette | title: Str   | challenge: Str {
 
 pub Rosette is Json
 
+pub fn can_grab(place: Point, ring: Point) -> Bool {
+  rise = place.z - ring.z
+  place.squared_gap(ring) + rise * rise <= ring_reach * ring_reach
+}
+
 // The tick in which the jockey first comes within reach of the ring.
 pub fn ring_tick(film: Film, ring: Point) -> Int? {
-  film.frames.find_where(race => {
-    rise = race.jockey_place().z - ring.z
-    race.jockey_place().squared_gap(ring) + rise * rise <= ring_reach * ring_reach
-  })
+  film.frames.find_where(race => can_grab(race.jockey_place(), ring))
 }
 
 pub fn earned(film: Film, ring: Point) -> List<Rosette> {

@@ -107,3 +107,12 @@ test "the last try leaves a ghost where he came down, but not in another event" 
   tab.click("Event 2: Hold Tight")
   expect color(tab, 1017.0, 0.0, 33.0).r > 220
 }
+
+fn is_yellow(it: TestColor) -> Bool { it.r > 245 and it.b < 135 }
+
+test "the ring lights up only for a flight that will reach it" {
+  tab = open_tab("/")
+  expect not is_yellow(color(tab, 510.0, -15.0, 171.0))
+  player.set_dials(tab, 17, -4, 9)
+  expect is_yellow(color(tab, 510.0, -15.0, 171.0))
+}

@@ -24,7 +24,14 @@ pub fn draw_plan(pen: Pen, frame: Frame, event: card.Number, film: Film, forecas
   course = card.fixture(event).course
   draw_setting(pen, frame, camera.overview(frame), event)
   chalk.draw_route(pen, forecast)
-  draw_ring(pen, card.fixture(event).ring)
+
+  // A flight can seem to go through the ring and really pass behind it, so a true one lights it up.
+  ring = card.fixture(event).ring
+  if forecast.flight.any(place => rosettes.can_grab(place, ring)) {
+    ink.disc(pen, ink.spot_of(ring), 27, "#fff27a", edge: 1.0)
+  }
+
+  draw_ring(pen, ring)
   draw_cast(pen, course, Pose(course, film, 0.0))
   chalk.draw_flight(pen, forecast)
 }
