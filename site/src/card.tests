@@ -1,3 +1,4 @@
+import ./every_race { first_to_break }
 import ./film { Film }
 
 test "the stable lad's tip counts in every event" {
@@ -11,15 +12,18 @@ test "the tips finish when they should" {
     == [379, 397, 413, 364, 380, 500, 418, 315]
 }
 
-test "every race is over within ten seconds, with the jockey out of the air" (
-  number: Number,
-  plan: Plan,
-) {
-  film = Film(fixture(number).course, plan)
-  expect film.last_tick() < 1000 and not film.ending().is_flying()
+test "every race is over within ten seconds, with the jockey out of the air" {
+  set_time_limit(120s)
+  expect first_to_break(it => {
+    film = it.film()
+    film.last_tick() < 1000 and not film.ending().is_flying()
+  }) == none
 }
 
-test "nobody can finish without flying" (number: Number, plan: Plan) {
-  film = Film(fixture(number).course, plan)
-  expect film.finish_tick() is none or film.frames.any(race => race.is_flying())
+test "nobody can finish without flying" {
+  set_time_limit(120s)
+  expect first_to_break(it => {
+    film = it.film()
+    film.finish_tick() is none or film.frames.any(race => race.is_flying())
+  }) == none
 }

@@ -18,7 +18,13 @@ pub type Jockey = seated | flying(Flight) | down(Point)
 pub type Finish = ahead | counted | void
 
 // The moment when a flight came down to the saddle's height, or was cut short.
-pub data Descent { tick: Int, jockey: Point, saddle: Point }
+pub data Descent {
+  tick: Int,
+  jockey: Point,
+  saddle: Point,
+  // What kept him from a saddle that was within his reach.
+  blocked_by: Obstacle? = none,
+}
 
 pub type Race {
   pub readonly grip: Grip,
@@ -199,10 +205,11 @@ fn Race.fly(edit self, flight: Flight, course: Course) {
 
   @jockey = if next.place.z > 0 { :flying(next) } else { :down(Point { ..next.place, z: 0 }) }
   if was_above_saddle and next.place.z <= saddle_height {
-    @last_descent = Descent { tick: @tick, jockey: next.place, saddle }
-
-    // A saddle that's within reach is no use to him if it's on the other side of a fence.
-    if next.place.is_near(saddle, saddle_reach) and course.obstacle(flight.place, saddle) is none {
+    // A saddle that's within reach is no use to him if it's behind a fence, or buried in hay.
+    is_in_reach = next.place.is_near(saddle, saddle_reach)
+    blocked_by = if is_in_reach { course.obstacle(flight.place, saddle) } else { none }
+    @last_descent = Descent { tick: @tick, jockey: next.place, saddle, blocked_by }
+    if is_in_reach and blocked_by is none {
       @jockey = :seated
       @has_remounted = true
     }

@@ -29,6 +29,11 @@ pub fn Report.new(film: Film) -> Report {
       finding: "He came down {off_center(descent)}, and can reach only {saddle_reach / mm} mm.",
       advice: advice_for_miss(verdict.side(descent)),
     }
+    :blocked(descent, obstacle) => Report {
+      headline: "They finish separately",
+      finding: "He came down {off_center(descent)}, but {name(obstacle)} was in the way.",
+      advice: "Have them meet in the open, a little sooner or later.",
+    }
     :struck(obstacle) => Report {
       headline: "They finish separately",
       finding: "He flew into {name(obstacle)}.",

@@ -1,4 +1,5 @@
 import ./card
+import ./every_race { first_to_break }
 import ./plan { Plan }
 
 fn finding(event: card.Number, clicks: Int, heading: Int, grip: Int) -> Text {
@@ -27,11 +28,23 @@ test "each way for a race to end is reported with its distances" {
     == "He landed 7 mm behind the saddle's center, but 29 mm past the line."
 }
 
-test "the report never disagrees with the race" (event: card.Number, plan: Plan) {
-  film = Film(card.fixture(event).course, plan)
+test "a saddle that's within reach but buried in hay isn't reported as out of reach" {
+  expect finding(1, 10, -4, 1)
+    == "He came down 16 mm ahead of the saddle's center, but a haystack was in the way."
+}
+
+fn agrees_with_race(film: Film) -> Bool {
   outcome = verdict.outcome(film)
-  expect (outcome is :counts(_)) == film.counts()
-  if outcome.descent() is some(descent) {
-    expect (verdict.gap(descent) <= 18) == film.ending().is_seated()
+  if (outcome is :counts(_)) != film.counts() { return false }
+  descent = outcome.descent() else return true
+  if outcome is :blocked(_, _) {
+    return verdict.gap(descent) <= 18 and not film.ending().is_seated()
   }
+
+  (verdict.gap(descent) <= 18) == film.ending().is_seated()
+}
+
+test "the report never disagrees with the race" {
+  set_time_limit(120s)
+  expect first_to_break(it => agrees_with_race(it.film())) == none
 }

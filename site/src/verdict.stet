@@ -10,6 +10,7 @@ pub type Outcome =
   | too_late(Descent)
   | ran_down(Descent)
   | missed(Descent)
+  | blocked(Descent, Obstacle)
   | struck(Obstacle)
   | wedged(Obstacle)
   | never_thrown
@@ -31,6 +32,7 @@ pub fn outcome(film: Film) -> Outcome {
   }
 
   descent = race.last_descent else return :never_thrown
+  if descent.blocked_by is some(obstacle) { return :blocked(descent, obstacle) }
   if not race.is_seated() { return :missed(descent) }
   if race.finish == :void { :too_late(descent) } else { :ran_down(descent) }
 }
@@ -39,6 +41,7 @@ pub fn outcome(film: Film) -> Outcome {
 pub fn Outcome.descent(self) -> Descent? {
   match self {
     :counts(descent) | :too_late(descent) | :ran_down(descent) | :missed(descent) => descent
+    :blocked(descent, _) => descent
     :struck(_) | :wedged(_) | :never_thrown => none
   }
 }
