@@ -1,15 +1,22 @@
-import ./every_race { first_to_break }
+import ./every_race { entries, first_to_break }
 import ./film { Film }
 
 test "the stable lad's tip counts in every event" {
   for event in fixtures { expect Film(event.course, event.tip).counts() }
 }
 
-// These times come from a separate model of the rules, which was written in C to lay out the
-// courses.
+// These times come from the model in model.tests.
 test "the tips finish when they should" {
   expect fixtures.map(event => Film(event.course, event.tip).finish_tick() else 0)
     == [379, 397, 413, 364, 380, 500, 418, 315]
+}
+
+// Moving anything on a course makes its event easier or harder, which should be on purpose.
+test "each event has as many winning plans as it was laid out to have" {
+  set_time_limit(120s)
+  winners = entries().filter(it => it.film().counts())
+  expect numbers.map(number => winners.count(it => it.event == number))
+    == [395, 110, 55, 34, 60, 25, 13, 23]
 }
 
 test "every race is over within ten seconds, with the jockey out of the air" {

@@ -1,12 +1,13 @@
 import ./card
 import ./every_race { first_to_break }
+import ./model
 import ./plan { Plan }
 
 fn finding(event: card.Number, clicks: Int, heading: Int, grip: Int) -> Text {
   Report(Film(card.fixture(event).course, Plan { clicks, heading, grip })).finding
 }
 
-// The distances come from the separate model that the courses were laid out with.
+// The distances come from the model in model.tests.
 test "each way for a race to end is reported with its distances" {
   expect finding(1, 18, 0, 6) == "He landed 8 mm ahead of the saddle's center, with 417 mm to go."
   expect finding(1, 20, 0, 6)
@@ -47,4 +48,32 @@ fn agrees_with_race(film: Film) -> Bool {
 test "the report never disagrees with the race" {
   set_time_limit(120s)
   expect first_to_break(it => agrees_with_race(it.film())) == none
+}
+
+fn numbers_in(text: Str) -> List<Int> {
+  text.replace(".", "").words().list().filter_map(word => word.to_int())
+}
+
+// A time's digits are its ticks.
+fn headline_and_numbers(it: model.Figures) -> (Text, List<Int>) {
+  gap = it.gap else 0
+  match (it.fate, it.finish_tick) {
+    (:caught, some(tick)) if it.counts => ("Together again!", [gap, it.to_go, tick])
+    (:caught, some(_)) => ("Reunited, too late", [gap, it.to_go])
+    (:caught, none) => ("The spring ran out", [gap, it.shortfall])
+    (:never_thrown, _) => ("The spring ran out", [it.shortfall])
+    (:missed, _) => ("They finish separately", [gap, 18])
+    (:blocked, _) => ("They finish separately", [gap])
+    (:struck, _) => ("They finish separately", [])
+    (:wedged, _) => ("Too tall!", [])
+  }
+}
+
+test "every report has the model's ending, distances and time" {
+  set_time_limit(120s)
+  expect first_to_break(it => {
+    words = Report(it.film())
+    (words.headline, numbers_in("{words.finding} {words.advice}"))
+      == headline_and_numbers(model.figures(it))
+  }) == none
 }

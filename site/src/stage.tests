@@ -77,7 +77,7 @@ fn is_marked(tab: BrowserTab, along: F64) -> Bool {
 test "the chalked flight ends where he'll come down" {
   tab = open_tab("/")
 
-  // The separate model has him down at 988 mm with 20 clicks, and at 891 mm with 18.
+  // The model in model.tests has him down at 988 mm with 20 clicks, and at 891 mm with 18.
   expect is_marked(tab, 988.0) and not is_marked(tab, 891.0)
   tab.type("Spring", "18")
   expect is_marked(tab, 891.0) and not is_marked(tab, 988.0)
