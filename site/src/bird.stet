@@ -34,6 +34,7 @@ pub type Bird {
 
 pub fn Bird.new(plan: Plan) -> Bird {
   claim result.spring == plan.clicks * ticks_per_click
+  claim result.place == Point {} and result.speed == 0
 
   Bird {
     place: Point {},

@@ -54,6 +54,17 @@ pub fn Course.bump_size(self, from: Point, to: Point) -> Int {
 
 // What stops the jockey, in the saddle or out of it, from making a move.
 pub fn Course.obstacle(self, from: Point, to: Point) -> Obstacle? {
+  // Nothing is found that isn't on the course, and a fence only if the move would go through it.
+  claim (result == some(:fence))
+    == any fence in @fences { from.x < fence.x <= to.x and to.z <= fence.height }
+  claim if result == some(:haystack) {
+    any stack in @haystacks { stack.holds(to) }
+  }
+
+  claim if result == some(:awning) {
+    any awning in @awnings { awning.tangles(to) }
+  }
+
   if @fences.any(fence => crosses(from, to, fence.x) and to.z <= fence.height) { return :fence }
   if @haystacks.any(stack => stack.holds(to)) { return :haystack }
   if @awnings.any(awning => awning.tangles(to)) { return :awning }

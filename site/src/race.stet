@@ -42,6 +42,8 @@ pub type Race {
 pub fn Race.new(plan: Plan) -> Race {
   claim result.bird.spring == plan.clicks * ticks_per_click and result.grip == plan.grip
   claim result.is_seated() and not result.has_remounted and result.finish == :ahead
+  claim result.bird == Bird(plan) and result.tick == 0
+  claim result.last_descent is none and result.stopped_by is none
 
   Race { grip: plan.grip, bird: Bird(plan) }
 }
@@ -66,7 +68,24 @@ pub fn Race.is_over(self) -> Bool {
 
 pub fn Race.step(edit self, course: Course) {
   spec before = old self
-  claim @grip == before.grip
+  claim @grip == before.grip and @tick == before.tick + 1
+
+  // The bird feels the jockey's weight just when he's in the saddle, and only he can hold it back.
+  spec footing = course.footing(before.bird.place)
+  spec laden = before.bird.after_stride(footing, true)
+  claim @bird
+    == if not before.is_seated() {
+      before.bird.after_stride(footing, false)
+    } else if course.obstacle(before.bird.saddle(), laden.saddle()) is none {
+      laden
+    } else {
+      before.bird.halted()
+    }
+
+  // So while the spring drives it, it's faster without him, whether he's flying or has fallen.
+  claim if before.bird.after_stride(footing, true) returns ridden {
+    if not before.is_seated() and before.bird.spring > 0 { @bird.speed > ridden.speed }
+  }
 
   // The spring never regains anything.
   claim @bird.spring <= before.bird.spring
@@ -81,10 +100,12 @@ pub fn Race.step(edit self, course: Course) {
     if before.is_seated() and is_met { @jolt >= bump.size * @bird.speed / 100 }
   }
 
-  // A jolt comes only from a bump that the bird has just run over.
+  // A jolt comes only from a bump that the bird has just run over, and is no more than that.
   claim if @jolt != 0 {
     any bump in course.bumps {
-      before.bird.place.x < bump.x <= @bird.place.x and bump.right <= @bird.place.y <= bump.left
+      before.bird.place.x < bump.x <= @bird.place.x
+        and bump.right <= @bird.place.y <= bump.left
+        and @jolt == bump.size * @bird.speed / 100
     }
   }
 
@@ -104,6 +125,36 @@ pub fn Race.step(edit self, course: Course) {
       and later.velocity.y.abs() == earlier.velocity.y.abs()
   }
 
+  // His flight ends only at the saddle, on the ground or against something, and then he stays put.
+  claim if before.jockey is :flying(flight) {
+    next = flight.after_tick(course)
+    @stopped_by == course.obstacle(flight.place, next.place) and match @jockey {
+      :flying(later) => later == next and next.place.z > 0 and @stopped_by is none
+      :seated => @stopped_by is none
+      :down(place) if @stopped_by is none => next.place.z <= 0
+        and place == Point { ..next.place, z: 0 }
+      :down(place) => place == flight.place
+    }
+  }
+
+  claim if before.jockey is :down(_) {
+    @jockey == before.jockey and @stopped_by == before.stopped_by
+  }
+
+  // A descent is recorded just when he falls to the saddle's height or is stopped above it. It has
+  // that tick, and the places where he and the saddle were.
+  claim if before.jockey is :flying(flight)
+      and flight.place.z > saddle_height
+      and (@stopped_by is not none or flight.after_tick(course).place.z <= saddle_height) {
+    @last_descent is some(descent)
+      and descent.tick == @tick
+      and descent.saddle == @bird.saddle()
+      and descent.jockey
+        == if @stopped_by is none { flight.after_tick(course).place } else { flight.place }
+  } else {
+    @last_descent == before.last_descent
+  }
+
   // He remounts only by falling onto the saddle from above it.
   claim if not before.is_seated() and @is_seated() {
     before.jockey is :flying(flight)
@@ -117,7 +168,9 @@ pub fn Race.step(edit self, course: Course) {
     next = flight.after_tick(course).place
     is_clear = course.obstacle(flight.place, next) is none
       and course.obstacle(flight.place, @bird.saddle()) is none
-    if is_clear and next.z <= saddle_height and next.is_near(@bird.place, saddle_reach) {
+    if is_clear
+        and next.z <= saddle_height
+        and is_within_reach(flight.place, flight.velocity, @bird.place) {
       @is_seated()
     }
   }
@@ -158,11 +211,12 @@ pub fn Race.step(edit self, course: Course) {
   }
 }
 
-// Whether one more tick of flight brings the jockey over the saddle.
+// Whether one more tick of flight brings the jockey within 18 mm of the saddle's center. The number
+// is written out, so that `saddle_reach` is checked against it.
 spec fn is_within_reach(place: Point, velocity: Point, saddle: Point) -> Bool {
   along = place.x + velocity.x - saddle.x
   across = place.y + velocity.y - saddle.y
-  along * along + across * across <= saddle_reach * saddle_reach
+  along * along + across * across <= 18_000 * 18_000
 }
 
 fn Race.ride(edit self, course: Course) {
