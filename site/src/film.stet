@@ -11,6 +11,13 @@ pub type Film { pub readonly frames: List<Race> }
 pub fn Film.new(course: Course, plan: Plan) -> Film {
   spec frames = result.frames
 
+  // It's the race that was planned, on this course, with no tick left out, until the race is over.
+  claim frames[0] == Race(plan)
+  claim every race in frames { race.grip == plan.grip }
+  claim every i, race in frames { race.tick == i }
+  claim follows_the_rules(frames, course)
+  claim frames[frames.size - 1].is_over()
+
   // The spring starts with whole clicks, and at no time has more than it had earlier.
   claim frames[0].bird.spring == plan.clicks * ticks_per_click
   claim never_rewinds(frames)
@@ -22,16 +29,24 @@ pub fn Film.new(course: Course, plan: Plan) -> Film {
   var shot: List<Race> = [race]
   while not race.is_over() {
     invariant shot.size > 0 and identical(shot[shot.size - 1], race)
+    invariant shot[0] == Race(plan) and follows_the_rules(shot, course)
+    invariant every i, frame in shot { frame.grip == plan.grip and frame.tick == i }
     invariant shot[0].bird.spring == plan.clicks * ticks_per_click and never_rewinds(shot)
     invariant if race.finish == :counted or (race.has_remounted and race.finish == :ahead) {
       shows_a_remount(shot)
     }
 
-    race.step(course)
+    race = race.after_step(course)
     shot.push(race)
   }
 
   Film { frames: shot }
+}
+
+spec fn follows_the_rules(frames: [Race], course: Course) -> Bool {
+  every i in 1..frames.size {
+    not frames[i - 1].is_over() and frames[i] == frames[i - 1].after_step(course)
+  }
 }
 
 spec fn never_rewinds(frames: [Race]) -> Bool {

@@ -38,6 +38,9 @@ pub type Race {
   pub readonly stopped_by: Obstacle? = none,
   pub readonly finish: Finish = :ahead,
 }
+  // A race that counts always has a landing to show for it.
+  claim if @finish == :counted { @has_remounted }
+  claim if @has_remounted { @last_descent is not none }
 
 pub fn Race.new(plan: Plan) -> Race {
   claim result.bird.spring == plan.clicks * ticks_per_click and result.grip == plan.grip
@@ -209,6 +212,12 @@ pub fn Race.step(edit self, course: Course) {
   if @finish == :ahead and crosses(start, @bird.place, finish_line) {
     @finish = if was_back_in_saddle and @is_seated() { :counted } else { :void }
   }
+}
+
+pub fn Race.after_step(self, course: Course) -> Race {
+  var next = self
+  next.step(course)
+  next
 }
 
 // Whether one more tick of flight brings the jockey within 18 mm of the saddle's center. The number

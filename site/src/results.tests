@@ -1,4 +1,5 @@
 import test_tabs { BrowserTab, becomes_true, css, open_tab }
+import ./card
 import ./player { run_race }
 
 with test_tabs
@@ -45,6 +46,36 @@ test "the last event leads nowhere" {
   tab.click("Event 8: The Grand Ostrich National")
   run_race(tab, 22, -12, 16)
   expect tab.is_visible("The race counts") and not tab.is_visible("Next event")
+}
+
+// Each end of each dial is in a race that would end differently one notch short of it.
+// The figures are the model's.
+test "the race that's played is the one on the dials, right to their ends" {
+  set_time_limit(120s)
+  tab = open_tab("/")
+  tab.set_reduced_motion(true)
+  races = [
+    (24, 15, 20, "He was in the saddle when they met a fence."),
+    (24, 15, 19, "He came down 288 mm behind and left of"),
+    (23, -15, 1, "He came down 533 mm behind and right of"),
+    (1, 0, 1, "They stopped 1230 mm short"),
+  ]
+  for (clicks, heading, grip, finding) in races {
+    run_race(tab, clicks, heading, grip)
+    expect report(tab)[2].starts_with(finding)
+  }
+}
+
+test "each event is run on its own course" {
+  set_time_limit(120s)
+  tab = open_tab("/")
+  tab.set_reduced_motion(true)
+  for i, time in ["3.79", "3.97", "4.13", "3.64", "3.80", "5.00", "4.18", "3.15"] {
+    if i > 0 { tab.click("Next event") }
+    tip = card.fixtures[i].tip
+    run_race(tab, tip.clicks, tip.heading, tip.grip)
+    expect report(tab)[3] == "They crossed the line in {time} s."
+  }
 }
 
 // Reads a pixel of the photograph, which is 900 wide.
