@@ -16,8 +16,15 @@ pub table Rosette | title: Str   | challenge: Str {
 pub Rosette is Json
 
 pub fn can_grab(place: Point, ring: Point) -> Bool {
+  claim result == is_within_20_mm(place, ring)
+
   rise = place.z - ring.z
   place.squared_gap(ring) + rise * rise <= ring_reach * ring_reach
+}
+
+spec fn is_within_20_mm(place: Point, ring: Point) -> Bool {
+  (along, across, up) = (place.x - ring.x, place.y - ring.y, place.z - ring.z)
+  along * along + across * across + up * up <= 20_000 * 20_000
 }
 
 // The tick in which the jockey first comes within reach of the ring.
@@ -28,6 +35,16 @@ pub fn ring_tick(film: Film, ring: Point) -> Int? {
 pub fn earned(film: Film, ring: Point) -> List<Rosette> {
   // A race that doesn't count wins nothing, however stylish it was.
   claim if not film.counts() { result.is_empty() }
+
+  // One that counts wins all that it deserves, and no more. The distances are written out, so that
+  // the constants above are checked against them.
+  claim if film.counts() {
+    result.has(:reunion)
+      and film.ending().last_descent is some(landing)
+      and result.has(:bullseye) == landing.jockey.is_near(landing.saddle, 3000)
+      and result.has(:ring)
+        == any race in film.frames { is_within_20_mm(race.jockey_place(), ring) }
+  }
 
   :counts(descent) = verdict.outcome(film) else return []
   var prizes: List<Rosette> = [:reunion]

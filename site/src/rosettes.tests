@@ -1,4 +1,6 @@
 import ./card
+import ./every_race { Entry, first_to_break }
+import ./model
 import ./plan { Plan }
 
 fn prizes(event: card.Number, clicks: Int, heading: Int, grip: Int) -> List<Rosette> {
@@ -29,4 +31,38 @@ test "a ring that's grabbed in a race that doesn't count wins nothing" {
   fixture = card.fixture(1)
   film = Film(fixture.course, Plan { clicks: 17, heading: 0, grip: 9 })
   expect ring_tick(film, fixture.ring) is not none and earned(film, fixture.ring).is_empty()
+}
+
+test "the ring can be grabbed from 20 mm in any direction, and no further" {
+  ring = Point { x: 500 * mm, y: -15 * mm, z: 190 * mm }
+  edge = each(
+    Point { x: 20_000 },
+    Point { y: -20_000 },
+    Point { z: 20_000 },
+    Point { x: -12_000, z: -16_000 },
+  )
+  beyond = Point { x: edge.x * 1001 / 1000, y: edge.y * 1001 / 1000, z: edge.z * 1001 / 1000 }
+  expect can_grab(ring.plus(edge), ring) and not can_grab(ring.plus(beyond), ring)
+}
+
+test "every race wins the rosettes that the model's does" {
+  set_time_limit(120s)
+  expect first_to_break(it => {
+    ring = card.fixture(it.event).ring
+    earned(it.film(), ring) == deserved(it, ring)
+  }) == none
+}
+
+fn deserved(race: Entry, ring: Point) -> List<Rosette> {
+  figures = model.figures(race)
+  if not figures.counts { return [] }
+  path = model.run(race.course(), race.plan).stills.map(still => still.jockey)
+  Rosette.all.filter(rosette => match rosette {
+    :reunion => true
+    :bullseye => figures.gap is some(0..=3)
+    :ring => path.any(
+      at => (at.x - ring.x).pow(2) + (at.y - ring.y).pow(2) + (at.z - ring.z).pow(2)
+        <= 20_000.pow(2)
+    )
+  })
 }

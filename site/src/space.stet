@@ -21,6 +21,10 @@ pub fn Point.squared_gap(self, other: Point) -> Int {
 
 // Whether two places are within `reach` of each other, as seen from above.
 pub fn Point.is_near(self, other: Point, reach: Int) -> Bool {
+  spec along = @x - other.x
+  spec across = @y - other.y
+  claim result == (along * along + across * across <= reach * reach)
+
   @squared_gap(other) <= reach * reach
 }
 

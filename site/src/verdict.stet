@@ -16,7 +16,8 @@ pub type Outcome =
   | never_thrown
 
 pub fn outcome(film: Film) -> Outcome {
-  claim if result is :counts(_) { film.counts() }
+  claim (result is :counts(_)) == film.counts()
+  claim if result.descent() is some(descent) { film.ending().last_descent == some(descent) }
 
   race = film.ending()
   if race.last_descent is some(descent) {
