@@ -1,5 +1,5 @@
 import ./card
-import ./every_race { first_to_break }
+import ./every_race { Entry, entries, entry, first_to_break }
 import ./model
 import ./plan { Plan }
 
@@ -76,4 +76,68 @@ test "every report has the model's ending, distances and time" {
     (words.headline, numbers_in("{words.finding} {words.advice}"))
       == headline_and_numbers(model.figures(it))
   }) == none
+}
+
+fn advice(event: card.Number, clicks: Int, heading: Int, grip: Int) -> Text {
+  Report(entry(event, clicks, heading, grip).film()).advice
+}
+
+test advice {
+  1, 20, 0, 6   => "The bird got away. Try fewer clicks, or more hay or water in its path."
+  1, 17, 0, 10  => "The bird fell behind. Try more clicks, or less hay or water in its path."
+  1, 18, 15, 3  => "Their paths parted at the rail. Try another heading."
+  1, 18, -15, 3 => "Their paths parted at the rail. Try another heading."
+  7, 11, 9, 1   => "Their paths parted at the blue awning. Try another heading."
+  1, 10, -4, 1  => "Have them meet in the open, a little sooner or later."
+  1, 17, 0, 14  => "A looser grip or a faster bird throws him higher and further."
+  1, 18, 0, 20  => "Only the bird fits under. He needs a jolt that beats his grip before they get there."
+  8, 12, -14, 1 => "Only the bird can get through. Steer around it, or have him in the air by then."
+  1, 16, 4, 1   => "Try another click."
+  1, 4, 0, 20   => "Wind it a good deal more."
+  6, 17, -15, 8 => "A tighter grip makes for a shorter flight."
+}
+
+fn is_on_the_right_side(race: Entry) -> Bool {
+  (words, record) = (Report(race.film()), model.run(race.course(), race.plan))
+  (ahead, left) = (record.jockey.x - record.bird.x, record.jockey.y - record.bird.y)
+  [
+    ("ahead of", ahead > 0),
+    ("fell behind", ahead > 0),
+    ("more clicks", ahead > 0),
+    ("mm behind", ahead <= 0),
+    ("got away", ahead < 0),
+    ("fewer clicks", ahead < 0),
+    ("left of", left > 0),
+    ("right of", left < 0),
+    ("paths parted", left.abs() > ahead.abs()),
+  ].all(((phrase, is_true)) => is_true or not "{words.finding} {words.advice}".contains(phrase))
+}
+
+test "no report has him on the wrong side of the saddle" {
+  set_time_limit(120s)
+  expect first_to_break(is_on_the_right_side) == none
+}
+
+// How far ahead of the saddle he came down, if he did.
+fn lead(film: Film) -> Int? {
+  descent = try verdict.outcome(film).descent()
+  descent.jockey.x - descent.saddle.x
+}
+
+// A click changes his flight as well as the bird's pace, so the advice is a rule of thumb.
+test "in every event, winding as advised moves him toward the saddle more often than away" {
+  set_time_limit(120s)
+  var scores = Map<(Int, Bool), Int>()
+  for race in entries() {
+    film = race.film()
+    words = Report(film).advice
+    if not words.contains(" clicks") { continue }
+    clicks = race.plan.clicks + if words.contains("more clicks") { 1 } else { -1 }
+    before = lead(film) else panic("only a miss gets this advice")
+    after = lead(Film(race.course(), race.plan.turned(:clicks, clicks))) else continue
+    has_helped = if before > 0 { after < before } else { after > before }
+    scores.get_or_insert((race.event, before > 0), 0) += if has_helped { 1 } else { -1 }
+  }
+
+  expect scores.size == 2 * card.count and scores.all((_, score) => score > 0)
 }
