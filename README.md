@@ -32,7 +32,7 @@ The rest is only tested: how strong a jolt is and how high it throws him, what h
 - "The speed he had" is his speed over the ground. The jolt adds an upward toss, which a tighter grip lessens. A blue awning changes his direction, but not that speed.
 - A bump that he can hold doesn't throw him, so the first bump needn't be the one.
 - A fence or a haystack that he meets in the saddle stops them both, and doesn't unseat him.
-- He may be thrown more than once. The photo finish is of the last time that he came down.
+- He may be thrown more than once. The photo finish is of the last time that he came down to the saddle's height, with the distance. But if a fence, a haystack or an awning stops him, in the air or in the saddle, it's of that, with no distance, even after a good landing. What he hits after he has missed the saddle doesn't count. If he's neither thrown nor stopped, it's of where the bird ran down.
 
 ## The code
 

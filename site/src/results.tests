@@ -85,6 +85,32 @@ fn is_red(tab: BrowserTab, x: F64, y: F64) -> Bool {
   color.r > 180 and color.g < 100
 }
 
+// Whether a row of the photograph has any of the cream in which its plates are lettered.
+fn has_lettering(tab: BrowserTab, from: Int, to: Int, y: F64) -> Bool {
+  scale = tab.bounding_box(css("#photo")).width / 900.0
+  for x in from..to by 2 {
+    if tab.color_at(css("#photo"), F64(x) * scale, y * scale).b > 205 { return true }
+  }
+
+  false
+}
+
+// What the plates say is proved in art/photo.stet. This sees that it can be seen.
+test "the photograph has a clock, and a figure unless it's of an obstacle" {
+  set_time_limit(120s)
+  tab = open_tab("/?event=3")
+  tab.set_reduced_motion(true)
+  run_race(tab, 17, 6, 5)
+  expect has_lettering(tab, 40, 136, 43.0)
+  expect is_red(tab, 369.0, 23.0) and has_lettering(tab, 330, 410, 45.0)
+
+  // He lands in the saddle, and they then meet a fence.
+  run_race(tab, 16, -8, 13)
+  expect report(tab)[2] == "He was in the saddle when they met a fence."
+  expect has_lettering(tab, 40, 136, 43.0)
+  expect not is_red(tab, 369.0, 23.0)
+}
+
 // The inset's center is at (788, 112), and a miss of more than 25 mm is drawn 76 pixels from it.
 test "the photograph shows which side of the saddle he came down on" {
   tab = open_tab("/")

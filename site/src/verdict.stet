@@ -77,7 +77,9 @@ pub fn is_wide(descent: Descent) -> Bool {
 
 // Whether the bird had glanced off a rail by then.
 pub fn has_glanced(film: Film, descent: Descent) -> Bool {
-  film.frames.any(race => race.tick <= descent.tick and race.bird.direction != film.frames[0].bird.direction)
+  film.frames.any(
+    race => race.tick <= descent.tick and race.bird.direction != film.frames[0].bird.direction
+  )
 }
 
 // How far a place is from the finish, on either side of it, in millimeters rounded up.

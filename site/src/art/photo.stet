@@ -3,6 +3,7 @@ import browser
 import ../course { Course, awning_depth, finish_line }
 import ../film { Film }
 import ../race { Descent, saddle_reach }
+import ../shot { Shot }
 import ../space { Point }
 import ../verdict
 import ./camera { Camera, Frame }
@@ -15,12 +16,23 @@ pub const frame = Frame { width: 900.0, height: 600.0 }
 
 const paper = "#e9d8b4"
 
-// Without a landing to measure, it shows what stopped the jockey, or where the bird ran down.
 pub fn draw(pen: Pen, course: Course, film: Film) {
-  descent = verdict.outcome(film).descent()
-  tick = descent?.tick
-    else film.frames.find_where(race => race.stopped_by is not none)
-    else film.last_tick()
+  spec taken = Shot(film)
+
+  // The shot's time is written on it, and its figure if it has one. No other number is.
+  claim any ink.write(_, text, _, _, _) returned _ { text == taken.clock() }
+  claim if taken.descent is some(measured) {
+    any ink.write(_, text, _, _, _) returned _ { text == shot.figure(measured) }
+  }
+
+  claim before ink.write(_, text, _, _, _) {
+    text == taken.clock()
+      or (taken.descent is some(measured)
+        and (text == shot.figure(measured) or text == "from above"))
+  }
+
+  picture = Shot(film)
+  (tick, descent) = (picture.tick, picture.descent)
   pose = Pose(course, film, F64(tick))
   jockey = descent?.jockey else pose.jockey_place
   lens = lens_for(jockey, descent?.saddle else jockey)
@@ -35,7 +47,7 @@ pub fn draw(pen: Pen, course: Course, film: Film) {
 
   if descent is some(measured) { measure(pen, measured, lens) }
   ink.box(pen, (18.0, 18.0), (140.0, 48.0), 6, ink.black)
-  ink.write(pen, verdict.seconds(tick), (88.0, 43.0), 32, ink.cream)
+  ink.write(pen, picture.clock(), (88.0, 43.0), 32, ink.cream)
 }
 
 fn side_on(place: Point) -> Spot { (millimeters(place.x), -millimeters(place.z)) }
@@ -138,7 +150,7 @@ fn measure(pen: Pen, descent: Descent, lens: Camera) {
 
 fn gap_label(pen: Pen, descent: Descent, at: Spot) {
   ink.box(pen, (at.0 - 80.0, at.1 - 24.0), (160.0, 48.0), 6, ink.red)
-  ink.write(pen, "{verdict.gap(descent)} mm", (at.0, at.1 + 1.0), 34, ink.cream)
+  ink.write(pen, shot.figure(descent), (at.0, at.1 + 1.0), 34, ink.cream)
 }
 
 // The side view can't show a miss to the left or right, so an inset looks down on the saddle.
