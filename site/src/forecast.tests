@@ -1,4 +1,6 @@
 import ./card
+import ./every_race { Entry, first_to_break }
+import ./model
 
 fn forecast(event: card.Number, clicks: Int, heading: Int, grip: Int) -> Forecast {
   Forecast(card.fixture(event).course, Plan { clicks, heading, grip })
@@ -20,4 +22,29 @@ test "a collision is marked, whether he's flying or riding" {
   expect forecast(2, 18, 0, 10).collision is none
   expect forecast(2, 18, 0, 16).collision is some(place) and 585_000 < place.x < 590_000
   expect forecast(2, 18, 0, 14).collision is some(place) and place.z > 100_000
+}
+
+fn matches_model(race: Entry) -> Bool {
+  chalk = Forecast(race.course(), race.plan)
+  stills = model.run(race.course(), race.plan).stills
+
+  // The chalk ends when he's back down at the saddle's height, or has been stopped.
+  thrown = stills.find_where(still => still.seat == :flying) else stills.size - 1
+  aloft = stills[thrown + 1..].find_where(
+    still => still.seat != :flying or still.jockey.z <= 60_000
+  ) else 0
+  chalked = stills[..thrown + 1 + aloft]
+  flight = chalked.filter(still => still.seat == :flying).map(still => still.jockey)
+  jolts = chalked.filter(still => still.jolt > 0).map(still => Jolt {
+    place: still.bird,
+    strength: still.jolt,
+    throws_him: still.jolt > 10 * race.plan.grip,
+  })
+
+  chalk.flight == flight and chalk.jolts == jolts
+}
+
+test "every forecast has the model's jolts and first flight" {
+  set_time_limit(120s)
+  expect first_to_break(matches_model) == none
 }
