@@ -48,3 +48,8 @@ test "every forecast has the model's jolts and first flight" {
   set_time_limit(120s)
   expect first_to_break(matches_model) == none
 }
+
+test "the route is chalked as far as the finish, however little the spring is wound" {
+  end = forecast(1, 1, each(-15, 0, 15), 6).route.last() else panic("there's no route")
+  expect 1_295_000 < end.x <= 1_300_000
+}

@@ -9,6 +9,8 @@ test "rosettes add up over races, belong to their event, and outlast a reload" {
   tab = open_tab("/")
   run_race(tab, 20, 0, 6)
   expect cabinet(tab).is_empty()
+  expect tab.texts(css("footer .prizes small"))
+    == ["Finish together", "Land within 3 mm", "Grab it on the way"]
   run_race(tab, 17, -4, 9)
   expect cabinet(tab) == ["Reunion", "Bullseye", "Brass ring"]
 

@@ -48,6 +48,9 @@ fn cross(pen: Pen, at: Spot) {
 }
 
 fn tag(pen: Pen, jolt: Jolt) {
+  // The tag has the same figure as the note under the grip's dial.
+  claim any ink.write(_, words, _, _, _) returned _ { words == "jolt {jolt.figure()}" }
+
   (x, y) = ink.spot_below(jolt.place)
   (paper, text) = if jolt.throws_him { (ink.red, ink.cream) } else { (ink.cream, ink.black) }
   ink.line(pen, [(x, y), (x, y + 16.0)], ink.black, 1.5)

@@ -19,6 +19,9 @@ const paper = "#e9d8b4"
 pub fn draw(pen: Pen, course: Course, film: Film) {
   spec taken = Shot(film)
 
+  // The pair are posed as they were at that moment.
+  claim before Pose.new(_, _, time) { time == F64(taken.tick) }
+
   // The shot's time is written on it, and its figure if it has one. No other number is.
   claim any ink.write(_, text, _, _, _) returned _ { text == taken.clock() }
   claim if taken.descent is some(measured) {
