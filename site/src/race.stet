@@ -85,7 +85,11 @@ pub fn Race.step(edit self, course: Course) {
       before.bird.halted()
     }
 
-  // So while the spring drives it, it's faster without him, whether he's flying or has fallen.
+  claim if before.is_seated() {
+    @stopped_by == course.obstacle(before.bird.saddle(), laden.saddle())
+  }
+
+  // While the spring drives it, the bird is faster without him, whether he's flying or has fallen.
   claim if before.bird.after_stride(footing, true) returns ridden {
     if not before.is_seated() and before.bird.spring > 0 { @bird.speed > ridden.speed }
   }
