@@ -13,25 +13,49 @@ It's written in Stet, whose pages are experimental. It has been tried only in Ch
 
 ## The rules
 
-These are proved for any course and any plan. A proof says nothing about a call that panics, as one would if a number overflowed.
+### Proved
 
+These hold for any course and any plan. A proof says nothing about a call that panics or never ends, as one would if a number overflowed. The tests below rule that out for the races on the card.
+
+- A race's film starts from the whole plan, and each frame is one step on from the last, on that course. So the rules here hold all through it. Turning the heading into a direction is only tested.
 - The spring starts with a whole number of clicks, and at no time has more than it had earlier.
-- The jockey comes off when a jolt exceeds his grip, and at no other time. He holds on in a tie. Every bump that he rides over gives a jolt, and nothing else does.
+- The jockey comes off when a jolt exceeds his grip, and at no other time. He holds on in a tie. A jolt is the size of the bump that he rides over times the bird's speed, and nothing else gives one.
 - He leaves from the saddle with the speed over the ground that he had, and keeps it for as long as he flies.
-- He remounts only by falling from above the saddle to within 18 mm of its center.
-- A race counts just when the bird carries him over the line after he has remounted. One that doesn't count earns no rosette.
+- The bird carries his weight just when he's in the saddle. While the spring drives it, each stride without him is faster than it would have been with him, whether he's flying or has fallen.
+- He remounts only by falling from above the saddle to within 18 mm of its center, and such a landing is never refused unless an obstacle is found in the way. The shapes of haystacks and awnings are only tested.
 - He never gets past a fence except over its top.
-- While the spring drives it, the bird takes a faster stride without him than it would with him.
-- A fair landing is never refused unless an obstacle is found in the way. Finding haystacks and awnings is only tested.
-- The photo finish's figure is the distance between the two places that the race recorded, rounded up to a millimeter. That those are the right places is only tested.
+- A race counts just when the bird carries him over the line after he has remounted.
+- A race that doesn't count earns no rosette. One that counts earns Reunion, with Bullseye just if his last landing was within 3 mm, and Brass ring just if he came within 20 mm of the ring at some tick. Saving them is only tested.
+- The photo finish is of the moment described under "What the brief left open". Its distance is between where he and the saddle were at that moment, rounded up to a millimeter.
+- The photograph's drawing asks for that moment's time and distance to be written, and for no other number. Spelling them out as "2.34 s" and "29 mm" is only tested. The proof stops at `ink.write`, which puts a text on the canvas, and it rests on Stet's experimental model of a page.
 
-The rest is only tested: how strong a jolt is and how high it throws him, what hay, puddles, rails and awnings do, that the bird runs under fences, that races end, and that every rosette can be won. So is all that the page shows, including the locked dials during a race and the saved rosettes. Tests read back the reports, the forecast and a few pixels of each canvas. Most of their distances and times came from a separate model of the rules, which was written to lay out the courses and isn't kept here. Nothing checks the camera's movement or how the sounds sound.
+### Tested on every race
+
+There are 119,040 races: eight events, with 14,880 plans each. The tests run them all, and compare them with a plain model in site/src/model.tests. It shares no function or number with the game except the courses. It was written from the game's rules as they stood, so it catches a change to them, and can't say that they're good ones.
+
+- Every race matches the model tick for tick. That covers what isn't proved: the heading, the bird's pace, how high a jolt throws him, what hay, puddles, rails and awnings do, that the bird runs under fences, and when a race is over.
+- Every race ends within ten seconds, and nobody finishes without flying.
+- The report's ending and figures, the photograph's time and distance, the rosettes, and the forecast's jolts and flight are the model's. No report has him on the wrong side of the saddle.
+- The advice to wind more or less is a rule of thumb. In every event it moves him toward the saddle more often than away.
+
+The other tests' distances and times can be worked out from the model too:
+
+    stet eval site/src/model.tests 'figures(entry(1, 18, 0, 6))'    # event, clicks, heading, grip
+
+### Tested by example
+
+- Each piece of advice is given for the right ending, and every rosette can be won.
+- The page plays the race that's on the dials, right to their ends, on the chosen event's course. The dials are locked during a race, a film only plays forward, and rosettes are saved.
+- Tests read back the reports, the forecast's note and a few pixels of each canvas. They see that the photograph's plates have lettering, but can't read it.
+
+Nothing checks the camera's movement, most of the drawing, the wording of the instructions, or how the sounds sound.
 
 ## What the brief left open
 
 - "The speed he had" is his speed over the ground. The jolt adds an upward toss, which a tighter grip lessens. A blue awning changes his direction, but not that speed.
 - A bump that he can hold doesn't throw him, so the first bump needn't be the one.
 - A fence or a haystack that he meets in the saddle stops them both, and doesn't unseat him.
+- A saddle that's buried in hay, or behind a fence, can't be landed on. The report says what was in the way.
 - He may be thrown more than once. The photo finish is of the last time that he came down to the saddle's height, with the distance. But if a fence, a haystack or an awning stops him, in the air or in the saddle, it's of that, with no distance, even after a good landing. What he hits after he has missed the saddle doesn't count. If he's neither thrown nor stopped, it's of where the bird ran down.
 
 ## The code
@@ -41,8 +65,9 @@ It's all in site/src. The rules use whole numbers, so a plan gives the same race
 | | |
 |-|-|
 | The rules | `race` has the main claims. It builds on `bird`, `flight`, `course`, `plan` and `space`, and `film` records a whole race |
-| Reading a film | `verdict`, `report`, `forecast`, `rosettes`, `cues` and `playback` |
+| Reading a film | `verdict`, `report`, `shot`, `forecast`, `rosettes`, `cues` and `playback` |
 | The events | `card` |
+| For the tests | `model.tests` is the plain model, and `every_race.tests` lists the races |
 | State | `game`, `address` and `sound` |
 | Views | `app`, `stage`, `controls`, `results`, `prizes` and `help` |
 | Drawing | `art/`, starting from `scene` and `photo` |
