@@ -75,6 +75,17 @@ test "he can't reach through a fence for the saddle" {
   expect not run(Course { ..with_hay, fences }, plan).has_remounted
 }
 
+test "nor can he reach back through a fence that he has just cleared" {
+  plan = Plan { clicks: 5, heading: 0, grip: 1 }
+  open = Course { bumps: [bump(50, 6)] }
+  descent = run(open, plan).last_descent else panic("he never came down")
+  expect run(open, plan).has_remounted and descent.saddle.x < 396 * mm < descent.jockey.x
+
+  race = run(Course { ..open, fences: [Fence { x: 396 * mm, height: 80 * mm }] }, plan)
+  expect not race.has_remounted
+  expect race.last_descent == some(Descent { ..descent, blocked_by: :fence })
+}
+
 test "an awning gives back nine tenths of a fall, and a slanted one turns him toward the track" {
   flat = Awning { start: 0, end: 99 * mm, right: 0, left: 99 * mm, height: 150 * mm }
   falling = Flight {
