@@ -195,9 +195,10 @@ pub fn Race.step(edit self, course: Course) {
         and @is_seated())
   }
 
-  // However he travels, he never gets past a fence except over its top.
+  // However he travels, and in either direction, he never gets past a fence except over its top.
   claim every fence in course.fences {
-    if before.jockey_place().x < fence.x <= @jockey_place().x { @jockey_place().z > fence.height }
+    has_changed_sides = (before.jockey_place().x < fence.x) != (@jockey_place().x < fence.x)
+    if has_changed_sides { @jockey_place().z > fence.height }
   }
 
   was_back_in_saddle = @is_seated() and @has_remounted
