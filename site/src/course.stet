@@ -55,8 +55,10 @@ pub fn Course.bump_size(self, from: Point, to: Point) -> Int {
 // What stops the jockey, in the saddle or out of it, from making a move.
 pub fn Course.obstacle(self, from: Point, to: Point) -> Obstacle? {
   // Nothing is found that isn't on the course, and a fence only if the move would go through it.
-  claim (result == some(:fence))
-    == any fence in @fences { from.x < fence.x <= to.x and to.z <= fence.height }
+  claim (result == some(:fence)) == any fence in @fences {
+    (from.x < fence.x) != (to.x < fence.x) and to.z <= fence.height
+  }
+
   claim if result == some(:haystack) {
     any stack in @haystacks { stack.holds(to) }
   }
@@ -65,7 +67,7 @@ pub fn Course.obstacle(self, from: Point, to: Point) -> Obstacle? {
     any awning in @awnings { awning.tangles(to) }
   }
 
-  if @fences.any(fence => crosses(from, to, fence.x) and to.z <= fence.height) { return :fence }
+  if @fences.any(fence => fence.bars(from, to)) { return :fence }
   if @haystacks.any(stack => stack.holds(to)) { return :haystack }
   if @awnings.any(awning => awning.tangles(to)) { return :awning }
   none
@@ -74,6 +76,11 @@ pub fn Course.obstacle(self, from: Point, to: Point) -> Obstacle? {
 // The awning that a move falls onto.
 pub fn Course.awning_under(self, from: Point, to: Point) -> Awning? {
   @awnings.first_where(awning => awning.covers(to) and to.z < awning.height <= from.z)
+}
+
+// A fence bars the way from both sides, since dropping into the saddle may be a move backward.
+fn Fence.bars(self, from: Point, to: Point) -> Bool {
+  (crosses(from, to, @x) or crosses(to, from, @x)) and to.z <= @height
 }
 
 // A stack's outline is a parabola. The sums are in millimeters, to keep the products small.

@@ -137,7 +137,7 @@ fn fall(course: Course, from: Point, edit velocity: Point) -> Point {
 
 fn is_barred(course: Course, from: Point, to: Point) -> Bool {
   for fence in course.fences {
-    if from.x < fence.x <= to.x and to.z <= fence.height { return true }
+    if min(from.x, to.x) < fence.x <= max(from.x, to.x) and to.z <= fence.height { return true }
   }
 
   for stack in course.haystacks {
