@@ -88,6 +88,7 @@ test advice {
   1, 18, 15, 3  => "Their paths parted at the rail. Try another heading."
   1, 18, -15, 3 => "Their paths parted at the rail. Try another heading."
   7, 11, 9, 1   => "Their paths parted at the blue awning. Try another heading."
+  7, 11, 10, 1  => "Their paths parted at the blue awning. Try another heading."
   1, 10, -4, 1  => "Have them meet in the open, a little sooner or later."
   1, 17, 0, 14  => "A looser grip or a faster bird throws him higher and further."
   1, 18, 0, 20  => "Only the bird fits under. He needs a jolt that beats his grip before they get there."
