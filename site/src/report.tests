@@ -119,6 +119,29 @@ test "no report has him on the wrong side of the saddle" {
   expect first_to_break(is_on_the_right_side) == none
 }
 
+// Before their paths part, the two of them drift the same way across the track. Whichever turns
+// first has met the thing that's named: the bird a rail, or the jockey an awning.
+fn blames_what_parted_them(race: Entry) -> Bool {
+  words = Report(race.film()).advice
+  if not words.contains("paths parted") { return true }
+
+  record = model.run(race.course(), race.plan)
+  stills = record.stills[..record.tick + 1]
+  seated = stills.find_last_where(still => still.seat == :riding) else panic("he starts seated")
+  drifts = List.filled_by(stills.size - seated - 1, i => {
+    (from, to) = (stills[seated + i], stills[seated + i + 1])
+    (to.bird.y > from.bird.y, to.jockey.y > from.jockey.y)
+  })
+
+  turned = drifts.first_where(drift => drift != drifts[0]) else return false
+  words.contains(if turned.1 != drifts[0].1 { "blue awning" } else { "rail" })
+}
+
+test "every report that says where their paths parted names the first thing to turn one of them" {
+  set_time_limit(120s)
+  expect first_to_break(blames_what_parted_them) == none
+}
+
 // How far ahead of the saddle he came down, if he did.
 fn lead(film: Film) -> Int? {
   descent = try verdict.outcome(film).descent()
