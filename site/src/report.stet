@@ -3,7 +3,7 @@ import ./course { Obstacle }
 import ./film { Film }
 import ./race { Descent, saddle_reach }
 import ./space { mm }
-import ./verdict { Side, from_line }
+import ./verdict { Parting, Side, from_line }
 
 pub data Report { headline: Text, finding: Text, advice: Text }
 
@@ -27,7 +27,7 @@ pub fn Report.new(film: Film) -> Report {
     :missed(descent) => Report {
       headline: "They finish separately",
       finding: "He came down {off_center(descent)}, and can reach only {saddle_reach / mm} mm.",
-      advice: advice_for_miss(verdict.side(descent), verdict.has_glanced(film, descent)),
+      advice: advice_for_miss(verdict.side(descent), verdict.parting(film, descent)),
     }
     :blocked(descent, obstacle) => Report {
       headline: "They finish separately",
@@ -74,11 +74,12 @@ table advice_when_wedged(obstacle: Obstacle) -> Str {
   else   => "Only the bird can get through. Steer around it, or have him in the air by then."
 }
 
-table advice_for_miss(side: Side, has_glanced: Bool) -> Str {
-  :behind | _     => "The bird got away. Try fewer clicks, or more hay or water in its path."
-  :ahead  | _     => "The bird fell behind. Try more clicks, or less hay or water in its path."
-  _       | true  => "Their paths parted at the rail. Try another heading."
-  _       | false => "Their paths parted at the blue awning. Try another heading."
+table advice_for_miss(side: Side, parting: Parting?) -> Str {
+  :behind | _             => "The bird got away. Try fewer clicks, or more hay or water in its path."
+  :ahead  | _             => "The bird fell behind. Try more clicks, or less hay or water in its path."
+  _       | some(:rail)   => "Their paths parted at the rail. Try another heading."
+  _       | some(:awning) => "Their paths parted at the blue awning. Try another heading."
+  _       | none          => panic("only a turn can make him miss to one side")
 }
 
 table name(obstacle: Obstacle) -> Str {

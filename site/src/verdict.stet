@@ -75,11 +75,23 @@ pub fn is_wide(descent: Descent) -> Bool {
   3 * offset.y.abs() > offset.x.abs()
 }
 
-// Whether the bird had glanced off a rail by then.
-pub fn has_glanced(film: Film, descent: Descent) -> Bool {
-  film.frames.any(
-    race => race.tick <= descent.tick and race.bird.direction != film.frames[0].bird.direction
-  )
+pub type Parting = rail | awning
+
+// What first sent them different ways, if anything did, in the flight that ended in this descent.
+pub fn parting(film: Film, descent: Descent) -> Parting? {
+  frames = film.frames[..descent.tick + 1]
+  seated = frames[..descent.tick].find_last_where(race => race.is_seated())
+    else panic("every flight starts from the saddle")
+  aloft = frames[seated + 1..]
+  for i in 1..aloft.size {
+    (before, now) = (aloft[i - 1], aloft[i])
+    if now.bird.direction != before.bird.direction { return :rail }
+    if before.jockey is :flying(earlier) and now.jockey is :flying(later) {
+      if later.velocity.y != earlier.velocity.y { return :awning }
+    }
+  }
+
+  none
 }
 
 // How far a place is from the finish, on either side of it, in millimeters rounded up.
