@@ -92,6 +92,7 @@ test advice {
   1, 10, -4, 1  => "Have them meet in the open, a little sooner or later."
   1, 17, 0, 14  => "A looser grip or a faster bird throws him higher and further."
   1, 18, 0, 20  => "Only the bird fits under. He needs a jolt that beats his grip before they get there."
+  3, 11, -5, 1  => "He had landed, with no bump left to throw him over it. Have him come down elsewhere."
   8, 12, -14, 1 => "Only the bird can get through. Steer around it, or have him in the air by then."
   1, 16, 4, 1   => "Try another click."
   1, 4, 0, 20   => "Wind it a good deal more."
