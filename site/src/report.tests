@@ -143,6 +143,22 @@ test "every report that says where their paths parted names the first thing to t
   expect first_to_break(blames_what_parted_them) == none
 }
 
+// Beating his grip is the cure if he was never thrown, or held a jolt after he last landed.
+fn gives_the_cure_for_a_fence(race: Entry) -> Bool {
+  words = Report(race.film())
+  if words.finding != "He was in the saddle when they met a fence." { return true }
+
+  stills = model.run(race.course(), race.plan).stills
+  flown = stills.find_last_where(still => still.seat == :flying)
+  is_held_by_grip = flown is not some(tick) or stills[tick + 1..].any(still => still.jolt > 0)
+  words.advice.contains(if is_held_by_grip { "beats his grip" } else { "He had landed" })
+}
+
+test "every jockey who rides into a fence is told whether it was his grip or his landing" {
+  set_time_limit(120s)
+  expect first_to_break(gives_the_cure_for_a_fence) == none
+}
+
 // How far ahead of the saddle he came down, if he did.
 fn lead(film: Film) -> Int? {
   descent = try verdict.outcome(film).descent()
