@@ -42,7 +42,7 @@ pub fn Report.new(film: Film) -> Report {
     :wedged(obstacle) => Report {
       headline: "Too tall!",
       finding: "He was in the saddle when they met {name(obstacle)}.",
-      advice: advice_when_wedged(obstacle),
+      advice: advice_when_wedged(obstacle, verdict.met_no_bump_after_landing(film)),
     }
     :never_thrown => Report {
       headline: "The spring ran out",
@@ -69,9 +69,10 @@ fn off_center(descent: Descent) -> Text {
   "{verdict.gap(descent)} mm {direction} the saddle's center"
 }
 
-table advice_when_wedged(obstacle: Obstacle) -> Str {
-  :fence => "Only the bird fits under. He needs a jolt that beats his grip before they get there."
-  else   => "Only the bird can get through. Steer around it, or have him in the air by then."
+table advice_when_wedged(obstacle: Obstacle, met_no_bump_after_landing: Bool) -> Str {
+  :fence | true  => "He had landed, with no bump left to throw him over it. Have him come down elsewhere."
+  :fence | false => "Only the bird fits under. He needs a jolt that beats his grip before they get there."
+  _      | _     => "Only the bird can get through. Steer around it, or have him in the air by then."
 }
 
 table advice_for_miss(side: Side, parting: Parting?) -> Str {

@@ -94,6 +94,12 @@ pub fn parting(film: Film, descent: Descent) -> Parting? {
   none
 }
 
+// Whether he came down, and the bird then ran over no bump for the rest of the race.
+pub fn met_no_bump_after_landing(film: Film) -> Bool {
+  descent = film.ending().last_descent else return false
+  film.frames[descent.tick..].all(race => race.jolt == 0)
+}
+
 // How far a place is from the finish, on either side of it, in millimeters rounded up.
 pub fn from_line(place: Point) -> Int { (finish_line - place.x).abs().ceil_div(mm) }
 
