@@ -34,6 +34,20 @@ test "a race that's called off wins nothing, in either event" {
   expect tab.texts(css(".tally")) == ["0 of 24 rosettes"]
 }
 
+// They cross the line 5.2 s into the film, which plays for about a second more.
+test "a race that has been seen to count keeps its rosette, even if the film is cut short" {
+  set_time_limit(120s)
+  tab = open_tab("/?event=1&clicks=18&heading=0&grip=6")
+  tab.set_frame_rate(10)
+  tab.click("Release!")
+  test_tabs.wait(4700ms)
+  expect tab.texts(css(".tally")) == ["0 of 24 rosettes"]
+  test_tabs.wait(1s)
+  expect tab.is_visible("Skip to the finish")
+  if each(true, false) { tab.click("Event 2: Hold Tight") } else { tab.reload() }
+  expect tab.texts(css(".tally")) == ["1 of 24 rosettes"]
+}
+
 test "two tabs fill the same cabinet" {
   set_time_limit(120s)
   (first, second) = (open_tab("/"), open_tab("/"))
