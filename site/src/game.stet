@@ -38,9 +38,15 @@ pub live outlook = Forecast(@fixture.course, @chosen)
 pub live footage = Film(@fixture.course, @chosen)
 live moments = cues.of(@footage, @fixture.ring)
 pub live is_racing = @phase == :racing
-pub live clicks_left = @footage.frames[playback.tick_at(@footage, @time)].bird.clicks_left()
+live on_screen = @footage.frames[playback.tick_at(@footage, @time)]
+pub live clicks_left = @on_screen.bird.clicks_left()
 pub live prizes = rosettes.earned(@footage, @fixture.ring)
 pub live tally = card.numbers.sum(number => won_in(number).size)
+
+// Once the player has seen a race count, its rosettes are in the cabinet, whatever happens next.
+tested claim if @phase != :planning and @on_screen.finish == :counted {
+  @prizes.all(rosette => @cabinet.value.has(@event, rosette))
+}
 
 pub fn won_in(number: Int) -> List<Rosette> {
   Rosette.all.filter(rosette => @cabinet.value.has(number, rosette))
