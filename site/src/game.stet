@@ -52,7 +52,7 @@ pub fn won_in(number: Int) -> List<Rosette> {
   Rosette.all.filter(rosette => @cabinet.value.has(number, rosette))
 }
 
-// A race that's under way is called off.
+// A race that hasn't reached the line is called off.
 pub fn enter(number: card.Number) {
   if number != @event { @last_try = none }
   @shelved_plans[@event] = @chosen
@@ -93,7 +93,7 @@ task play {
     // A hidden tab gets no frames, so a long gap counts as a short one.
     later = playback.advance(@footage, @time, min(now - last_frame, 100.0) / 1000.0)
     make_noises(playback.tick_at(@footage, @time), playback.tick_at(@footage, later))
-    @time = later
+    play_to(later)
     last_frame = now
   }
 
@@ -111,9 +111,16 @@ fn make_noises(from: Int, to: Int) {
 fn steps_taken(tick: Int) -> Int { @footage.frames[tick].bird.place.x / step_length }
 
 fn finish() {
-  @time = playback.end(@footage)
+  play_to(playback.end(@footage))
   @last_try = @footage
   @phase = :finished
+}
+
+// Rosettes are won at the line, since the player may not stay for the rest of the film.
+fn play_to(later: F64) {
+  had_counted = @on_screen.finish == :counted
+  @time = later
+  if had_counted or @on_screen.finish != :counted { return }
   for rosette in @prizes {
     award = Award { event: @event, rosette }
     @cabinet.change(it => it.add(award))
