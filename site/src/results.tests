@@ -41,6 +41,15 @@ test "a race that counts leads on to the next event" {
   expect tab.texts(css("h2")) == ["2. Hold Tight"] and tab.is_focused("Release!")
 }
 
+test "a double click on Try again leaves the plan as it was" {
+  tab = open_tab("/")
+  tab.set_reduced_motion(true)
+  run_race(tab, 20, 0, 6)
+  tab.double_click("Try again")
+  expect tab.is_visible("Release!")
+  expect tab.texts(css(".reading b")) == ["20 clicks", "straight", "6"]
+}
+
 test "the last event leads nowhere" {
   tab = open_tab("/")
   tab.click("Event 8: The Grand Ostrich National")
