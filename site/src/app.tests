@@ -1,4 +1,4 @@
-import test_tabs { becomes_true, css, open_tab, wait }
+import test_tabs { BrowserTab, becomes_true, css, open_tab, wait }
 import ./player
 
 with test_tabs
@@ -85,6 +85,44 @@ test "the page and its results fit a phone" {
     and box.y + box.height <= 700.0
   tab.click("Try again")
   expect tab.is_visible("Release!")
+}
+
+// Presses at a point of the window, whatever is there.
+fn press_twice(tab: BrowserTab, x: F64, y: F64) {
+  corner = tab.bounding_box(css("html"))
+  tab.point_at(css("html"), x - corner.x, y - corner.y)
+  tab.double_click(css("html"))
+}
+
+// Each window has something else under the buttons: the track, a slider or another button.
+test "a double click that puts the results or the instructions away turns no dial" {
+  set_time_limit(120s)
+  (width, height) = each((1280, 800), (844, 390), (390, 870))
+  tab = open_tab("/")
+  tab.set_reduced_motion(true)
+  tab.resize(width, height)
+  for (keys, button) in [
+    (["r", "r"], "Try again"),
+    (["r", "r"], "Next event"),
+    (["?"], "To the races"),
+  ] {
+    tab.visit("/?event=1&clicks=18&heading=0&grip=6")
+    for key in keys { tab.press(key) }
+    tab.double_click(button)
+    wound = if button == "Next event" { "20 clicks" } else { "18 clicks" }
+    expect tab.texts(css(".reading b, #release")) == [wound, "straight", "6", "Release!"]
+  }
+}
+
+test "nor does one on the track beside them, though a later press steers" {
+  tab = open_tab("/")
+  tab.set_reduced_motion(true)
+  for key in each<List<Text>>(["r", "r"], ["?"]) { tab.press(key) }
+  press_twice(tab, 100.0, 300.0)
+  expect tab.texts(css(".reading b, #release")) == ["20 clicks", "straight", "6", "Release!"]
+  wait(1s)
+  press_twice(tab, 100.0, 300.0)
+  expect tab.texts(css(".heading b")) == ["15° left"]
 }
 
 test "pressing things at random breaks nothing" {
