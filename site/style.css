@@ -302,6 +302,8 @@ main > footer {
   .shortcuts { display: block; columns: 14rem; column-gap: 32px }
 }
 
+.shield { position: fixed; z-index: 2; width: 40px; height: 40px; translate: -50% -50% }
+
 @keyframes flash { from { filter: brightness(1.7) } }
 @keyframes deal { from { opacity: 0; rotate: 3deg; scale: 0.9 } }
 

@@ -7,6 +7,7 @@ import ./game
 import ./help { Instructions, StableLad }
 import ./prizes { Pips, Prizes }
 import ./results { Results }
+import ./shield { Shield }
 import ./sound
 import ./stage { Stage }
 
@@ -51,6 +52,7 @@ view Page() {
       </button>
     </footer>
     if @shows_help { <Instructions on.close={@shows_help = false}/> }
+    <Shield/>
   </main>
 }
 

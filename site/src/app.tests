@@ -87,13 +87,6 @@ test "the page and its results fit a phone" {
   expect tab.is_visible("Release!")
 }
 
-// Presses at a point of the window, whatever is there.
-fn press_twice(tab: BrowserTab, x: F64, y: F64) {
-  corner = tab.bounding_box(css("html"))
-  tab.point_at(css("html"), x - corner.x, y - corner.y)
-  tab.double_click(css("html"))
-}
-
 // Each window has something else under the buttons: the track, a slider or another button.
 test "a double click that puts the results or the instructions away turns no dial" {
   set_time_limit(120s)
@@ -114,14 +107,23 @@ test "a double click that puts the results or the instructions away turns no dia
   }
 }
 
+// The spot is near the start. While the instructions are open, their backdrop is over it.
+fn double_click_beside(tab: BrowserTab, target: Str) {
+  corner = tab.bounding_box(css(target))
+  tab.point_at(css(target), 100.0 - corner.x, 300.0 - corner.y)
+  tab.double_click(css(target))
+}
+
 test "nor does one on the track beside them, though a later press steers" {
   tab = open_tab("/")
   tab.set_reduced_motion(true)
-  for key in each<List<Text>>(["r", "r"], ["?"]) { tab.press(key) }
-  press_twice(tab, 100.0, 300.0)
+  target = each("#stage", "dialog")
+  if target == "dialog" { tab.press("?") } else { player.run_race(tab, 20, 0, 6) }
+  double_click_beside(tab, target)
+  expect tab.count(css("dialog")) == 0
   expect tab.texts(css(".reading b, #release")) == ["20 clicks", "straight", "6", "Release!"]
   wait(1s)
-  press_twice(tab, 100.0, 300.0)
+  double_click_beside(tab, "#stage")
   expect tab.texts(css(".heading b")) == ["15° left"]
 }
 

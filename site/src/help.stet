@@ -3,6 +3,7 @@ import widgets/dialog
 import widgets/shortcuts { Command }
 import ./game
 import ./plan { Dial }
+import ./shield
 
 pub type Order = nudge(Dial, Int) | release | help
 
@@ -18,7 +19,12 @@ pub const commands: List<Command<Order>> = [
 ]
 
 pub view Instructions(on.close) {
-  <dialog.Dialog class="instructions" aria-label="How to play" on.close={on.close()}>
+  <dialog.Dialog
+    class="instructions"
+    aria-label="How to play"
+    on.pointerup={shield.raise(event)}
+    on.close={on.close()}
+  >
     <h2>"How to play"</h2>
     <p>
       "The ostrich can run under the fences, and its jockey can only fly over them. Have him thrown, and have the bird there to catch him before the finish."

@@ -5,6 +5,7 @@ import ./card
 import ./game
 import ./prizes { Prizes }
 import ./report { Report }
+import ./shield
 
 pub view Results() {
   live words = Report(game.footage)
@@ -35,9 +36,9 @@ pub view Results() {
       if game.footage.counts() { <Prizes won={game.prizes} label="Won in this race"/> }
       <div class="row">
         if game.footage.counts() and game.event < card.count {
-          <button class="primary" on.click={leave_for(game.event + 1)}>"Next event"</button>
+          <button class="primary" on.click={leave_for(game.event + 1, event)}>"Next event"</button>
         }
-        <button on.click={leave_for(game.event)}>"Try again"</button>
+        <button on.click={leave_for(game.event, event)}>"Try again"</button>
         <CopyLink/>
       </div>
     </div>
@@ -57,7 +58,8 @@ view CopyLink() {
 }
 
 // The button that was pressed is about to go, so the focus needs somewhere else to be.
-fn leave_for(event: Int) {
+fn leave_for(event: Int, click: PointerEvent) {
+  shield.raise(click)
   game.enter(event)
   Window.focus("release")
 }

@@ -46,7 +46,7 @@ test "a double click on Try again leaves the plan as it was" {
   tab.set_reduced_motion(true)
   run_race(tab, 20, 0, 6)
   tab.double_click("Try again")
-  expect tab.is_visible("Release!")
+  expect tab.is_focused("Release!")
   expect tab.texts(css(".reading b")) == ["20 clicks", "straight", "6"]
 }
 

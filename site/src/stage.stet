@@ -3,6 +3,7 @@ import browser
 import ./art/camera { Frame }
 import ./art/scene
 import ./game
+import ./shield
 
 // A phone gets a squarer picture, so that the camera can move in further.
 fn frame_for_window() -> Frame {
@@ -46,7 +47,10 @@ pub view Stage() {
         aim(pointer)
       }
       :racing => return
-      :finished => game.enter(game.event)
+      :finished => {
+        shield.raise(pointer)
+        game.enter(game.event)
+      }
     }
   }
 
