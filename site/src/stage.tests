@@ -49,6 +49,17 @@ test "a touch that turns into a scroll leaves the heading as it was" {
   expect heading(tab) == "straight"
 }
 
+test "so does a touch with two fingers" {
+  tab = open_blank_tab()
+  tab.add_touch_screen()
+  tab.visit("/")
+  (x, y) = pixel(tab, 570.0, 100.0, 0.0)
+  tab.finger_down(css(stage), x, y)
+  tab.finger_down(css(stage), x + 60.0, y, finger: 2)
+  tab.cancel_touch()
+  expect heading(tab) == "straight"
+}
+
 test "a press beside the results puts them away without steering" {
   tab = open_tab("/")
   player.run_race(tab, 20, 0, 6)
