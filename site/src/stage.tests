@@ -60,6 +60,37 @@ test "so does a touch with two fingers" {
   expect heading(tab) == "straight"
 }
 
+type Stray = rests | slides | taps
+
+test "the first finger steers, whatever the others do meanwhile" {
+  set_time_limit(120s)
+  tab = open_blank_tab()
+  tab.add_touch_screen()
+  tab.visit("/")
+  (first, other) = (pixel(tab, 570.0, 100.0, 0.0), pixel(tab, 1000.0, -70.0, 0.0))
+  is_taken_over = each(true, false)
+  for stray in Stray.all {
+    tab.type("Heading", "-2")
+    tab.finger_down(css(stage), first.0, first.1)
+    tab.finger_down(css(stage), other.0, other.1, finger: 2)
+    if stray == :slides {
+      tab.finger_move(css(stage), other.0 + 8.0, other.1, finger: 2)
+    }
+
+    if stray == :taps { tab.finger_up(finger: 2) }
+    expect heading(tab) == "10° left"
+
+    if is_taken_over {
+      tab.cancel_touch()
+    } else {
+      tab.finger_up()
+      if stray != :taps { tab.finger_up(finger: 2) }
+    }
+
+    expect heading(tab) == if is_taken_over { "2° left" } else { "10° left" }
+  }
+}
+
 test "a press beside the results puts them away without steering" {
   tab = open_tab("/")
   player.run_race(tab, 20, 0, 6)
