@@ -11,11 +11,13 @@ fn frame_for_window() -> Frame {
   Frame { width: 1920.0, height: 700.0 }
 }
 
+// The one pointer that's steering, and the heading to go back to if the browser takes over to
+// scroll.
+data Drag { pointer: Int, heading_before: Int }
+
 pub view Stage() {
   var frame = frame_for_window()
-
-  // During a drag, this is the heading to go back to if the browser takes over to scroll.
-  var heading_before: Int? = none
+  var drag: Drag? = none
 
   task fit_window {
     loop {
@@ -43,7 +45,8 @@ pub view Stage() {
     if pointer.button != 0 { return }
     match game.phase {
       :planning => {
-        @heading_before = game.chosen.heading
+        if @drag is some(first) and first.pointer != pointer.id { return }
+        @drag = Drag { pointer: pointer.id, heading_before: game.chosen.heading }
         aim(pointer)
       }
       :racing => return
@@ -55,10 +58,14 @@ pub view Stage() {
   }
 
   fn aim(pointer: PointerEvent) {
-    if @heading_before is none or game.phase != :planning { return }
+    if @drag?.pointer != some(pointer.id) or game.phase != :planning { return }
     scale = @frame.width / pointer.width
     degrees = camera.heading_toward((pointer.x * scale, pointer.y * scale), @frame)
     game.turn(:heading, degrees.round().to_int_clamped())
+  }
+
+  fn end_drag(pointer: PointerEvent) -> Drag? {
+    if @drag?.pointer == some(pointer.id) { @drag.take() } else { none }
   }
 
   <canvas
@@ -69,7 +76,9 @@ pub view Stage() {
     aria-label="The course for {game.fixture.title}"
     on.pointerdown={press(event)}
     on.pointermove={aim(event)}
-    on.pointerup={@heading_before = none}
-    on.pointercancel={if @heading_before.take() is some(heading) { game.turn(:heading, heading) }}
+    on.pointerup={_ = end_drag(event)}
+    on.pointercancel={
+      if end_drag(event) is some(ended) { game.turn(:heading, ended.heading_before) }
+    }
   ></canvas>
 }
