@@ -1,4 +1,4 @@
-import test_tabs { css, open_tab }
+import test_tabs { css, open_tab, wait }
 import ./player { run_race }
 
 with test_tabs
@@ -36,6 +36,15 @@ test "each event remembers its own dials" {
   tab.click("Event 2: Hold Tight")
   expect tab.texts(css(".reading b")) == ["20 clicks", "straight", "6"]
   tab.click("Event 1: The First Bump")
+  tab.reload()
+  expect tab.texts(css(".reading b")) == ["17 clicks", "3° left", "9"]
+}
+
+test "a reload keeps dials that were turned since the last race" {
+  tab = open_tab("/")
+  run_race(tab, 20, 0, 6)
+  player.set_dials(tab, 17, 3, 9)
+  wait(1s)
   tab.reload()
   expect tab.texts(css(".reading b")) == ["17 clicks", "3° left", "9"]
 }
