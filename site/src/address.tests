@@ -48,3 +48,37 @@ test "a reload keeps dials that were turned since the last race" {
   tab.reload()
   expect tab.texts(css(".reading b")) == ["17 clicks", "3° left", "9"]
 }
+
+// Each way of turning a dial is tried in an event of its own.
+table Way | event: Int | query: Str                    | dials: Str {
+  button  | 1          | "clicks=19&heading=0&grip=6"  | "19 clicks, straight, 6"
+  slider  | 2          | "clicks=20&heading=0&grip=9"  | "20 clicks, straight, 9"
+  key     | 3          | "clicks=20&heading=-1&grip=6" | "20 clicks, 1° right, 6"
+  track   | 4          | "clicks=20&heading=15&grip=6" | "20 clicks, 15° left, 6"
+}
+
+test "however a dial is turned, the address follows, and a reload changes no event's dials" {
+  set_time_limit(120s)
+  tab = open_tab("/")
+  for way in Way.all {
+    tab.click(css(".race-card button:nth-of-type({way.event})"))
+    match way {
+      :button => tab.click("Wind less")
+      :slider => tab.type("Grip", "9")
+      :key => tab.press("s")
+      :track => {
+        tab.point_at(css("#stage"), 100.0, 100.0)
+        tab.click(css("#stage"))
+      }
+    }
+
+    wait(1s)
+    expect tab.address() == "/?event={way.event}&{way.query}"
+  }
+
+  tab.reload()
+  for way in Way.all {
+    tab.click(css(".race-card button:nth-of-type({way.event})"))
+    expect tab.texts(css(".reading b")).join(", ") == way.dials
+  }
+}
