@@ -82,3 +82,15 @@ test "however a dial is turned, the address follows, and a reload changes no eve
     expect tab.texts(css(".reading b")).join(", ") == way.dials
   }
 }
+
+test "each event remembers its dials even if nothing can be saved" {
+  tab = open_tab("/")
+  tab.set_storage_full(true)
+  run_race(tab, 17, 3, 9)
+  tab.click("Try again")
+  tab.click("Event 2: Hold Tight")
+  tab.type("Spring", "12")
+  tab.click("Event 3: Making Hay")
+  tab.click("Event 1: The First Bump")
+  expect tab.texts(css(".reading b")) == ["17 clicks", "3° left", "9"]
+}

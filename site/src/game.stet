@@ -1,4 +1,5 @@
 // What the player has chosen, and how far the race has got.
+import json { Json }
 import storage
 import ./address
 import ./card
@@ -18,6 +19,9 @@ const step_length = 44 * mm
 
 pub type Phase = planning | racing | finished
 
+data Shelf { plans: Map<Int, Plan> = Map() }
+Shelf is Json
+
 pub var event: card.Number = address.event() else 1
 pub var chosen = address.plan() else first_plan
 pub var phase = Phase.planning
@@ -28,8 +32,8 @@ pub var time = 0.0
 // The last race that was run to its end in this event.
 pub var last_try: Film? = none
 
-// How the dials were left in the other events.
-var shelved_plans = Map<Int, Plan>()
+// How the dials were left in the other events, for as long as this tab is open.
+live shelf = storage.slot("ostrich-plans", Shelf {}, area: :session)
 
 live cabinet = storage.slot("ostrich-rosettes", Cabinet {})
 
@@ -55,8 +59,9 @@ pub fn won_in(number: Int) -> List<Rosette> {
 // A race that hasn't reached the line is called off.
 pub fn enter(number: card.Number) {
   if number != @event { @last_try = none }
-  @shelved_plans[@event] = @chosen
-  @chosen = @shelved_plans.get(number) else first_plan
+  (leaving, dials) = (copy @event, copy @chosen)
+  @shelf.change(it => it.plans[leaving] = dials)
+  @chosen = @shelf.value.plans.get(number) else first_plan
   @event = number
   @phase = :planning
   address.show(@event, @chosen)
@@ -69,6 +74,15 @@ pub fn turn(dial: Dial, setting: Int) {
   if turned != @chosen { sound.click(turned.setting(dial)) }
   @chosen = turned
   @phase = :planning
+  update_address()
+}
+
+// Browsers refuse a flood of new addresses, so this waits for the dials to rest.
+action update_address() {
+  restart if running
+
+  await sleep(300ms)
+  address.show(@event, @chosen)
 }
 
 pub fn nudge(dial: Dial, amount: Int) { turn(dial, @chosen.setting(dial) + amount) }

@@ -1,4 +1,6 @@
 // The three things that the player chooses before a race.
+import json { Json }
+
 pub const max_clicks = 24
 pub const max_heading = 15
 pub const max_grip = 20
@@ -11,6 +13,7 @@ pub type Heading = Int where -max_heading <= it <= max_heading
 pub type Grip = Int where 1 <= it <= max_grip
 
 pub data Plan { clicks: Clicks, heading: Heading, grip: Grip }
+pub Plan is Json
 
 pub type Dial = clicks | heading | grip
 
