@@ -162,12 +162,13 @@ pub fn Race.step(edit self, course: Course) {
     @last_descent == before.last_descent
   }
 
-  // He remounts only by falling onto the saddle from above it.
+  // He remounts only by falling onto the saddle from above it, with no obstacle in the way.
   claim if not before.is_seated() and @is_seated() {
     before.jockey is :flying(flight)
       and flight.place.z > saddle_height
       and flight.after_tick(course).place.z <= saddle_height
       and is_within_reach(flight.place, flight.velocity, @bird.place)
+      and course.obstacle(flight.place, @bird.saddle()) is none
   }
 
   // A fair landing is never refused, unless something stands in its way.
