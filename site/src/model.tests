@@ -210,10 +210,10 @@ test "every race goes as the model's does, tick for tick" {
   expect first_to_break(it => matches_game(it.course(), it.plan)) == none
 }
 
-type Kind = bump | fence | haystack | puddle | awning | slanted_awning
-data Prop { kind: Kind, along: u8, across: i8, size: u8, height: u8 }
+pub type Kind = bump | fence | haystack | puddle | awning | slanted_awning
+pub data Prop { kind: Kind, along: u8, across: i8, size: u8, height: u8 }
 
-fn course_of(props: [Prop]) -> Course {
+pub fn course_of(props: [Prop]) -> Course {
   var course = Course { bumps: [Bump { x: 50_000, right: -150_000, left: 150_000, size: 4 }] }
   for prop in props {
     (x, y) = (6000 * Int(prop.along), 1000 * Int(prop.across))

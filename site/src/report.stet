@@ -12,7 +12,7 @@ pub fn Report.new(film: Film) -> Report {
     :counts(descent) => Report {
       headline: "Together again!",
       finding: "He landed {off_center(descent)}, with {from_line(descent.saddle)} mm to go.",
-      advice: "They crossed the line in {verdict.seconds(film.finish_tick() else 0)}.",
+      advice: "They crossed the line in {finish_time(film)}.",
     }
     :too_late(descent) => Report {
       headline: "Reunited, too late",
@@ -50,6 +50,10 @@ pub fn Report.new(film: Film) -> Report {
       advice: "Wind it a good deal more.",
     }
   }
+}
+
+fn finish_time(film: Film) -> Text {
+  verdict.seconds(film.finish_tick() else panic("a race that counts has crossed the line"))
 }
 
 fn shortfall(film: Film) -> Int { from_line(film.ending().bird.place) }

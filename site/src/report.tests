@@ -50,6 +50,11 @@ test "the report never disagrees with the race" {
   expect first_to_break(it => agrees_with_race(it.film())) == none
 }
 
+test "nor does it on a course that's thrown together" (props: List<model.Prop>, plan: Plan) {
+  film = Film(model.course_of(props), plan)
+  expect agrees_with_race(film) and not Report(film).finding.is_empty()
+}
+
 fn numbers_in(text: Str) -> List<Int> {
   text.replace(".", "").words().list().filter_map(word => word.to_int())
 }

@@ -34,7 +34,7 @@ pub fn outcome(film: Film) -> Outcome {
 
   descent = race.last_descent else return :never_thrown
   if descent.blocked_by is some(obstacle) { return :blocked(descent, obstacle) }
-  if not race.is_seated() { return :missed(descent) }
+  if not race.is_seated() { panic("a clear landing within his reach seats him") }
   if race.finish == :void { :too_late(descent) } else { :ran_down(descent) }
 }
 

@@ -82,8 +82,10 @@ fn jockey(film: Film, time: F64) -> figures.Jockey {
 // He turns over once in each flight, and is upright and hopeful by the end of it.
 fn somersault(film: Film, time: F64) -> figures.Jockey {
   tick = playback.tick_at(film, time)
-  start = film.frames[..tick].find_last_where(race => race.is_seated()) else 0
-  ticks_left = film.frames[tick..].find_where(race => not race.is_flying()) else 1
+  start =
+    film.frames[..tick].find_last_where(race => race.is_seated()) else panic("he starts seated")
+  ticks_left = film.frames[tick..].find_where(race => not race.is_flying())
+    else panic("no race ends with him in the air")
   share = (time - F64(start)) / F64(tick + ticks_left - start)
   figures.Jockey {
     turn: tau * ink.ease(share * 1.15),
