@@ -1,5 +1,5 @@
 import ./card
-import ./every_race { Entry, first_to_break }
+import ./every_race { Entry, entries, first_to_break }
 import ./model
 import ./plan { Plan }
 
@@ -19,6 +19,21 @@ test "every rosette in every event can be won" {
 
   // The last event takes two races.
   expect prizes(8, 20, -12, 5).has(:bullseye) and prizes(8, 19, -11, 1).has(:ring)
+}
+
+// Moving a ring makes it easier or harder to grab, which should be on purpose. The second figure is
+// the ticks spent within its reach, which a much smaller move changes.
+test "each ring is grabbed by as many winning plans as it was hung to be" {
+  set_time_limit(120s)
+  winners = entries().filter(it => it.film().counts())
+  expect card.numbers.map(number => {
+    ring = card.fixture(number).ring
+    ticks = winners
+      .filter(it => it.event == number)
+      .map(it => it.film().frames.count(race => can_grab(race.jockey_place(), ring)))
+
+    (ticks.count(count => count > 0), ticks.sum())
+  }) == [(39, 251), (11, 70), (6, 43), (4, 33), (6, 39), (3, 41), (4, 36), (3, 25)]
 }
 
 test "the stable lad's tips leave the ring and the bullseye to the player" {

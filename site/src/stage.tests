@@ -1,4 +1,4 @@
-import test_tabs { BrowserTab, TestColor, css, open_blank_tab, open_tab }
+import test_tabs { BrowserTab, TestColor, css, open_blank_tab, open_tab, wait }
 import ./player
 
 with test_tabs
@@ -157,4 +157,24 @@ test "the ring lights up only for a flight that will reach it" {
   expect not is_yellow(color(tab, 510.0, -15.0, 171.0))
   player.set_dials(tab, 17, -4, 9)
   expect is_yellow(color(tab, 510.0, -15.0, 171.0))
+}
+
+// The ring's balloon is 70 mm above it, and goes when he takes the ring.
+fn has_balloon(tab: BrowserTab) -> Bool { color(tab, 505.0, -15.0, 256.0).r < 60 }
+
+test "the ring hangs until the moment when he grabs it, and stays if he doesn't" {
+  set_time_limit(120s)
+  tab = open_tab("/")
+  tab.set_reduced_motion(true)
+  tab.set_frame_rate(10)
+  player.run_race(tab, 18, 0, 6)
+  expect has_balloon(tab)
+
+  // He reaches it in tick 136, and the film plays 85 ticks a second.
+  player.set_dials(tab, 17, -4, 9)
+  tab.click("Release!")
+  wait(1400ms)
+  expect has_balloon(tab)
+  wait(500ms)
+  expect not has_balloon(tab)
 }
