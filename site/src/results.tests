@@ -120,6 +120,31 @@ test "the photograph has a clock, and a figure unless it's of an obstacle" {
   expect not is_red(tab, 369.0, 23.0)
 }
 
+// The cream pixels along one row of a plate.
+fn lettering(tab: BrowserTab, from: Int, to: Int, y: F64) -> List<Bool> {
+  scale = tab.bounding_box(css("#photo")).width / 900.0
+  var row = List<Bool>()
+  for x in from..to by 3 {
+    row.push(tab.color_at(css("#photo"), F64(x) * scale, y * scale).b > 150)
+  }
+
+  row
+}
+
+test "the plates are lettered alike for one race, and differently for another time and distance" {
+  set_time_limit(120s)
+  tab = open_tab("/")
+  tab.set_reduced_motion(true)
+  var clocks = List<List<Bool>>(), figures = List<List<Bool>>()
+  for (clicks, grip) in [(20, 6), (17, 10), (20, 6)] {
+    run_race(tab, clicks, 0, grip)
+    clocks.push(lettering(tab, 46, 112, 47.0))
+    figures.push(lettering(tab, 318, 360, 47.0))
+  }
+
+  for rows in [clocks, figures] { expect rows[0] != rows[1] and rows[0] == rows[2] }
+}
+
 // The inset's center is at (788, 112), and a miss of more than 25 mm is drawn 76 pixels from it.
 test "the photograph shows which side of the saddle he came down on" {
   tab = open_tab("/")
