@@ -21,7 +21,8 @@ pub fn overview(frame: Frame) -> Camera {
   Camera { x: resting_x, y: lowest_y - height / 2.0, width: resting_width }
 }
 
-// Moves in on the pair after the release, keeps them both in view, and draws back at the end.
+// Moves in on the pair after the release, follows them as far as the toy's edges, and draws back at
+// the end.
 pub fn following(film: Film, time: F64, frame: Frame) -> Camera {
   // An average over the frames on either side takes the jerks out.
   var close = Camera { x: 0.0, y: 0.0, width: 0.0 }
