@@ -21,8 +21,8 @@ test "every rosette in every event can be won" {
   expect prizes(8, 20, -12, 5).has(:bullseye) and prizes(8, 19, -11, 1).has(:ring)
 }
 
-// Moving a ring makes it easier or harder to grab, which should be on purpose. The second figure is
-// the ticks spent within its reach, which a much smaller move changes.
+// Moving a ring makes it easier or harder to grab, which should be on purpose. The second figure
+// adds up the times at which he's within its reach, so that a move of a few millimeters shows.
 test "each ring is grabbed by as many winning plans as it was hung to be" {
   set_time_limit(120s)
   winners = entries().filter(it => it.film().counts())
@@ -30,10 +30,14 @@ test "each ring is grabbed by as many winning plans as it was hung to be" {
     ring = card.fixture(number).ring
     ticks = winners
       .filter(it => it.event == number)
-      .map(it => it.film().frames.count(race => can_grab(race.jockey_place(), ring)))
+      .map(it => it.film().frames.filter(race => can_grab(race.jockey_place(), ring)))
+      .map(near => near.sum(race => race.tick))
 
-    (ticks.count(count => count > 0), ticks.sum())
-  }) == [(39, 251), (11, 70), (6, 43), (4, 33), (6, 39), (3, 41), (4, 36), (3, 25)]
+    (ticks.count(total => total > 0), ticks.sum())
+  })
+    == [
+      (39, 31957), (11, 13368), (6, 6320), (4, 4265), (6, 10221), (3, 17184), (4, 4630), (3, 3138),
+    ]
 }
 
 test "the stable lad's tips leave the ring and the bullseye to the player" {
