@@ -2,7 +2,7 @@
 
 A puzzle about a tin toy. The windup ostrich can run under fences that its jockey can only fly over, so have him thrown at a bump, and have the bird there to catch him before the finish. A photo finish shows how close it was.
 
-Wind the **spring**, pick a **heading** (or point at the track), set his **grip**, and release. The chalk shows where he'll fly, but not where the bird will be by then. Hay and puddles slow the bird, and awnings bounce the jockey. Each of the eight events has three rosettes: for a race that counts, for a last landing within 3 mm, and for grabbing the brass ring. The stable lad has a tip if you're stuck, "How to play" lists the keys, and "Copy link" sets up the same race for a friend. Rosettes are kept in your browser.
+Wind the **spring**, pick a **heading** (or point at the track), set his **grip**, and release. The chalk shows where he'll fly, but not where the bird will be by then. Hay and puddles slow the bird, and awnings bounce the jockey. Each of the eight events has three rosettes: for a race that counts, for a last landing within 3 mm, and for grabbing the brass ring. The stable lad has a tip if you're stuck, "How to play" lists the keys, and "Copy link" sets up the same race for a friend. Rosettes are kept in your browser from the moment that the pair cross the line, and each event's dials for as long as the tab is open.
 
     stet run --watch    # serves it at http://127.0.0.1:8080
     stet test           # needs Node 22.15 or later, and Chromium
@@ -10,6 +10,16 @@ Wind the **spring**, pick a **heading** (or point at the track), set his **grip*
     stet release        # writes the site to site/dist
 
 It's written in Stet, whose pages are experimental. It has been tried only in Chromium.
+
+## Open questions
+
+The brief is silent on these, so they're as they were built.
+
+- **Should the advice to wind be checked first?** It goes by which side he came down on. Of 34,338 such misses, one click as advised wins in 480, and only a click the other way wins in 34, such as event 5 with 17 clicks, 6° right and grip 5. The report could run the neighboring races, but would then give the puzzle away sooner.
+- **Should the photograph always have a distance?** It has none when an obstacle ends the race, even in the 632 races where he lands and then rides into one. It could show that landing instead.
+- **Who has to be short of the line when he lands?** The saddle's center does. So five races count with the jockey himself just past the line, and two are too late with him just short of it.
+- **Should the ring light up in event 5?** It's won on the second flight there, and only the first is chalked, so it never lights for a plan that wins it.
+- **Should the toy have an end wall?** The bird runs on for as long as he flies, and leaves the track's far end in 4,026 races. He flies above the picture in 515. None of them counts.
 
 ## The rules
 
@@ -20,10 +30,10 @@ These hold for any course and any plan. A proof says nothing about a call that p
 - A race's film starts from the whole plan, and each frame is one step on from the last, on that course. So the rules here hold all through it. Turning the heading into a direction is only tested.
 - The spring starts with a whole number of clicks, and at no time has more than it had earlier.
 - The jockey comes off when a jolt exceeds his grip, and at no other time. He holds on in a tie. A jolt is the size of the bump that he rides over times the bird's speed, and nothing else gives one.
-- He leaves from the saddle with the speed over the ground that he had, and keeps it for as long as he flies.
+- He leaves from the saddle with the speed over the ground that he had, and keeps it for as long as he flies. He falls freely, unless he comes down on an awning from above.
 - The bird carries his weight just when he's in the saddle. While the spring drives it, each stride without him is faster than it would have been with him, whether he's flying or has fallen.
-- He remounts only by falling from above the saddle to within 18 mm of its center, and such a landing is never refused unless an obstacle is found in the way. The shapes of haystacks and awnings are only tested.
-- He never gets past a fence except over its top.
+- He remounts only by falling from above the saddle to within 18 mm of its center, and such a landing seats him just when no obstacle is found in the way. The shapes of haystacks and awnings are only tested.
+- He never gets past a fence, in either direction, except over its top.
 - A race counts just when the bird carries him over the line after he has remounted.
 - A race that doesn't count earns no rosette. One that counts earns Reunion, with Bullseye just if his last landing was within 3 mm, and Brass ring just if he came within 20 mm of the ring at some tick. Saving them is only tested.
 - The photo finish is of the moment described under "What the brief left open". Its distance is between where he and the saddle were at that moment, rounded up to a millimeter.
@@ -35,7 +45,8 @@ There are 119,040 races: eight events, with 14,880 plans each. The tests run the
 
 - Every race matches the model tick for tick. That covers what isn't proved: the heading, the bird's pace, how high a jolt throws him, what hay, puddles, rails and awnings do, that the bird runs under fences, and when a race is over.
 - Every race ends within ten seconds, and nobody finishes without flying.
-- The report's ending and figures, the photograph's time and distance, the rosettes, and the forecast's jolts and flight are the model's. No report has him on the wrong side of the saddle.
+- The report's ending and figures, the photograph's time and distance, the rosettes, and the forecast's jolts and flight are the model's. No report has him on the wrong side of the saddle, names the wrong one of the rail and the awning, or blames his grip when he had landed with no bump left.
+- In every race that counts, the camera keeps them both in view.
 - The advice to wind more or less is a rule of thumb. In every event it moves him toward the saddle more often than away.
 
 The other tests' distances and times can be worked out from the model too:
@@ -45,17 +56,19 @@ The other tests' distances and times can be worked out from the model too:
 ### Tested by example
 
 - Each piece of advice is given for the right ending, and every rosette can be won.
-- The page plays the race that's on the dials, right to their ends, on the chosen event's course. The dials are locked during a race, a film only plays forward, and rosettes are saved.
-- Tests read back the reports, the forecast's note and a few pixels of each canvas. They see that the photograph's plates have lettering, but can't read it.
+- The page plays the race that's on the dials, right to their ends, on the chosen event's course. The dials are locked during a race, a film only plays forward, and the dials outlast a reload.
+- After every event in every page test, a race that the screen shows as counted has its rosettes in the cabinet.
+- A double click that puts the results or the instructions away turns no dial, and a second finger doesn't steer.
+- Tests read back the reports, the forecast's note and a few pixels of each canvas. They see that the lettering on the photograph's plates changes with the race, but can't read it.
 
-Nothing checks the camera's movement, most of the drawing, the wording of the instructions, or how the sounds sound.
+Nothing checks the camera in a race that's lost, most of the drawing, the wording of the instructions, or how the sounds sound.
 
 ## What the brief left open
 
 - "The speed he had" is his speed over the ground. The jolt adds an upward toss, which a tighter grip lessens. A blue awning changes his direction, but not that speed.
 - A bump that he can hold doesn't throw him, so the first bump needn't be the one.
 - A fence or a haystack that he meets in the saddle stops them both, and doesn't unseat him.
-- A saddle that's buried in hay, or behind a fence, can't be landed on. The report says what was in the way.
+- A saddle that's buried in hay, or on the other side of a fence, can't be landed on. The report says what was in the way.
 - He may be thrown more than once. The photo finish is of the last time that he came down to the saddle's height, with the distance. But if a fence, a haystack or an awning stops him, in the air or in the saddle, it's of that, with no distance, even after a good landing. What he hits after he has missed the saddle doesn't count. If he's neither thrown nor stopped, it's of where the bird ran down.
 
 ## The code
@@ -69,7 +82,7 @@ It's all in site/src. The rules use whole numbers, so a plan gives the same race
 | The events | `card` |
 | For the tests | `model.tests` is the plain model, and `every_race.tests` lists the races |
 | State | `game`, `address` and `sound` |
-| Views | `app`, `stage`, `controls`, `results`, `prizes` and `help` |
+| Views | `app`, `stage`, `controls`, `results`, `prizes`, `help` and `shield` |
 | Drawing | `art/`, starting from `scene` and `photo` |
 
 The page uses Stet's look, icons, tabs, dialog and shortcuts. It leaves out these parts:
