@@ -1,4 +1,5 @@
 import ../every_race { entry, first_to_break }
+import ../model
 import ../space { Point }
 
 const frames = [Frame { width: 1920.0, height: 700.0 }, Frame { width: 1100.0, height: 640.0 }]
@@ -28,4 +29,38 @@ test "a miss that's far past the line is in the picture" {
     lens = following(film, 451.0, frame)
     expect is_in_view(race.bird.place, lens, frame) and is_in_view(race.jockey_place(), lens, frame)
   }
+}
+
+// Whether the picture holds a box around a place, from one corner to the opposite one.
+fn shows_box(place: Point, from: Spot, to: Spot, lens: Camera, frame: Frame) -> Bool {
+  (x, y) = ink.spot_of(place)
+  height = lens.width * frame.height / frame.width
+  [from, to].all(corner => {
+    (x + corner.0 - lens.x).abs() <= lens.width / 2.0
+      and (y + corner.1 - lens.y).abs() <= height / 2.0
+  })
+}
+
+// From its tail to its beak, and from its crest to its shadow.
+fn shows_whole_bird(place: Point, lens: Camera, frame: Frame) -> Bool {
+  shows_box(place, (-50.0, -110.0), (60.0, 10.0), lens, frame)
+}
+
+// Whichever way up he is.
+fn shows_whole_jockey(place: Point, lens: Camera, frame: Frame) -> Bool {
+  shows_box(place, (-30.0, -40.0), (30.0, 20.0), lens, frame)
+}
+
+// A slow screen may skip the very tick, so this tries a little before and after it too.
+test "in every race, the whole of both is in the picture at the moment of the photograph" {
+  set_time_limit(240s)
+  expect first_to_break(it => {
+    (film, moment) = (it.film(), model.figures(it).photo_tick)
+    frames.all(frame => [moment - 4, moment, moment + 4].all(tick => {
+      lens = following(film, F64(tick), frame)
+      race = film.frames[playback.tick_at(film, F64(tick))]
+      shows_whole_bird(race.bird.place, lens, frame)
+        and shows_whole_jockey(race.jockey_place(), lens, frame)
+    }))
+  }) == none
 }
