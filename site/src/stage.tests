@@ -138,6 +138,18 @@ test "a bird that finishes alone is drawn 70 mm past the line, with an empty sad
   expect is_red(color(tab, 9.0, 0.0, 94.0))
 }
 
+test "the camera goes after a bird that overruns, unless motion is reduced" {
+  tab = open_tab("/?event=6")
+  is_reduced = each(false, true)
+  tab.set_reduced_motion(is_reduced)
+  player.run_race(tab, 24, -3, 10)
+  wait(1s)
+
+  // Either the puddle is where it always was, or the saddle is 70 mm from the picture's right side.
+  expect (color(tab, 490.0, 35.0, 0.0).r < 190) == is_reduced
+  expect is_red(color(tab, 1432.0, 0.0, 0.0)) == not is_reduced
+}
+
 test "the last try leaves a ghost where he came down, but not in another event" {
   tab = open_tab("/")
   tab.set_reduced_motion(true)

@@ -2,9 +2,10 @@
 import browser
 import math { pi, tau }
 import ./ink { Pen, Spot }
+import ./track
 
 const left = -400.0
-const right = 1700.0
+const right = track.end + 240.0
 const horizon = -120.0
 
 data Sky { high: Text, low: Text, sun: Spot, hills: Text }
@@ -41,7 +42,7 @@ fn sun(pen: Pen, at: Spot) {
   ink.placed(pen, at, () => {
     for _ in 0..14 {
       pen.rotate(tau / 14.0)
-      ink.polygon(pen, [(0.0, 0.0), (1700.0, -170.0), (1700.0, 170.0)], "rgb(255 250 225 / 0.13)")
+      ink.polygon(pen, [(0.0, 0.0), (2400.0, -240.0), (2400.0, 240.0)], "rgb(255 250 225 / 0.13)")
     }
 
     ink.disc(pen, (0.0, 0.0), 44, "rgb(255 246 210 / 0.6)")
@@ -65,7 +66,7 @@ fn cloud(pen: Pen, seed: Int) {
 
 fn hills(pen: Pen, color: Str, height: F64, phase: F64) {
   var outline: List<Spot> = [(right, horizon + 1.0), (left, horizon + 1.0)]
-  for step in 0..=105 {
+  for step in 0..=((right - left) / 20.0).ceil().to_int_clamped() {
     x = left + 20.0 * F64(step)
     swell = 1.0 + 0.4 * (x / 150.0 + phase).sin() + 0.2 * (x / 67.0 + 3.0 * phase).sin()
     outline.push((x, horizon - height * swell))
@@ -75,7 +76,9 @@ fn hills(pen: Pen, color: Str, height: F64, phase: F64) {
 }
 
 fn fairground(pen: Pen) {
-  for i, x in [-120.0, -75.0, 235.0, 270.0, 520.0, 700.0, 735.0, 985.0, 1460.0] {
+  for i, x in [
+    -120.0, -75.0, 235.0, 270.0, 520.0, 700.0, 735.0, 985.0, 1460.0, 1720.0, 1765.0, 2080.0,
+  ] {
     ink.placed(pen, (x, horizon + 4.0), () => tree(pen, 13.0 + 6.0 * ink.scatter(i)))
   }
 

@@ -4,6 +4,7 @@ import ../film { Film }
 import ../playback
 import ../race { Race }
 import ./ink { Pen, Spot }
+import ./track
 
 // A canvas's size in pixels.
 pub data Frame { width: F64, height: F64 }
@@ -14,6 +15,10 @@ pub data Camera { x: F64, y: F64, width: F64 }
 const resting_x = 672.0
 const resting_width = 1660.0
 const lowest_y = 150.0
+
+// The picture's sides go no further than just beyond the toy's ends.
+const leftmost_x = resting_x - resting_width / 2.0
+const rightmost_x = track.end + 160.0
 
 // The whole course, with the front of the toy near the bottom of the picture.
 pub fn overview(frame: Frame) -> Camera {
@@ -32,17 +37,25 @@ pub fn following(film: Film, time: F64, frame: Frame) -> Camera {
   }
 
   share = min(ink.ease(time / 45.0), ink.ease((playback.end(film) - time) / playback.curtain))
-  overview(frame).toward(close, share)
+  wide = if time < F64(film.last_tick()) { overview(frame) } else { closing(film.ending(), frame) }
+  wide.toward(close, share)
+}
+
+// The overview, moved along if that's needed to keep a pair who have overrun the finish.
+fn closing(race: Race, frame: Frame) -> Camera {
+  foremost = max(ink.spot_of(race.bird.place).0, ink.spot_of(race.jockey_place()).0)
+  Camera { ..overview(frame), x: max(resting_x, foremost + 70.0 - resting_width / 2.0) }
 }
 
 fn framing(race: Race, frame: Frame) -> Camera {
   (bird, jockey) = (ink.spot_of(race.bird.place), ink.spot_of(race.jockey_place()))
   aspect = frame.width / frame.height
-  bottom = min(max(bird.1, jockey.1) + 70.0, lowest_y)
+
+  // It looks below the toy's front only for a jockey who is coming down there.
+  bottom = max(min(bird.1 + 70.0, lowest_y), jockey.1 + 70.0)
   height = max(bottom - min(bird.1, jockey.1) + 100.0, 345.0)
   width = min(max(height * aspect, (bird.0 - jockey.0).abs() + 330.0), resting_width)
-  slack = (resting_width - width) / 2.0
-  x = ((bird.0 + jockey.0) / 2.0 + 20.0).clamp(resting_x - slack, resting_x + slack + 80.0)
+  x = ((bird.0 + jockey.0) / 2.0 + 20.0).clamp(leftmost_x + width / 2.0, rightmost_x - width / 2.0)
   Camera { x, y: bottom - width / aspect / 2.0, width }
 }
 

@@ -64,3 +64,15 @@ test "in every race, the whole of both is in the picture at the moment of the ph
     }))
   }) == none
 }
+
+test "the camera draws back to the overview, or as far along as keeps the bird in the picture" {
+  set_time_limit(120s)
+  expect first_to_break(it => {
+    film = it.film()
+    frames.all(frame => {
+      lens = following(film, playback.end(film), frame)
+      shows_whole_bird(film.ending().bird.place, lens, frame)
+        and (lens == overview(frame) or not film.counts())
+    })
+  }) == none
+}

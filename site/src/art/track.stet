@@ -5,7 +5,10 @@ import ../course { Bump, Course, Puddle, finish_line, half_width }
 import ./ink { Pen, Spot, millimeters, project }
 
 const start = -75.0
-const end = millimeters(finish_line) + 115.0
+
+// The bird runs on for as long as the jockey flies, which takes it up to 786 mm past the line.
+pub const end = millimeters(finish_line) + 860.0
+
 const side = millimeters(half_width)
 
 pub fn draw(pen: Pen, course: Course) {
