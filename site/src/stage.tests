@@ -1,4 +1,4 @@
-import test_tabs { BrowserTab, TestColor, css, open_blank_tab, open_tab, wait }
+import test_tabs { BrowserTab, TestColor, becomes_true, css, open_blank_tab, open_tab, wait }
 import ./player
 
 with test_tabs
@@ -189,4 +189,17 @@ test "the ring hangs until the moment when he grabs it, and stays if he doesn't"
   expect has_balloon(tab)
   wait(500ms)
   expect not has_balloon(tab)
+}
+
+// The model has the bird at 580 mm and 61 mm to the right when he lands, which is in the hay.
+test "a landing in a haystack can be seen" {
+  set_time_limit(120s)
+  tab = open_tab("/?event=1&clicks=9&heading=-6&grip=1")
+  tab.set_reduced_motion(true)
+  tab.set_frame_rate(10)
+  expect color(tab, 578.0, -61.0, 35.0).r > 200
+  tab.click("Release!")
+
+  // The bird's body is dark.
+  expect becomes_true(4s, () => color(tab, 578.0, -61.0, 35.0).r < 170)
 }
