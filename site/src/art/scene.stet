@@ -16,7 +16,7 @@ import ./figures
 import ./flourishes
 import ./ink { Pen, Spot }
 import ./pose { Pose }
-import ./props
+import ./props { Prop }
 import ./track
 
 // The pair wait at the start, with the plan chalked ahead of them.
@@ -32,7 +32,7 @@ pub fn draw_plan(pen: Pen, frame: Frame, event: card.Number, film: Film, forecas
   }
 
   draw_ring(pen, ring)
-  draw_cast(pen, course, Pose(course, film, 0.0))
+  draw_cast(pen, course, Pose(course, film, 0.0), _ => 1.0)
   chalk.draw_flight(pen, forecast)
 }
 
@@ -53,7 +53,7 @@ pub fn draw_race(
   ring = card.fixture(event).ring
   has_ring = rosettes.ring_tick(film, ring) is some(tick) and tick <= pose.race.tick
   if not has_ring { draw_ring(pen, ring) }
-  draw_cast(pen, course, pose)
+  draw_cast(pen, course, pose, prop => opacity(prop, film, time))
 
   (x, y) = ink.spot_of(pose.jockey_place)
   if has_ring { brass(pen, (x + 24.0, y - 16.0), 7) }
@@ -81,22 +81,31 @@ fn draw_setting(pen: Pen, frame: Frame, lens: Camera, event: card.Number) {
   props.draw_shadows(pen, course)
 }
 
+fn opacity(_prop: Prop, _film: Film, _time: F64) -> F64 { 1.0 }
+
 // A jockey who is off the ground and out of the saddle is drawn last, so that he's never lost.
-fn draw_cast(pen: Pen, course: Course, pose: Pose) {
+fn draw_cast(pen: Pen, course: Course, pose: Pose, opacity_of: fn(Prop) -> F64) {
   ink.on_ground(pen, pose.bird_place, () => ink.oval(pen, (0.0, 0.0), (30.0, 13.0), ink.shade))
   ink.on_ground(pen, pose.jockey_place, () => ink.disc(pen, (0.0, 0.0), 12, ink.shade))
 
   bird = pose.bird_place
   flats = props.of(course).sorted_by(prop => -prop.depth(bird))
   behind = flats.count(prop => prop.depth(bird) >= ink.millimeters(bird.y))
-  for prop in flats[..behind] { prop.draw(pen) }
+  for prop in flats[..behind] { draw_flat(pen, prop, opacity_of(prop)) }
   ink.placed(pen, (0.0, -pose.hop), () => {
     ink.placed(pen, ink.spot_of(bird), () => figures.ostrich(pen, pose.ostrich))
     if pose.race.is_seated() { draw_jockey(pen, pose) }
   })
 
-  for prop in flats[behind..] { prop.draw(pen) }
+  for prop in flats[behind..] { draw_flat(pen, prop, opacity_of(prop)) }
   if not pose.race.is_seated() { draw_jockey(pen, pose) }
+}
+
+fn draw_flat(pen: Pen, prop: Prop, alpha: F64) {
+  pen.save()
+  pen.global_alpha = alpha
+  prop.draw(pen)
+  pen.restore()
 }
 
 fn draw_jockey(pen: Pen, pose: Pose) {
