@@ -13,6 +13,9 @@ const awning_stripes = 7
 // The bird's back just fits under this.
 pub const lowest_rail = 72.0
 
+// About how far the bird's head and tail are from its middle.
+const bird_reach = 60.0
+
 pub type Prop =
   | fence_panel(Fence, Int)
   | awning_stripe(Awning, Int)
@@ -44,6 +47,23 @@ pub fn Prop.depth(self, bird: Point) -> F64 {
     :haystack(stack) => millimeters(stack.center.y)
     :finish_post(y) => y
   }
+}
+
+// Whether a flat is part of something broad that stands between the player and the bird.
+pub fn Prop.may_hide(self, bird: Point) -> Bool {
+  (from, to) = match self {
+    :haystack(stack) if @depth(bird) < millimeters(bird.y) => {
+      (x, radius) = (ink.spot_below(stack.center).0, millimeters(stack.radius))
+      (x - radius, x + radius)
+    }
+    :awning_stripe(awning, _) if awning.right < bird.y => (
+      ink.spot_below(Point { x: awning.start, y: awning.right }).0,
+      ink.spot_below(Point { x: awning.end, y: awning.left }).0,
+    )
+    else => return false
+  }
+
+  from - bird_reach <= ink.spot_below(bird).0 <= to + bird_reach
 }
 
 pub fn Prop.draw(self, pen: Pen) {

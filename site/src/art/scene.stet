@@ -8,6 +8,7 @@ import ../film { Film }
 import ../forecast { Forecast }
 import ../playback
 import ../rosettes
+import ../shot { Shot }
 import ../space { Point }
 import ./backdrop
 import ./camera { Camera, Frame }
@@ -81,7 +82,12 @@ fn draw_setting(pen: Pen, frame: Frame, lens: Camera, event: card.Number) {
   props.draw_shadows(pen, course)
 }
 
-fn opacity(_prop: Prop, _film: Film, _time: F64) -> F64 { 1.0 }
+// Whatever would hide the bird at the moment of the photograph fades for a little while around it.
+fn opacity(prop: Prop, film: Film, time: F64) -> F64 {
+  moment = Shot(film).tick
+  if not prop.may_hide(film.frames[moment].bird.place) { return 1.0 }
+  ink.blend(0.4, 1.0, ink.ease(((time - F64(moment)).abs() - 15.0) / 20.0))
+}
 
 // A jockey who is off the ground and out of the saddle is drawn last, so that he's never lost.
 fn draw_cast(pen: Pen, course: Course, pose: Pose, opacity_of: fn(Prop) -> F64) {

@@ -1,4 +1,4 @@
-import ../every_race { Entry, first_to_break }
+import ../every_race { Entry, entry, first_to_break }
 import ../model
 import ./ink { millimeters }
 
@@ -43,4 +43,12 @@ fn is_in_plain_sight(race: Entry) -> Bool {
 test "in every race, nothing solid hides either of them at the moment of the photograph" {
   set_time_limit(120s)
   expect first_to_break(is_in_plain_sight) == none
+}
+
+test "the scenery is solid at the release, and again once the camera has drawn back" {
+  race = each(entry(1, 9, -6, 1), entry(4, 7, 7, 1))
+  (film, flats) = (race.film(), props.of(race.course()))
+  for time in [0.0, playback.end(film)] {
+    expect flats.all(prop => opacity(prop, film, time) == 1.0)
+  }
 }
