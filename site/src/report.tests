@@ -104,6 +104,31 @@ test advice {
   6, 17, -15, 8 => "A tighter grip makes for a shorter flight."
 }
 
+test "a miss beyond the finish says how far past the line he was, and to shorten the flight" {
+  expect finding(6, 24, -3, 10)
+    == "He came down 162 mm behind the saddle's center, and can reach only 18 mm. He was 583 mm past the line, where no landing counts."
+  expect finding(5, 17, -3, 4)
+    == "He came down 291 mm ahead of the saddle's center, and can reach only 18 mm. He was 418 mm past the line, where no landing counts."
+  for words in [advice(6, 24, -3, 10), advice(5, 17, -3, 4)] {
+    expect words == "Shorten the flight with fewer clicks or a tighter grip."
+  }
+
+  expect finding(6, 23, 0, 20)
+    == "He came down 127 mm behind the saddle's center, and can reach only 18 mm. He was 248 mm past the line, where no landing counts."
+  expect advice(6, 23, 0, 20) == "Shorten the flight with fewer clicks."
+}
+
+test "it's an ordinary miss if only the saddle is past the line, or only he is" {
+  expect finding(4, 24, 12, 7)
+    == "He came down 481 mm behind and left of the saddle's center, and can reach only 18 mm."
+  expect advice(4, 24, 12, 7)
+    == "The bird got away. Try fewer clicks, or more hay or water in its path."
+  expect finding(4, 17, -3, 9)
+    == "He came down 35 mm ahead of the saddle's center, and can reach only 18 mm."
+  expect advice(4, 17, -3, 9)
+    == "The bird fell behind. Try more clicks, or less hay or water in its path."
+}
+
 fn is_on_the_right_side(race: Entry) -> Bool {
   (words, record) = (Report(race.film()), model.run(race.course(), race.plan))
   (ahead, left) = (record.jockey.x - record.bird.x, record.jockey.y - record.bird.y)
