@@ -169,6 +169,8 @@ pub data Figures {
   to_go: Int,
   shortfall: Int,
   finish_tick: Int?,
+  // How far past the line he was, if he missed with neither of them short of it.
+  overshoot: Int?,
 }
 
 pub fn figures(race: Entry) -> Figures {
@@ -183,6 +185,11 @@ pub fn figures(race: Entry) -> Figures {
     to_go: ((1_300_000 - record.bird.x).abs() + 999) / 1000,
     shortfall: ((1_300_000 - record.stills[last].bird.x).abs() + 999) / 1000,
     finish_tick: record.finish_tick,
+    overshoot: if record.fate == :missed and min(record.jockey.x, record.bird.x) >= 1_300_000 {
+      (record.jockey.x - 1_300_000 + 999) / 1000
+    } else {
+      none
+    },
   }
 }
 

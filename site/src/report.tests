@@ -62,6 +62,7 @@ fn numbers_in(text: Str) -> List<Int> {
 // A time's digits are its ticks.
 fn headline_and_numbers(it: model.Figures) -> (Text, List<Int>) {
   gap = it.gap else 0
+  if it.overshoot is some(past) { return ("They finish separately", [gap, 18, past]) }
   match (it.fate, it.finish_tick) {
     (:caught, some(tick)) if it.counts => ("Together again!", [gap, it.to_go, tick])
     (:caught, some(_)) => ("Reunited, too late", [gap, it.to_go])
@@ -127,6 +128,17 @@ test "it's an ordinary miss if only the saddle is past the line, or only he is" 
     == "He came down 35 mm ahead of the saddle's center, and can reach only 18 mm."
   expect advice(4, 17, -3, 9)
     == "The bird fell behind. Try more clicks, or less hay or water in its path."
+}
+
+test "he's told to shorten the flight, and nothing else, in just the misses beyond the finish" {
+  set_time_limit(120s)
+  expect entries().count(it => model.figures(it).overshoot is not none) == 2695
+  expect first_to_break(it => {
+    words = Report(it.film()).advice
+    if model.figures(it).overshoot is none { return not words.contains("Shorten") }
+    words.starts_with("Shorten the flight with fewer clicks")
+      and ["more", "less", "hay", "looser", "heading"].all(word => not words.contains(word))
+  }) == none
 }
 
 fn is_on_the_right_side(race: Entry) -> Bool {
