@@ -31,6 +31,10 @@ pub fn Plan.setting(self, dial: Dial) -> Int {
   }
 }
 
+pub fn Plan.can_raise(self, dial: Dial) -> Bool { @setting(dial) < dial.range().1 }
+
+pub fn Plan.can_lower(self, dial: Dial) -> Bool { @setting(dial) > dial.range().0 }
+
 // A dial that's turned too far stops at its end.
 pub fn Plan.turned(self, dial: Dial, setting: Int) -> Plan {
   claim result.setting(dial) == setting.clamp(dial.range().0, dial.range().1)

@@ -1,13 +1,15 @@
 // The verdict in words.
-import ./course { Obstacle }
+import ./course { Course, Obstacle }
 import ./film { Film }
+import ./plan { Plan }
 import ./race { Descent, saddle_reach }
 import ./space { mm }
 import ./verdict { Parting, Side, from_line }
 
 pub data Report { headline: Text, finding: Text, advice: Text }
 
-pub fn Report.new(film: Film) -> Report {
+pub fn Report.new(course: Course, plan: Plan) -> Report {
+  film = Film(course, plan)
   match verdict.outcome(film) {
     :counts(descent) => Report {
       headline: "Together again!",
@@ -24,9 +26,14 @@ pub fn Report.new(film: Film) -> Report {
       finding: "He landed {off_center(descent)}, but they stopped {shortfall(film)} mm short of the line.",
       advice: "Try another click.",
     }
+    :missed(descent) if verdict.is_beyond_finish(descent) => Report {
+      headline: "They finish separately",
+      finding: "{miss(descent)} He was {from_line(descent.jockey)} mm past the line, where no landing counts.",
+      advice: advice_beyond_finish(plan.can_lower(:clicks), plan.can_raise(:grip)),
+    }
     :missed(descent) => Report {
       headline: "They finish separately",
-      finding: "He came down {off_center(descent)}, and can reach only {saddle_reach / mm} mm.",
+      finding: miss(descent),
       advice: advice_for_miss(verdict.side(descent), verdict.parting(film, descent)),
     }
     :blocked(descent, obstacle) => Report {
@@ -58,6 +65,10 @@ fn finish_time(film: Film) -> Text {
 
 fn shortfall(film: Film) -> Int { from_line(film.ending().bird.place) }
 
+fn miss(descent: Descent) -> Text {
+  "He came down {off_center(descent)}, and can reach only {saddle_reach / mm} mm."
+}
+
 fn off_center(descent: Descent) -> Text {
   offset = descent.jockey.minus(descent.saddle)
   along = if offset.x > 0 { "ahead of" } else { "behind" }
@@ -77,6 +88,13 @@ table advice_when_wedged(obstacle: Obstacle, met_no_bump_after_landing: Bool) ->
   :fence | true  => "He had landed, with no bump left to throw him over it. Have him come down elsewhere."
   :fence | false => "Only the bird fits under. He needs a jolt that beats his grip before they get there."
   _      | _     => "Only the bird can get through. Steer around it, or have him in the air by then."
+}
+
+table advice_beyond_finish(can_unwind: Bool, can_tighten: Bool) -> Str {
+  true  | true  => "Shorten the flight with fewer clicks or a tighter grip."
+  true  | false => "Shorten the flight with fewer clicks."
+  false | true  => "Shorten the flight with a tighter grip."
+  false | false => "Try another heading."
 }
 
 table advice_for_miss(side: Side, parting: Parting?) -> Str {

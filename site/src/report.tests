@@ -1,10 +1,13 @@
 import ./card
 import ./every_race { Entry, entries, entry, first_to_break }
 import ./model
-import ./plan { Plan }
+import ./plan { Dial }
+import ./space { Point }
+
+fn report_on(race: Entry) -> Report { Report(race.course(), race.plan) }
 
 fn finding(event: card.Number, clicks: Int, heading: Int, grip: Int) -> Text {
-  Report(Film(card.fixture(event).course, Plan { clicks, heading, grip })).finding
+  report_on(entry(event, clicks, heading, grip)).finding
 }
 
 // The distances come from the model in model.tests.
@@ -51,8 +54,8 @@ test "the report never disagrees with the race" {
 }
 
 test "nor does it on a course that's thrown together" (props: List<model.Prop>, plan: Plan) {
-  film = Film(model.course_of(props), plan)
-  expect agrees_with_race(film) and not Report(film).finding.is_empty()
+  course = model.course_of(props)
+  expect agrees_with_race(Film(course, plan)) and not Report(course, plan).finding.is_empty()
 }
 
 fn numbers_in(text: Str) -> List<Int> {
@@ -78,14 +81,14 @@ fn headline_and_numbers(it: model.Figures) -> (Text, List<Int>) {
 test "every report has the model's ending, distances and time" {
   set_time_limit(120s)
   expect first_to_break(it => {
-    words = Report(it.film())
+    words = report_on(it)
     (words.headline, numbers_in("{words.finding} {words.advice}"))
       == headline_and_numbers(model.figures(it))
   }) == none
 }
 
 fn advice(event: card.Number, clicks: Int, heading: Int, grip: Int) -> Text {
-  Report(entry(event, clicks, heading, grip).film()).advice
+  report_on(entry(event, clicks, heading, grip)).advice
 }
 
 test advice {
@@ -130,11 +133,18 @@ test "it's an ordinary miss if only the saddle is past the line, or only he is" 
     == "The bird fell behind. Try more clicks, or less hay or water in its path."
 }
 
+test "being right on the line counts as being past it" {
+  (short, on) = (Point { x: 1_299_999 }, Point { x: 1_300_000 })
+  expect [(on, on), (short, on), (on, short)].map(
+    ((jockey, saddle)) => verdict.is_beyond_finish(Descent { tick: 1, jockey, saddle })
+  ) == [true, false, false]
+}
+
 test "he's told to shorten the flight, and nothing else, in just the misses beyond the finish" {
   set_time_limit(120s)
   expect entries().count(it => model.figures(it).overshoot is not none) == 2695
   expect first_to_break(it => {
-    words = Report(it.film()).advice
+    words = report_on(it).advice
     if model.figures(it).overshoot is none { return not words.contains("Shorten") }
     words.starts_with("Shorten the flight with fewer clicks")
       and ["more", "less", "hay", "looser", "heading"].all(word => not words.contains(word))
@@ -142,7 +152,7 @@ test "he's told to shorten the flight, and nothing else, in just the misses beyo
 }
 
 fn is_on_the_right_side(race: Entry) -> Bool {
-  (words, record) = (Report(race.film()), model.run(race.course(), race.plan))
+  (words, record) = (report_on(race), model.run(race.course(), race.plan))
   (ahead, left) = (record.jockey.x - record.bird.x, record.jockey.y - record.bird.y)
   [
     ("ahead of", ahead > 0),
@@ -150,7 +160,7 @@ fn is_on_the_right_side(race: Entry) -> Bool {
     ("more clicks", ahead > 0),
     ("mm behind", ahead <= 0),
     ("got away", ahead < 0),
-    ("fewer clicks", ahead < 0),
+    ("fewer clicks", ahead < 0 or min(record.jockey.x, record.bird.x) >= 1_300_000),
     ("left of", left > 0),
     ("right of", left < 0),
     ("paths parted", left.abs() > ahead.abs()),
@@ -165,7 +175,7 @@ test "no report has him on the wrong side of the saddle" {
 // Before their paths part, the two of them drift the same way across the track. Whichever turns
 // first has met the thing that's named: the bird a rail, or the jockey an awning.
 fn blames_what_parted_them(race: Entry) -> Bool {
-  words = Report(race.film()).advice
+  words = report_on(race).advice
   if not words.contains("paths parted") { return true }
 
   record = model.run(race.course(), race.plan)
@@ -187,7 +197,7 @@ test "every report that says where their paths parted names the first thing to t
 
 // Beating his grip is the cure if he was never thrown, or held a jolt after he last landed.
 fn gives_the_cure_for_a_fence(race: Entry) -> Bool {
-  words = Report(race.film())
+  words = report_on(race)
   if words.finding != "He was in the saddle when they met a fence." { return true }
 
   stills = model.run(race.course(), race.plan).stills
@@ -212,15 +222,29 @@ test "in every event, winding as advised moves him toward the saddle more often 
   set_time_limit(120s)
   var scores = Map<(Int, Bool), Int>()
   for race in entries() {
-    film = race.film()
-    words = Report(film).advice
-    if not words.contains(" clicks") { continue }
+    words = report_on(race).advice
+    if not words.contains(" clicks") or words.contains("Shorten") { continue }
     clicks = race.plan.clicks + if words.contains("more clicks") { 1 } else { -1 }
-    before = lead(film) else panic("only a miss gets this advice")
+    before = lead(race.film()) else panic("only a miss gets this advice")
     after = lead(Film(race.course(), race.plan.turned(:clicks, clicks))) else continue
     has_helped = if before > 0 { after < before } else { after > before }
     scores.get_or_insert((race.event, before > 0), 0) += if has_helped { 1 } else { -1 }
   }
 
   expect scores.size == 2 * card.count and scores.all((_, score) => score > 0)
+}
+
+test "beyond the finish, each remedy brings him down sooner more often than not" {
+  set_time_limit(120s)
+  (phrase, dial, turn) = each(("fewer clicks", Dial.clicks, -1), ("tighter grip", Dial.grip, 1))
+  var score = 0
+  for race in entries() {
+    words = report_on(race).advice
+    if not (words.contains("Shorten") and words.contains(phrase)) { continue }
+    next = race.plan.turned(dial, race.plan.setting(dial) + turn)
+    (before, after) = (model.run(race.course(), race.plan), model.run(race.course(), next))
+    score += if after.jockey.x < before.jockey.x { 1 } else { -1 }
+  }
+
+  expect score > 0
 }

@@ -8,7 +8,7 @@ import ./report { Report }
 import ./shield
 
 pub view Results() {
-  live words = Report(game.footage)
+  live words = Report(game.fixture.course, game.chosen)
 
   <section class="results" class.counts={game.footage.counts()} aria-label="Photo finish">
     <figure>

@@ -28,6 +28,15 @@ test "a race that's watched to its end gets a photo finish" {
   expect tab.is_visible("The race counts")
 }
 
+test "a miss beyond the finish is reported as one" {
+  tab = open_tab("/?event=6")
+  run_race(tab, 24, -3, 10)
+  expect report(tab)[2..] == [
+    "He came down 162 mm behind the saddle's center, and can reach only 18 mm. He was 583 mm past the line, where no landing counts.",
+    "Shorten the flight with fewer clicks or a tighter grip.",
+  ]
+}
+
 test "a race that counts leads on to the next event" {
   tab = open_tab("/")
   run_race(tab, 18, 0, 6)

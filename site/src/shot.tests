@@ -11,6 +11,8 @@ test lettering {
   1, 18, 0, 6   => ("2.27 s", some("8 mm"))
   1, 20, 0, 6   => ("2.34 s", some("29 mm"))
   1, 10, -4, 1  => ("2.27 s", some("16 mm"))
+  // A miss beyond the finish.
+  6, 24, -3, 10 => ("4.51 s", some("162 mm"))
   // He lands in the saddle and they then meet a fence, so the photograph is of the fence.
   3, 16, -8, 13 => ("2.21 s", none)
   // He's never thrown.

@@ -75,6 +75,11 @@ pub fn is_wide(descent: Descent) -> Bool {
   3 * offset.y.abs() > offset.x.abs()
 }
 
+// Whether he and the saddle were both at or past the line as he came down.
+pub fn is_beyond_finish(descent: Descent) -> Bool {
+  descent.jockey.x >= finish_line and descent.saddle.x >= finish_line
+}
+
 pub type Parting = rail | awning
 
 // What first sent them different ways, if anything did, in the flight that ended in this descent.
