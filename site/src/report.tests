@@ -151,6 +151,17 @@ test "he's told to shorten the flight, and nothing else, in just the misses beyo
   }) == none
 }
 
+test "a remedy that can't be followed is left out" {
+  expect finding(4, 10, -10, 1) == "He flew into a fence."
+  expect advice(4, 10, -10, 1) == "A faster bird throws him higher and further."
+  expect finding(2, 24, 0, 3) == "He flew into a fence."
+  expect advice(2, 24, 0, 3) == "A looser grip throws him higher and further."
+
+  // The bird has met no hay or water.
+  expect finding(4, 13, 1, 2).starts_with("He came down 25 mm ahead of")
+  expect advice(4, 13, 1, 2) == "The bird fell behind. Try more clicks."
+}
+
 fn is_on_the_right_side(race: Entry) -> Bool {
   (words, record) = (report_on(race), model.run(race.course(), race.plan))
   (ahead, left) = (record.jockey.x - record.bird.x, record.jockey.y - record.bird.y)
