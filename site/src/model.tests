@@ -27,6 +27,8 @@ pub data Run {
   bird: Point = Point {},
   finish_tick: Int? = none,
   counts: Bool = false,
+  // The first tick in which hay or water slowed the bird.
+  slowed_tick: Int? = none,
 }
 
 pub fn run(course: Course, plan: Plan) -> Run {
@@ -40,6 +42,10 @@ pub fn run(course: Course, plan: Plan) -> Run {
     tick = record.stills.size
     was_back = seat == :riding and record.fate == :caught
     var jolt = 0, fate: Fate? = none
+
+    is_slowed = course.haystacks.any(it => squared_gap(bird, it.center) <= it.radius.pow(2))
+      or course.puddles.any(it => squared_gap(bird, it.center) <= it.radius.pow(2))
+    if is_slowed and record.slowed_tick is none { record.slowed_tick = tick }
 
     speed = next_speed(course, bird, speed, spring, seat == :riding)
     if (bird.y + leftward * speed / 10_000).abs() > 135_000 { leftward = -leftward }

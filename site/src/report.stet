@@ -9,6 +9,19 @@ import ./verdict { Parting, Side, from_line }
 pub data Report { headline: Text, finding: Text, advice: Text }
 
 pub fn Report.new(course: Course, plan: Plan) -> Report {
+  // No advice would take a dial past its end.
+  spec words = result.advice
+  claim if plan.clicks == 1 { not words.contains("fewer clicks") }
+  claim if plan.clicks == 24 {
+    not words.contains("more clicks")
+      and not words.contains("another click")
+      and not words.contains("faster bird")
+      and not words.contains("Wind")
+  }
+
+  claim if plan.grip == 1 { not words.contains("looser") }
+  claim if plan.grip == 20 { not words.contains("tighter") }
+
   film = Film(course, plan)
   match verdict.outcome(film) {
     :counts(descent) => Report {

@@ -1,7 +1,7 @@
 import ./card
 import ./every_race { Entry, entries, entry, first_to_break }
 import ./model
-import ./plan { Dial }
+import ./plan { Dial, Heading }
 import ./space { Point }
 
 fn report_on(race: Entry) -> Report { Report(race.course(), race.plan) }
@@ -160,6 +160,55 @@ test "a remedy that can't be followed is left out" {
   // The bird has met no hay or water.
   expect finding(4, 13, 1, 2).starts_with("He came down 25 mm ahead of")
   expect advice(4, 13, 1, 2) == "The bird fell behind. Try more clicks."
+}
+
+// The remedies that suit the way that a race ended, each with whether the player could apply it.
+fn remedies(plan: Plan, record: model.Run) -> List<(Text, Bool)> {
+  (ahead, left) = (record.jockey.x - record.bird.x, record.jockey.y - record.bird.y)
+  was_slowed = record.slowed_tick is some(tick) and tick <= record.tick
+  match record.fate {
+    :missed if min(record.jockey.x, record.bird.x) >= 1_300_000 => [
+      ("fewer clicks", plan.clicks > 1),
+      ("tighter grip", plan.grip < 20),
+    ]
+    :missed if left.abs() > ahead.abs() => [("another heading", true)]
+    :missed if ahead > 0 => [("more clicks", plan.clicks < 24), ("less hay or water", was_slowed)]
+    :missed => [("fewer clicks", plan.clicks > 1), ("more hay or water", true)]
+    :struck => [("looser grip", plan.grip > 1), ("faster bird", plan.clicks < 24)]
+    :caught if record.counts => []
+    :caught if record.finish_tick is none => [("another click", plan.clicks < 24)]
+    :caught => [("tighter grip", plan.grip < 20)]
+    :never_thrown => [("Wind it", plan.clicks < 24)]
+    :blocked | :wedged => []
+  }
+}
+
+const remedy_phrases: List<Text> = [
+  "more clicks", "another click", "Wind it", "faster bird", "fewer clicks", "looser grip",
+  "tighter grip", "more hay or water", "less hay or water", "another heading",
+]
+
+fn offers_just_what_can_be_done(course: Course, plan: Plan) -> Bool {
+  suited = remedies(plan, model.run(course, plan))
+  var open = suited.filter(remedy => remedy.1).map(remedy => remedy.0)
+  if open.is_empty() and not suited.is_empty() { open.push("another heading") }
+  words = Report(course, plan).advice
+  remedy_phrases.all(phrase => words.contains(phrase) == open.has(phrase))
+}
+
+test "every report offers just the remedies that can be followed, or else another heading" {
+  set_time_limit(120s)
+  expect first_to_break(it => offers_just_what_can_be_done(it.course(), it.plan)) == none
+}
+
+// No race on the card is left without a remedy, but these are.
+test "so does one on a course that's thrown together, with the dials at their ends" (
+  props: List<model.Prop>,
+  heading: Heading,
+) {
+  for (clicks, grip) in [(1, 1), (1, 20), (24, 1), (24, 20)] {
+    expect offers_just_what_can_be_done(model.course_of(props), Plan { clicks, heading, grip })
+  }
 }
 
 fn is_on_the_right_side(race: Entry) -> Bool {
