@@ -4,25 +4,16 @@ import ./film { Film }
 import ./plan { Plan }
 import ./race { Descent, saddle_reach }
 import ./space { mm }
-import ./verdict { Parting, Side, from_line }
+import ./verdict { Parting, from_line }
+
+// This is what's left when no other remedy can be followed.
+const last_resort = "Try another heading."
 
 pub data Report { headline: Text, finding: Text, advice: Text }
 
 pub fn Report.new(course: Course, plan: Plan) -> Report {
-  // No advice would take a dial past its end.
-  spec words = result.advice
-  claim if plan.clicks == 1 { not words.contains("fewer clicks") }
-  claim if plan.clicks == 24 {
-    not words.contains("more clicks")
-      and not words.contains("another click")
-      and not words.contains("faster bird")
-      and not words.contains("Wind")
-  }
-
-  claim if plan.grip == 1 { not words.contains("looser") }
-  claim if plan.grip == 20 { not words.contains("tighter") }
-
   film = Film(course, plan)
+  can_wind = plan.can_raise(:clicks)
   match verdict.outcome(film) {
     :counts(descent) => Report {
       headline: "Together again!",
@@ -32,12 +23,16 @@ pub fn Report.new(course: Course, plan: Plan) -> Report {
     :too_late(descent) => Report {
       headline: "Reunited, too late",
       finding: "He landed {off_center(descent)}, but {from_line(descent.saddle)} mm past the line.",
-      advice: "A tighter grip makes for a shorter flight.",
+      advice: if plan.can_raise(:grip) {
+        "A tighter grip makes for a shorter flight."
+      } else {
+        last_resort
+      },
     }
     :ran_down(descent) => Report {
       headline: "The spring ran out",
       finding: "He landed {off_center(descent)}, but they stopped {shortfall(film)} mm short of the line.",
-      advice: "Try another click.",
+      advice: if can_wind { "Try another click." } else { last_resort },
     }
     :missed(descent) if verdict.is_beyond_finish(descent) => Report {
       headline: "They finish separately",
@@ -47,7 +42,11 @@ pub fn Report.new(course: Course, plan: Plan) -> Report {
     :missed(descent) => Report {
       headline: "They finish separately",
       finding: miss(descent),
-      advice: advice_for_miss(verdict.side(descent), verdict.parting(film, descent)),
+      advice: match verdict.side(descent) {
+        :behind => advice_when_behind(plan.can_lower(:clicks))
+        :ahead => advice_when_ahead(can_wind, verdict.met_hay_or_water(course, film, descent))
+        :left | :right => advice_when_parted(verdict.parting(film, descent))
+      },
     }
     :blocked(descent, obstacle) => Report {
       headline: "They finish separately",
@@ -57,7 +56,7 @@ pub fn Report.new(course: Course, plan: Plan) -> Report {
     :struck(obstacle) => Report {
       headline: "They finish separately",
       finding: "He flew into {name(obstacle)}.",
-      advice: "A looser grip or a faster bird throws him higher and further.",
+      advice: advice_when_struck(plan.can_lower(:grip), can_wind),
     }
     :wedged(obstacle) => Report {
       headline: "Too tall!",
@@ -67,7 +66,7 @@ pub fn Report.new(course: Course, plan: Plan) -> Report {
     :never_thrown => Report {
       headline: "The spring ran out",
       finding: "They stopped {shortfall(film)} mm short of the line, and he never left the saddle.",
-      advice: "Wind it a good deal more.",
+      advice: if can_wind { "Wind it a good deal more." } else { last_resort },
     }
   }
 }
@@ -107,15 +106,32 @@ table advice_beyond_finish(can_unwind: Bool, can_tighten: Bool) -> Str {
   true  | true  => "Shorten the flight with fewer clicks or a tighter grip."
   true  | false => "Shorten the flight with fewer clicks."
   false | true  => "Shorten the flight with a tighter grip."
-  false | false => "Try another heading."
+  false | false => last_resort
 }
 
-table advice_for_miss(side: Side, parting: Parting?) -> Str {
-  :behind | _             => "The bird got away. Try fewer clicks, or more hay or water in its path."
-  :ahead  | _             => "The bird fell behind. Try more clicks, or less hay or water in its path."
-  _       | some(:rail)   => "Their paths parted at the rail. Try another heading."
-  _       | some(:awning) => "Their paths parted at the blue awning. Try another heading."
-  _       | none          => panic("only a turn can make him miss to one side")
+table advice_when_behind(can_unwind: Bool) -> Str {
+  true  => "The bird got away. Try fewer clicks, or more hay or water in its path."
+  false => "The bird got away. Try more hay or water in its path."
+}
+
+table advice_when_ahead(can_wind: Bool, met_hay_or_water: Bool) -> Str {
+  true  | true  => "The bird fell behind. Try more clicks, or less hay or water in its path."
+  true  | false => "The bird fell behind. Try more clicks."
+  false | true  => "The bird fell behind. Try less hay or water in its path."
+  false | false => "The bird fell behind. Try another heading."
+}
+
+table advice_when_parted(parting: Parting?) -> Str {
+  some(:rail)   => "Their paths parted at the rail. Try another heading."
+  some(:awning) => "Their paths parted at the blue awning. Try another heading."
+  none          => panic("only a turn can make him miss to one side")
+}
+
+table advice_when_struck(can_loosen: Bool, can_wind: Bool) -> Str {
+  true  | true  => "A looser grip or a faster bird throws him higher and further."
+  true  | false => "A looser grip throws him higher and further."
+  false | true  => "A faster bird throws him higher and further."
+  false | false => last_resort
 }
 
 table name(obstacle: Obstacle) -> Str {

@@ -196,12 +196,17 @@ fn offers_just_what_can_be_done(course: Course, plan: Plan) -> Bool {
   remedy_phrases.all(phrase => words.contains(phrase) == open.has(phrase))
 }
 
+test "with no remedy left, the advice is another heading" {
+  tall_fence = model.Prop { kind: :fence, along: 15, across: 0, size: 0, height: 255 }
+  words = Report(model.course_of([tall_fence]), Plan { clicks: 24, heading: 0, grip: 1 })
+  expect (words.finding, words.advice) == ("He flew into a fence.", "Try another heading.")
+}
+
 test "every report offers just the remedies that can be followed, or else another heading" {
   set_time_limit(120s)
   expect first_to_break(it => offers_just_what_can_be_done(it.course(), it.plan)) == none
 }
 
-// No race on the card is left without a remedy, but these are.
 test "so does one on a course that's thrown together, with the dials at their ends" (
   props: List<model.Prop>,
   heading: Heading,

@@ -1,6 +1,6 @@
 // The stewards' reading of a film: how the race ended, and how close it was.
 import ./bird { saddle_height }
-import ./course { Obstacle, finish_line }
+import ./course { Course, Obstacle, finish_line }
 import ./film { Film }
 import ./race { Descent, saddle_reach }
 import ./space { Point, mm, ticks_per_second }
@@ -103,6 +103,11 @@ pub fn parting(film: Film, descent: Descent) -> Parting? {
 pub fn met_no_bump_after_landing(film: Film) -> Bool {
   descent = film.ending().last_descent else return false
   film.frames[descent.tick..].all(race => race.jolt == 0)
+}
+
+// Whether the bird had run through any hay or water by the time that he came down.
+pub fn met_hay_or_water(course: Course, film: Film, descent: Descent) -> Bool {
+  film.frames[..descent.tick].any(race => course.footing(race.bird.place) != :tin)
 }
 
 // How far a place is from the finish, on either side of it, in millimeters rounded up.
