@@ -203,3 +203,26 @@ test "a landing in a haystack can be seen" {
   // The bird's body is dark.
   expect becomes_true(4s, () => color(tab, 578.0, -61.0, 35.0).r < 170)
 }
+
+// How many rows of the picture have the rule's cream ink in them, where its last number is.
+fn height_of_zero(tab: BrowserTab) -> Int {
+  (x, top) = pixel(tab, 1300.0, -150.0, -12.0)
+  bottom = tab.bounding_box(css(stage)).height - 1.0
+  var rows = 0
+  for y in top.to_int_clamped()..bottom.to_int_clamped() {
+    is_inked =
+      [-2.0, -1.0, 0.0, 1.0, 2.0].any(dx => tab.color_at(css(stage), x + dx, F64(y)).b > 150)
+    if is_inked { rows += 1 }
+  }
+
+  rows
+}
+
+// A digit is about two thirds as tall as its type.
+test "the rule's numbers can be read on a phone, even if the window was wide at first" {
+  set_time_limit(120s)
+  tab = open_tab("/?event=8&clicks=22&heading=-12&grip=16")
+  tab.resize(600, 844)
+  tab.resize(390, 844)
+  expect height_of_zero(tab) >= 6
+}
