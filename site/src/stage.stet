@@ -30,13 +30,15 @@ pub view Stage() {
     restart on @frame, game.event, game.chosen, game.phase, game.time
 
     await next_draw()
-    pen = document.element("canvas#stage").get_context("2d") else return
+    canvas = document.element("canvas#stage")
+    pen = canvas.get_context("2d") else return
+    shown_width = canvas.get_bounding_client_rect().width
     if game.phase == :planning {
-      scene.draw_plan(pen, @frame, game.event, game.footage, game.outlook)
+      scene.draw_plan(pen, @frame, shown_width, game.event, game.footage, game.outlook)
       if game.last_try is some(film) { scene.draw_ghosts(pen, game.fixture.course, film) }
     } else {
       is_still = Window.matches_media("(prefers-reduced-motion: reduce)")
-      scene.draw_race(pen, @frame, game.event, game.footage, game.time, is_still)
+      scene.draw_race(pen, @frame, shown_width, game.event, game.footage, game.time, is_still)
     }
   }
 

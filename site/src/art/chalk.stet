@@ -1,15 +1,16 @@
 // The marks that help the player to plan.
 import browser
 import ../film { Film }
-import ../forecast { Forecast, Jolt }
+import ../forecast { Forecast }
 import ../space { Point }
 import ./ink { Pen, Spot }
+import ./lettering { Tag }
 
 pub fn draw_route(pen: Pen, forecast: Forecast) {
   ink.dashed(pen, forecast.route.map(ink.spot_below), "#a8502f", 2.5, 10, 9)
 }
 
-pub fn draw_flight(pen: Pen, forecast: Forecast) {
+pub fn draw_flight(pen: Pen, forecast: Forecast, shown_width: F64) {
   arc = forecast.flight.map(ink.spot_of)
   ink.dashed(pen, arc, ink.cream, 8, 0.1, 13)
   ink.dashed(pen, arc, ink.red, 5, 0.1, 13)
@@ -19,7 +20,7 @@ pub fn draw_flight(pen: Pen, forecast: Forecast) {
     plumb_line(pen, place, ink.red)
   }
 
-  for jolt in forecast.jolts { tag(pen, jolt) }
+  for tag in lettering.tags(forecast.jolts, shown_width) { draw_tag(pen, tag) }
 }
 
 // The line that the jockey has drawn through the air, up to a tick.
@@ -47,13 +48,14 @@ fn cross(pen: Pen, at: Spot) {
   }
 }
 
-fn tag(pen: Pen, jolt: Jolt) {
+fn draw_tag(pen: Pen, tag: Tag) {
   // The tag has the same figure as the note under the grip's dial.
-  claim any ink.write(_, words, _, _, _) returned _ { words == "jolt {jolt.figure()}" }
+  claim any ink.write(_, words, _, _, _) returned _ { words == "jolt {tag.jolt.figure()}" }
 
-  (x, y) = ink.spot_below(jolt.place)
-  (paper, text) = if jolt.throws_him { (ink.red, ink.cream) } else { (ink.cream, ink.black) }
-  ink.line(pen, [(x, y), (x, y + 16.0)], ink.black, 1.5)
-  ink.box(pen, (x - 39.0, y + 14.0), (78.0, 24.0), 6, paper, edge: 1.2)
-  ink.write(pen, "jolt {jolt.figure()}", (x, y + 27.0), 16, text)
+  (paper, text) = if tag.jolt.throws_him { (ink.red, ink.cream) } else { (ink.cream, ink.black) }
+  scale = tag.size / 16.0
+  middle = (tag.corner.0 + tag.extent.0 / 2.0, tag.corner.1 + tag.extent.1 / 2.0 + scale)
+  ink.line(pen, [ink.spot_below(tag.jolt.place), tag.knot], ink.black, 1.5 * scale)
+  ink.box(pen, tag.corner, tag.extent, 6.0 * scale, paper, edge: 1.2 * scale)
+  ink.write(pen, "jolt {tag.jolt.figure()}", middle, tag.size, text)
 }

@@ -1,4 +1,5 @@
-// Puts the whole picture together, from the back to the front.
+// Puts the whole picture together, from the back to the front. `shown_width` is how wide the canvas
+// is on the page, in CSS pixels.
 import browser
 import math { tau }
 import ../card
@@ -21,9 +22,9 @@ import ./props { Prop }
 import ./track
 
 // The pair wait at the start, with the plan chalked ahead of them.
-pub fn draw_plan(pen: Pen, frame: Frame, event: card.Number, film: Film, forecast: Forecast) {
+pub fn draw_plan(pen: Pen, frame: Frame, shown_width: F64, event: card.Number, film: Film, forecast: Forecast) {
   course = card.fixture(event).course
-  draw_setting(pen, frame, camera.overview(frame), event)
+  draw_setting(pen, frame, shown_width, camera.overview(frame), event)
   chalk.draw_route(pen, forecast)
 
   // A flight can seem to go through the ring and really pass behind it, so a true one lights it up.
@@ -34,12 +35,13 @@ pub fn draw_plan(pen: Pen, frame: Frame, event: card.Number, film: Film, forecas
 
   draw_ring(pen, ring)
   draw_cast(pen, course, Pose(course, film, 0.0), _ => 1.0)
-  chalk.draw_flight(pen, forecast)
+  chalk.draw_flight(pen, forecast, shown_width)
 }
 
 pub fn draw_race(
   pen: Pen,
   frame: Frame,
+  shown_width: F64,
   event: card.Number,
   film: Film,
   time: F64,
@@ -47,7 +49,7 @@ pub fn draw_race(
 ) {
   course = card.fixture(event).course
   lens = if is_still { camera.overview(frame) } else { camera.following(film, time, frame) }
-  draw_setting(pen, frame, lens, event)
+  draw_setting(pen, frame, shown_width, lens, event)
   chalk.draw_trail(pen, film, playback.tick_at(film, time))
 
   pose = Pose(course, film, time)
@@ -74,11 +76,11 @@ pub fn draw_ghosts(pen: Pen, course: Course, film: Film) {
   pen.restore()
 }
 
-fn draw_setting(pen: Pen, frame: Frame, lens: Camera, event: card.Number) {
+fn draw_setting(pen: Pen, frame: Frame, shown_width: F64, lens: Camera, event: card.Number) {
   course = card.fixture(event).course
   lens.aim(pen, frame)
   backdrop.draw(pen, event, lens.pan())
-  track.draw(pen, course)
+  track.draw(pen, course, shown_width)
   props.draw_shadows(pen, course)
 }
 

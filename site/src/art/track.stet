@@ -3,6 +3,7 @@ import browser
 import math { pi }
 import ../course { Bump, Course, Puddle, finish_line, half_width }
 import ./ink { Pen, Spot, millimeters, project }
+import ./lettering
 
 const start = -75.0
 
@@ -11,7 +12,7 @@ pub const end = millimeters(finish_line) + 860.0
 
 const side = millimeters(half_width)
 
-pub fn draw(pen: Pen, course: Course) {
+pub fn draw(pen: Pen, course: Course, shown_width: F64) {
   ink.polygon(pen, patch(start, end, -side, side), "#efd7a2", edge: 1.5)
   for lane in 0..3 {
     y = -100.0 + 100.0 * F64(lane)
@@ -23,7 +24,7 @@ pub fn draw(pen: Pen, course: Course) {
   ink.rod(pen, [project(start, side, 4), project(end, side, 4)], ink.cream, 4)
   for puddle in course.puddles { draw_puddle(pen, puddle) }
   for bump in course.bumps { draw_bump(pen, bump) }
-  apron(pen)
+  apron(pen, shown_width)
 }
 
 // A rectangle that lies level, at a height of `z`.
@@ -77,7 +78,7 @@ fn draw_bump(pen: Pen, bump: Bump) {
 }
 
 // The toy's front edge has a rule printed on it, which counts down to the finish.
-fn apron(pen: Pen) {
+fn apron(pen: Pen, shown_width: F64) {
   (x, y) = project(start, -side, 0)
   (near, far) = (project(end, -side, 0), project(end, side, 0))
   ink.box(pen, (x - 6.0, y + 30.0), (end - start + 22.0, 14.0), 7, ink.shade)
@@ -98,9 +99,10 @@ fn apron(pen: Pen) {
       ink.cream,
       1.2,
     )
-    if is_major {
-      ink.write(pen, "{20 * mark}", (along, y + 21.0), 14, ink.cream)
-    }
+  }
+
+  for number in lettering.numbers(shown_width) {
+    ink.write(pen, number.text, number.at, number.size, ink.cream)
   }
 
   for rivet in [x + 16.0, near.0 - 16.0] { ink.disc(pen, (rivet, y + 17.0), 4, ink.tin, edge: 1.0) }

@@ -1,0 +1,89 @@
+import ../every_race { entry, first_to_break }
+import ../forecast { Forecast }
+import ./camera { Frame }
+
+// How wide the canvas is in windows from 320 to 1920 pixels. At 390 it's 364, or 349 beside a
+// scrollbar.
+const shown_widths = [294.0, 349.0, 364.0, 614.0, 603.0, 806.0, 986.0, 1037.0, 1299.0, 1882.0]
+
+data Area { left: F64, top: F64, right: F64, bottom: F64 }
+
+fn Area.overlaps(self, other: Area) -> Bool {
+  @left < other.right and other.left < @right and @top < other.bottom and other.top < @bottom
+}
+
+// The widest serif that a browser may fall back on has digits of 0.7 em.
+fn area_of_number(number: Label) -> Area {
+  ((x, y), half) = (number.at, 0.35 * number.size * F64(number.text.size))
+  Area {
+    left: x - half,
+    top: y - number.size / 2.0,
+    right: x + half,
+    bottom: y + number.size / 2.0,
+  }
+}
+
+fn area_of_tag(tag: Tag) -> Area {
+  (left, top) = tag.corner
+  Area { left, top, right: left + tag.extent.0, bottom: top + tag.extent.1 }
+}
+
+// The overview of a wide window, which has less sky than a phone's.
+fn is_in_picture(area: Area) -> Bool {
+  lens = camera.overview(Frame { width: 1920.0, height: 700.0 })
+  (across, up) = (lens.width / 2.0, lens.width * 700.0 / 1920.0 / 2.0)
+  lens.x - across <= area.left
+    and area.right <= lens.x + across
+    and lens.y - up <= area.top
+    and area.bottom <= lens.y + up
+}
+
+fn are_clear(areas: [Area]) -> Bool {
+  for i, area in areas {
+    if not is_in_picture(area) or areas[..i].any(other => other.overlaps(area)) { return false }
+  }
+
+  true
+}
+
+fn in_pixels(size: F64, shown_width: F64) -> F64 { size * shown_width / 1660.0 }
+
+test "at any width, the rule's numbers are 10 pixels or more, apart, and in the picture" {
+  for width in 294..=1900 {
+    labels = numbers(F64(width))
+    expect labels.size >= 7 and labels.all(number => in_pixels(number.size, F64(width)) >= 10.0)
+    expect are_clear(labels.map(area_of_number))
+
+    // Each is under the place that's so far from the finish, on the track's near side.
+    expect labels.all(number => number.text.to_float() == some(1237.0 - number.at.0))
+  }
+}
+
+// In that widest serif, "jolt 18.6" is 4.7 em long.
+fn are_readable(chalk: Forecast, width: F64, rule: [Area]) -> Bool {
+  hung = tags(chalk.jolts, width)
+  areas = hung.map(area_of_tag)
+  hung.map(tag => tag.jolt) == chalk.jolts
+    and hung.all(tag => in_pixels(tag.size, width) >= 10.0)
+    and hung.all(tag => tag.extent.0 >= 4.7 * tag.size and tag.extent.1 >= tag.size)
+    and are_clear(areas)
+    and not areas.any(area => rule.any(number => number.overlaps(area)))
+}
+
+test "in every plan, each jolt has a tag that can be read, and that covers no tag or number" {
+  set_time_limit(240s)
+  rules = shown_widths.map(width => (width, numbers(width).map(area_of_number)))
+  expect first_to_break(it => {
+    chalk = Forecast(it.course(), it.plan)
+    rules.all(((width, rule)) => are_readable(chalk, width, rule))
+  }) == none
+}
+
+test "the two tags that are closest together can be read at any width" {
+  race = entry(8, 22, -12, 16)
+  chalk = Forecast(race.course(), race.plan)
+  expect chalk.jolts.map(jolt => jolt.figure()) == ["14.0", "18.6"]
+  for width in 294..=1900 {
+    expect are_readable(chalk, F64(width), numbers(F64(width)).map(area_of_number))
+  }
+}
