@@ -87,6 +87,20 @@ test "the page and its results fit a phone" {
   expect tab.is_visible("Release!")
 }
 
+test "in every event, the picture keeps its width, and fits the window with the dials and Release" {
+  set_time_limit(120s)
+  (width, height, picture) = each((390, 844, 364.0), (1366, 768, 1299.0))
+  tab = open_tab("/")
+  tab.resize(width, height)
+  for event in card.numbers {
+    tab.visit("/?event={event}&clicks=22&heading=-12&grip=16")
+    boxes = tab.bounding_boxes(css("#stage, .dial, #release"))
+    expect boxes.size == 5 and boxes[0].width.round() == picture
+    expect boxes.all(box => box.y >= 0.0 and box.y + box.height <= F64(height))
+    expect not tab.overflows_horizontally(css("html"))
+  }
+}
+
 // Each window has something else under the buttons: the track, a slider or another button.
 test "a double click that puts the results or the instructions away turns no dial" {
   set_time_limit(120s)

@@ -19,15 +19,19 @@ pub view Stage() {
   var frame = frame_for_window()
   var drag: Drag? = none
 
+  // The lettering depends on how wide the canvas is shown, so any resize calls for a new picture.
+  var resizes = 0
+
   task fit_window {
     loop {
       await Window.wait_for(["resize"])
       @frame = frame_for_window()
+      @resizes += 1
     }
   }
 
   task paint {
-    restart on @frame, game.event, game.chosen, game.phase, game.time
+    restart on @resizes, game.event, game.chosen, game.phase, game.time
 
     await next_draw()
     canvas = document.element("canvas#stage")

@@ -226,3 +226,22 @@ test "the rule's numbers can be read on a phone, even if the window was wide at 
   tab.resize(390, 844)
   expect height_of_zero(tab) >= 6
 }
+
+// Type of 10 pixels is 46 mm here. The tags are then 224 by 69 mm, and their middles are at these
+// places, as if they stood on the track's center line.
+test "on a phone, both of event 8's tags are drawn large, one above the other" {
+  set_time_limit(120s)
+  tab = open_tab("/?event=8&clicks=22&heading=-12&grip=16")
+  tab.resize(390, 844)
+  held = (49.0, 169.0)
+  thrown = (141.0, 250.0)
+  for along in [-100.0, 100.0] {
+    expect color(tab, held.0 + along, 0.0, held.1).b > 200
+    expect is_red(color(tab, thrown.0 + along, 0.0, thrown.1))
+  }
+
+  // There's lettering 9 mm above the middle of each, where the usual type wouldn't reach.
+  across = List.filled_by(20, i => 5.0 * F64(i) - 50.0)
+  expect across.any(along => color(tab, held.0 + along, 0.0, held.1 + 9.0).r < 150)
+  expect across.any(along => color(tab, thrown.0 + along, 0.0, thrown.1 + 9.0).g > 150)
+}

@@ -13,11 +13,11 @@ pub data Frame { width: F64, height: F64 }
 pub data Camera { x: F64, y: F64, width: F64 }
 
 const resting_x = 672.0
-const resting_width = 1660.0
+pub const resting_width = 1660.0
 const lowest_y = 150.0
 
 // The picture's sides go no further than just beyond the toy's ends.
-const leftmost_x = resting_x - resting_width / 2.0
+pub const leftmost_x = resting_x - resting_width / 2.0
 const rightmost_x = track.end + 160.0
 
 // The whole course, with the front of the toy near the bottom of the picture.

@@ -53,7 +53,7 @@ fn draw_tag(pen: Pen, tag: Tag) {
   claim any ink.write(_, words, _, _, _) returned _ { words == "jolt {tag.jolt.figure()}" }
 
   (paper, text) = if tag.jolt.throws_him { (ink.red, ink.cream) } else { (ink.cream, ink.black) }
-  scale = tag.size / 16.0
+  scale = tag.size / lettering.usual_tag_size
   middle = (tag.corner.0 + tag.extent.0 / 2.0, tag.corner.1 + tag.extent.1 / 2.0 + scale)
   ink.line(pen, [ink.spot_below(tag.jolt.place), tag.knot], ink.black, 1.5 * scale)
   ink.box(pen, tag.corner, tag.extent, 6.0 * scale, paper, edge: 1.2 * scale)

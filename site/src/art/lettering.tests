@@ -12,6 +12,8 @@ fn Area.overlaps(self, other: Area) -> Bool {
   @left < other.right and other.left < @right and @top < other.bottom and other.top < @bottom
 }
 
+fn Area.holds(self, at: Spot) -> Bool { @left < at.0 < @right and @top < at.1 < @bottom }
+
 // The widest serif that a browser may fall back on has digits of 0.7 em.
 fn area_of_number(number: Label) -> Area {
   ((x, y), half) = (number.at, 0.35 * number.size * F64(number.text.size))
@@ -67,10 +69,11 @@ fn are_readable(chalk: Forecast, width: F64, rule: [Area]) -> Bool {
     and hung.all(tag => in_pixels(tag.size, width) >= 10.0)
     and hung.all(tag => tag.extent.0 >= 4.7 * tag.size and tag.extent.1 >= tag.size)
     and are_clear(areas)
+    and not areas.any(area => chalk.flight.any(place => area.holds(ink.spot_of(place))))
     and not areas.any(area => rule.any(number => number.overlaps(area)))
 }
 
-test "in every plan, each jolt has a tag that can be read, and that covers no tag or number" {
+test "in every plan, each jolt has a tag that can be read, and that covers no tag, number or flight" {
   set_time_limit(240s)
   rules = shown_widths.map(width => (width, numbers(width).map(area_of_number)))
   expect first_to_break(it => {

@@ -81,15 +81,17 @@ fn draw_bump(pen: Pen, bump: Bump) {
 fn apron(pen: Pen, shown_width: F64) {
   (x, y) = project(start, -side, 0)
   (near, far) = (project(end, -side, 0), project(end, side, 0))
-  ink.box(pen, (x - 6.0, y + 30.0), (end - start + 22.0, 14.0), 7, ink.shade)
+  size = lettering.number_size(shown_width)
+  depth = 22.0 + size
+  ink.box(pen, (x - 6.0, y + depth - 6.0), (end - start + 22.0, 14.0), 7, ink.shade)
   ink.polygon(
     pen,
-    [near, far, (far.0, far.1 + 36.0), (near.0, near.1 + 36.0)],
+    [near, far, (far.0, far.1 + depth), (near.0, near.1 + depth)],
     "#9c2a25",
     edge: 1.5,
   )
-  ink.box(pen, (x, y), (end - start, 36.0), 1, ink.red, edge: 1.5)
-  ink.line(pen, [(x + 3.0, y + 32.0), (near.0 - 3.0, y + 32.0)], ink.gold, 1.5)
+  ink.box(pen, (x, y), (end - start, depth), 1, ink.red, edge: 1.5)
+  ink.line(pen, [(x + 3.0, y + depth - 4.0), (near.0 - 3.0, y + depth - 4.0)], ink.gold, 1.5)
   for mark in 0..=65 {
     along = project(millimeters(finish_line) - 20.0 * F64(mark), -side, 0).0
     is_major = mark % 5 == 0
@@ -97,7 +99,7 @@ fn apron(pen: Pen, shown_width: F64) {
       pen,
       [(along, y + 2.0), (along, y + (if is_major { 11.0 } else { 6.0 }))],
       ink.cream,
-      1.2,
+      1.2 * size / lettering.usual_number_size,
     )
   }
 
@@ -105,5 +107,5 @@ fn apron(pen: Pen, shown_width: F64) {
     ink.write(pen, number.text, number.at, number.size, ink.cream)
   }
 
-  for rivet in [x + 16.0, near.0 - 16.0] { ink.disc(pen, (rivet, y + 17.0), 4, ink.tin, edge: 1.0) }
+  for rivet in [x + 16.0, near.0 - 16.0] { ink.disc(pen, (rivet, y + depth / 2.0 - 1.0), 4, ink.tin, edge: 1.0) }
 }
