@@ -72,7 +72,7 @@ pub const fixtures: List<Fixture> = [
   },
   Fixture {
     title: "Twice Thrown",
-    advice: "Two fences, two flights, two landings, and only one grip for them both.",
+    advice: "Two fences, two flights, two landings, and only one grip for them both. The ring is won on the second flight, which isn't chalked, so it won't light.",
     course: Course {
       bumps: [bump(120, 3), bump(670, 5)],
       fences: [fence(240, 105), fence(810, 130)],

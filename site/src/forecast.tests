@@ -1,6 +1,7 @@
 import ./card
 import ./every_race { Entry, first_to_break }
 import ./model
+import ./rosettes
 
 fn forecast(event: card.Number, clicks: Int, heading: Int, grip: Int) -> Forecast {
   Forecast(card.fixture(event).course, Plan { clicks, heading, grip })
@@ -52,4 +53,14 @@ test "every forecast has the model's jolts and first flight" {
 test "the route is chalked as far as the finish, however little the spring is wound" {
   end = forecast(1, 1, each(-15, 0, 15), 6).route.last() else panic("there's no route")
   expect 1_295_000 < end.x <= 1_300_000
+}
+
+// Its caption says so.
+test "no chalked flight reaches event 5's ring" {
+  set_time_limit(120s)
+  ring = card.fixture(5).ring
+  expect first_to_break(it => {
+    it.event != 5
+      or not Forecast(it.course(), it.plan).flight.any(place => rosettes.can_grab(place, ring))
+  }) == none
 }

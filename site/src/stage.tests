@@ -171,6 +171,19 @@ test "the ring lights up only for a flight that will reach it" {
   expect is_yellow(color(tab, 510.0, -15.0, 171.0))
 }
 
+test "event 5's ring stays dark for a plan that wins it, and the caption says why" {
+  tab = open_tab("/?event=5")
+  player.set_dials(tab, 18, 1, 9)
+  expect not is_yellow(color(tab, 965.0, 15.0, 216.0))
+  expect tab.has_text(
+    css(".billing p"),
+    "The ring is won on the second flight, which isn't chalked, so it won't light.",
+  )
+
+  player.run_race(tab, 18, 1, 9)
+  expect tab.texts(css(".report .won b")) == ["Reunion", "Bullseye", "Brass ring"]
+}
+
 // The ring's balloon is 70 mm above it, and goes when he takes the ring.
 fn has_balloon(tab: BrowserTab) -> Bool { color(tab, 505.0, -15.0, 256.0).r < 60 }
 
