@@ -11,17 +11,18 @@ Wind the **spring**, pick a **heading** (or point at the track), set his **grip*
 
 It's written in Stet, whose pages are experimental. It has been tried only in Chromium.
 
-## Open questions
-
-The brief is silent on these, so they're as they were built.
-
-- **Should the advice to wind be checked first?** It goes by which side he came down on. Of 34,338 such misses, one click as advised wins in 480, and only a click the other way wins in 34, such as event 5 with 17 clicks, 6° right and grip 5. The report could run the neighboring races, but would then give the puzzle away sooner.
-- **Should the photograph always have a distance?** It has none when an obstacle ends the race, even in the 632 races where he lands and then rides into one. It could show that landing instead.
-- **Who has to be short of the line when he lands?** The saddle's center does. So five races count with the jockey himself just past the line, and two are too late with him just short of it.
-- **Should the ring light up in event 5?** It's won on the second flight there, and only the first is chalked, so it never lights for a plan that wins it.
-- **Should the toy have an end wall?** The bird runs on for as long as he flies, and leaves the track's far end in 4,026 races. He flies above the picture in 515. None of them counts.
-
 ## The rules
+
+The owner has settled these:
+
+- The advice is a rule of thumb, from this race alone. It doesn't run the neighboring races.
+- No advice asks for something that the player can't do. A remedy is left out if it would take a dial past its end, or take away hay or water when the bird had met neither before he came down. A faster bird counts as more clicks. If no remedy is left, the advice is another heading.
+- If he misses with both him and the saddle at or past the line, the report also says how far past it he was, rounded up to a millimeter. Its advice is then only to shorten the flight, by fewer clicks or a tighter grip.
+- The saddle's center decides whether a landing is before the finish.
+- When an obstacle ends the race, the photograph is of that, with no distance.
+- Only the first flight is chalked, so event 5's ring stays dark, as its caption says.
+- There's no end wall. The track goes on as far as any race takes the bird, and the camera follows, so that both can be seen at the moment of the photograph. With reduced motion the camera doesn't move.
+- On a phone, the jolts' tags and the rule's numbers are set in at least 10 CSS pixels. No tag covers another tag or a number, or is cut off. The course, the dials and Release fit in 390 by 844.
 
 ### Proved
 
@@ -46,8 +47,10 @@ There are 119,040 races: eight events, with 14,880 plans each. The tests run the
 - Every race matches the model tick for tick. That covers what isn't proved: the heading, the bird's pace, how high a jolt throws him, what hay, puddles, rails and awnings do, that the bird runs under fences, and when a race is over.
 - Every race ends within ten seconds, and nobody finishes without flying.
 - The report's ending and figures, the photograph's time and distance, the rosettes, and the forecast's jolts and flight are the model's. No report has him on the wrong side of the saddle, names the wrong one of the rail and the awning, or blames his grip when he had landed with no bump left.
-- In every race that counts, the camera keeps them both in view.
-- The advice to wind more or less is a rule of thumb. In every event it moves him toward the saddle more often than away.
+- Every report offers just the remedies that suit its ending and can be followed.
+- In every event, winding as advised moves him toward the saddle more often than away. Beyond the finish, each remedy shortens his flight more often than not.
+- The bird always has track under it. At the moment of the photograph both are in the picture, and no solid hay or awning hides them. In every race that counts, they're in the picture throughout.
+- At ten widths of the picture, from a small phone's to a large screen's, every tag is large enough, and clear of the others, the rule's numbers, the chalked flight and the picture's edges. That goes by the layout and a wide font's measurements, and not by the pixels.
 
 The other tests' distances and times can be worked out from the model too:
 
@@ -59,9 +62,10 @@ The other tests' distances and times can be worked out from the model too:
 - The page plays the race that's on the dials, right to their ends, on the chosen event's course. The dials are locked during a race, a film only plays forward, and the dials outlast a reload.
 - After every event in every page test, a race that the screen shows as counted has its rosettes in the cabinet.
 - A double click that puts the results or the instructions away turns no dial, and a second finger doesn't steer.
+- In every event, the picture, the dials and Release fit in 390 by 844 and in 1366 by 768.
 - Tests read back the reports, the forecast's note and a few pixels of each canvas. They see that the lettering on the photograph's plates changes with the race, but can't read it.
 
-Nothing checks the camera in a race that's lost, most of the drawing, the wording of the instructions, or how the sounds sound.
+Nothing checks the camera through the rest of a race that's lost, most of the drawing, the wording of the instructions, or how the sounds sound.
 
 ## What the brief left open
 
@@ -70,6 +74,10 @@ Nothing checks the camera in a race that's lost, most of the drawing, the wordin
 - A fence or a haystack that he meets in the saddle stops them both, and doesn't unseat him.
 - A saddle that's buried in hay, or on the other side of a fence, can't be landed on. The report says what was in the way.
 - He may be thrown more than once. The photo finish is of the last time that he came down to the saddle's height, with the distance. But if a fence, a haystack or an awning stops him, in the air or in the saddle, it's of that, with no distance, even after a good landing. What he hits after he has missed the saddle doesn't count. If he's neither thrown nor stopped, it's of where the bird ran down.
+- Hay or an awning that would hide the bird at that moment fades for a little while around it.
+- At the top of the very highest flights he may leave the picture. None of those races counts.
+- While the player plans, the track beyond the finish runs out of the picture. After a race that overruns, the camera draws back to a view that keeps the bird.
+- The tags and the rule's numbers keep to 10 pixels in any window of 320 or more, and on a phone the rule has a number every 200 mm. A tag that has had to grow, or would cover a number, flies from a pole above the track.
 
 ## The code
 
