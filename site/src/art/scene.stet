@@ -22,7 +22,14 @@ import ./props { Prop }
 import ./track
 
 // The pair wait at the start, with the plan chalked ahead of them.
-pub fn draw_plan(pen: Pen, frame: Frame, shown_width: F64, event: card.Number, film: Film, forecast: Forecast) {
+pub fn draw_plan(
+  pen: Pen,
+  frame: Frame,
+  shown_width: F64,
+  event: card.Number,
+  film: Film,
+  forecast: Forecast,
+) {
   course = card.fixture(event).course
   draw_setting(pen, frame, shown_width, camera.overview(frame), event)
   chalk.draw_route(pen, forecast)

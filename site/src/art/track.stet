@@ -107,5 +107,7 @@ fn apron(pen: Pen, shown_width: F64) {
     ink.write(pen, number.text, number.at, number.size, ink.cream)
   }
 
-  for rivet in [x + 16.0, near.0 - 16.0] { ink.disc(pen, (rivet, y + depth / 2.0 - 1.0), 4, ink.tin, edge: 1.0) }
+  for rivet in [x + 16.0, near.0 - 16.0] {
+    ink.disc(pen, (rivet, y + depth / 2.0 - 1.0), 4, ink.tin, edge: 1.0)
+  }
 }
