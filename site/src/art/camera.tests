@@ -1,6 +1,7 @@
 import ../every_race { entry, first_to_break }
 import ../model
 import ../space { Point }
+import ./pose { Pose }
 
 const frames = [Frame { width: 1920.0, height: 700.0 }, Frame { width: 1100.0, height: 640.0 }]
 
@@ -58,9 +59,13 @@ test "in every race, the whole of both is in the picture at the moment of the ph
     (film, moment) = (it.film(), model.figures(it).photo_tick)
     frames.all(frame => [moment - 4, moment, moment + 4].all(tick => {
       lens = following(film, F64(tick), frame)
-      race = film.frames[playback.tick_at(film, F64(tick))]
-      shows_whole_bird(race.bird.place, lens, frame)
-        and shows_whole_jockey(race.jockey_place(), lens, frame)
+      pose = Pose(it.course(), film, F64(tick))
+
+      // Its head goes further when it ducks, or cranes its neck.
+      (x, y) = pose.ostrich.head
+      shows_whole_bird(pose.bird_place, lens, frame)
+        and shows_box(pose.bird_place, (x - 8.0, y - 12.0), (x + 18.0, y + 7.0), lens, frame)
+        and shows_whole_jockey(pose.jockey_place, lens, frame)
     }))
   }) == none
 }
