@@ -17,12 +17,42 @@ The owner has settled these:
 
 - The advice is a rule of thumb, from this race alone. It doesn't run the neighboring races.
 - No advice asks for something that the player can't do. A remedy is left out if it would take a dial past its end, or take away hay or water when the bird had met neither before he came down. A faster bird counts as more clicks. If no remedy is left, the advice is another heading.
+- More hay or water is offered only if some begins nearer the start than the saddle was when he came down.
+- If he's in the saddle at a fence, and they've met no bump since the start, the report says that, and doesn't ask for a jolt that beats his grip.
 - If he misses with both him and the saddle at or past the line, the report also says how far past it he was, rounded up to a millimeter. Its advice is then only to shorten the flight, by fewer clicks or a tighter grip.
 - The saddle's center decides whether a landing is before the finish.
 - When an obstacle ends the race, the photograph is of that, with no distance.
 - Only the first flight is chalked, so event 5's ring stays dark, as its caption says.
 - There's no end wall. The track goes on as far as any race takes the bird, and the camera follows, so that both can be seen at the moment of the photograph. With reduced motion the camera doesn't move.
 - On a phone, the jolts' tags and the rule's numbers are set in at least 10 CSS pixels. No tag covers another tag or a number, or is cut off. The course, the dials and Release fit in 390 by 844.
+
+### Made courses
+
+These must always hold:
+
+- The page never sends a course that can't be won, or opens one from a link.
+- The stewards' finding is exact, and is always of the course on the screen.
+- The eight events keep every ending, photograph figure and rosette, whatever is done on a made course.
+
+A course has one ring, and up to three of each other piece, which may overlap. Lengths go in steps of 5 mm. Places are read off the rule, from 1200 to 100, and lie within 150 of the track's middle. A change stops at its limit.
+
+| Piece | Limits |
+|-|-|
+| Bump | Size 1 to 6, with its ends at least 20 apart |
+| Fence | 70 to 200 high |
+| Haystack | Radius 40 to 100, and 70 to 150 high |
+| Puddle | Radius 40 to 120 |
+| Awning | Plain or blue, 50 to 250 each way, and 100 to 200 high. Its sides may reach 200 from the middle |
+| Ring | 80 to 300 high |
+
+- The Workshop begins as a copy of event 1, and can be restarted from any event or a bare track. Its course outlasts closing the browser.
+- Undo takes back each change in turn, and a whole drag or a restart is one. Nothing can be changed during a race. A change clears the results and the last try's ghost.
+- The events' rules hold, including those for track, camera, tags and advice. He may still leave the picture at the top of a flight, and on a phone the Workshop may scroll. Rosettes show in the results, but aren't kept.
+- The stewards try all 14,880 plans, and say how many win each rosette. Changing any piece discards their finding, even one under way.
+- The stable lad's tip is the plan that wins the most rosettes. Ties go to fewest clicks, then loosest grip, then furthest left. Until one is found, he has no tip.
+- A course can be sent once the stewards have found a plan that counts. The link holds the course, the tip, and a title of up to 40 characters, or "A friend's course" if that's blank. "Copy link" adds the dials.
+- A link opens as a guest event, at 20 clicks, straight, grip 6 unless it carries dials. It leaves the reader's course alone, until "Copy to my workshop", which is a restart.
+- A link that can't be read, breaks a limit, or has a tip that doesn't count is refused whole, with a notice, and event 1 opens.
 
 ### Proved
 
