@@ -43,7 +43,10 @@ pub fn Report.new(course: Course, plan: Plan) -> Report {
       headline: "They finish separately",
       finding: miss(descent),
       advice: match verdict.side(descent) {
-        :behind => advice_when_behind(plan.can_lower(:clicks))
+        :behind => advice_when_behind(
+          plan.can_lower(:clicks),
+          verdict.has_earlier_hay_or_water(course, descent),
+        )
         :ahead => advice_when_ahead(can_wind, verdict.met_hay_or_water(course, film, descent))
         :left | :right => advice_when_parted(verdict.parting(film, descent))
       },
@@ -61,7 +64,11 @@ pub fn Report.new(course: Course, plan: Plan) -> Report {
     :wedged(obstacle) => Report {
       headline: "Too tall!",
       finding: "He was in the saddle when they met {name(obstacle)}.",
-      advice: advice_when_wedged(obstacle, verdict.met_no_bump_after_landing(film)),
+      advice: advice_when_wedged(
+        obstacle,
+        verdict.met_no_bump(film),
+        verdict.met_no_bump_after_landing(film),
+      ),
     }
     :never_thrown => Report {
       headline: "The spring ran out",
@@ -96,10 +103,15 @@ fn off_center(descent: Descent) -> Text {
   "{verdict.gap(descent)} mm {direction} the saddle's center"
 }
 
-table advice_when_wedged(obstacle: Obstacle, met_no_bump_after_landing: Bool) -> Str {
-  :fence | true  => "He had landed, with no bump left to throw him over it. Have him come down elsewhere."
-  :fence | false => "Only the bird fits under. He needs a jolt that beats his grip before they get there."
-  _      | _     => "Only the bird can get through. Steer around it, or have him in the air by then."
+table advice_when_wedged(
+  obstacle: Obstacle,
+  met_no_bump: Bool,
+  met_no_bump_after_landing: Bool,
+) -> Str {
+  :fence | true  | _     => "Only the bird fits under. They met no bump before the fence."
+  :fence | false | true  => "He had landed, with no bump left to throw him over it. Have him come down elsewhere."
+  :fence | false | false => "Only the bird fits under. He needs a jolt that beats his grip before they get there."
+  _      | _     | _     => "Only the bird can get through. Steer around it, or have him in the air by then."
 }
 
 table advice_beyond_finish(can_unwind: Bool, can_tighten: Bool) -> Str {
@@ -109,9 +121,11 @@ table advice_beyond_finish(can_unwind: Bool, can_tighten: Bool) -> Str {
   false | false => last_resort
 }
 
-table advice_when_behind(can_unwind: Bool) -> Str {
-  true  => "The bird got away. Try fewer clicks, or more hay or water in its path."
-  false => "The bird got away. Try more hay or water in its path."
+table advice_when_behind(can_unwind: Bool, has_earlier_hay_or_water: Bool) -> Str {
+  true  | true  => "The bird got away. Try fewer clicks, or more hay or water in its path."
+  true  | false => "The bird got away. Try fewer clicks."
+  false | true  => "The bird got away. Try more hay or water in its path."
+  false | false => "The bird got away. Try another heading."
 }
 
 table advice_when_ahead(can_wind: Bool, met_hay_or_water: Bool) -> Str {

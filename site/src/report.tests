@@ -162,10 +162,34 @@ test "a remedy that can't be followed is left out" {
   expect advice(4, 13, 1, 2) == "The bird fell behind. Try more clicks."
 }
 
+test "more hay or water is offered only if some begins before the place where he came down" {
+  expect finding(2, 11, 10, 3).starts_with("He came down 74 mm behind")
+  expect advice(2, 11, 10, 3) == "The bird got away. Try fewer clicks."
+  expect advice(2, 22, 0, 10)
+    == "The bird got away. Try fewer clicks, or more hay or water in its path."
+}
+
+test "hay or water that begins right at the saddle isn't nearer the start" {
+  // Event 1's hay begins at 490 mm, and event 2's puddle at 640.
+  (event, edge) = each((1, 490_000), (2, 640_000))
+  expect [edge, edge + 1].map(x => {
+    descent = Descent { tick: 1, jockey: Point {}, saddle: Point { x } }
+    verdict.has_earlier_hay_or_water(card.fixture(event).course, descent)
+  }) == [false, true]
+}
+
+test "a pair who met no bump before a fence are told so, with no word of his grip" {
+  expect advice(7, 15, -15, 1) == "Only the bird fits under. They met no bump before the fence."
+  expect advice(7, 16, 12, 20)
+    == "Only the bird fits under. He needs a jolt that beats his grip before they get there."
+}
+
 // The remedies that suit the way that a race ended, each with whether the player could apply it.
-fn remedies(plan: Plan, record: model.Run) -> List<(Text, Bool)> {
+fn remedies(course: Course, plan: Plan, record: model.Run) -> List<(Text, Bool)> {
   (ahead, left) = (record.jockey.x - record.bird.x, record.jockey.y - record.bird.y)
   was_slowed = record.slowed_tick is some(tick) and tick <= record.tick
+  edges = course.haystacks.map(it => it.center.x - it.radius)
+    + course.puddles.map(it => it.center.x - it.radius)
   match record.fate {
     :missed if min(record.jockey.x, record.bird.x) >= 1_300_000 => [
       ("fewer clicks", plan.clicks > 1),
@@ -173,7 +197,10 @@ fn remedies(plan: Plan, record: model.Run) -> List<(Text, Bool)> {
     ]
     :missed if left.abs() > ahead.abs() => [("another heading", true)]
     :missed if ahead > 0 => [("more clicks", plan.clicks < 24), ("less hay or water", was_slowed)]
-    :missed => [("fewer clicks", plan.clicks > 1), ("more hay or water", true)]
+    :missed => [
+      ("fewer clicks", plan.clicks > 1),
+      ("more hay or water", edges.any(x => x < record.bird.x)),
+    ]
     :struck => [("looser grip", plan.grip > 1), ("faster bird", plan.clicks < 24)]
     :caught if record.counts => []
     :caught if record.finish_tick is none => [("another click", plan.clicks < 24)]
@@ -189,7 +216,7 @@ const remedy_phrases: List<Text> = [
 ]
 
 fn offers_just_what_can_be_done(course: Course, plan: Plan) -> Bool {
-  suited = remedies(plan, model.run(course, plan))
+  suited = remedies(course, plan, model.run(course, plan))
   var open = suited.filter(remedy => remedy.1).map(remedy => remedy.0)
   if open.is_empty() and not suited.is_empty() { open.push("another heading") }
   words = Report(course, plan).advice
@@ -260,18 +287,20 @@ test "every report that says where their paths parted names the first thing to t
   expect first_to_break(blames_what_parted_them) == none
 }
 
-// Beating his grip is the cure if he was never thrown, or held a jolt after he last landed.
+// Beating his grip is the cure only if he has held a jolt since he was last in the air.
 fn gives_the_cure_for_a_fence(race: Entry) -> Bool {
   words = report_on(race)
   if words.finding != "He was in the saddle when they met a fence." { return true }
 
   stills = model.run(race.course(), race.plan).stills
   flown = stills.find_last_where(still => still.seat == :flying)
-  is_held_by_grip = flown is not some(tick) or stills[tick + 1..].any(still => still.jolt > 0)
-  words.advice.contains(if is_held_by_grip { "beats his grip" } else { "He had landed" })
+  has_held = stills[(flown else 0) + 1..].any(still => still.jolt > 0)
+  words.advice.contains("beats his grip") == has_held
+    and words.advice.contains("He had landed") == (not has_held and flown is not none)
+    and words.advice.contains("met no bump") == (not has_held and flown is none)
 }
 
-test "every jockey who rides into a fence is told whether it was his grip or his landing" {
+test "every jockey who rides into a fence is told whether it was his grip, his landing or no bump" {
   set_time_limit(120s)
   expect first_to_break(gives_the_cure_for_a_fence) == none
 }

@@ -105,6 +105,14 @@ pub fn met_no_bump_after_landing(film: Film) -> Bool {
   film.frames[descent.tick..].all(race => race.jolt == 0)
 }
 
+pub fn met_no_bump(film: Film) -> Bool { film.frames.all(race => race.jolt == 0) }
+
+// Whether any hay or water begins nearer the start than the saddle was when he came down.
+pub fn has_earlier_hay_or_water(course: Course, descent: Descent) -> Bool {
+  course.haystacks.any(stack => stack.center.x - stack.radius < descent.saddle.x)
+    or course.puddles.any(puddle => puddle.center.x - puddle.radius < descent.saddle.x)
+}
+
 // Whether the bird had run through any hay or water by the time that he came down.
 pub fn met_hay_or_water(course: Course, film: Film, descent: Descent) -> Bool {
   film.frames[..descent.tick].any(race => course.footing(race.bird.place) != :tin)
