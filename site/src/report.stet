@@ -70,6 +70,11 @@ pub fn Report.new(course: Course, plan: Plan) -> Report {
         verdict.met_no_bump_after_landing(film),
       ),
     }
+    :never_thrown if film.finish_tick() is not none => Report {
+      headline: "They never parted",
+      finding: "They crossed the line, but he never left the saddle.",
+      advice: advice_when_carried_home(verdict.met_no_bump(film), plan.can_lower(:grip), can_wind),
+    }
     :never_thrown => Report {
       headline: "The spring ran out",
       finding: "They stopped {shortfall(film)} mm short of the line, and he never left the saddle.",
@@ -112,6 +117,14 @@ table advice_when_wedged(
   :fence | false | true  => "He had landed, with no bump left to throw him over it. Have him come down elsewhere."
   :fence | false | false => "Only the bird fits under. He needs a jolt that beats his grip before they get there."
   _      | _     | _     => "Only the bird can get through. Steer around it, or have him in the air by then."
+}
+
+table advice_when_carried_home(met_no_bump: Bool, can_loosen: Bool, can_wind: Bool) -> Str {
+  true  | _     | _     => "They met no bump. Try another heading."
+  false | true  | true  => "He held on. Try a looser grip or a faster bird."
+  false | true  | false => "He held on. Try a looser grip."
+  false | false | true  => "He held on. Try a faster bird."
+  false | false | false => last_resort
 }
 
 table advice_beyond_finish(can_unwind: Bool, can_tighten: Bool) -> Str {

@@ -184,6 +184,20 @@ test "a pair who met no bump before a fence are told so, with no word of his gri
     == "Only the bird fits under. He needs a jolt that beats his grip before they get there."
 }
 
+// Every event has a fence, so this can happen only on a made course.
+test "a pair who cross the line without ever parting aren't told that the spring ran out" {
+  plan = Plan { clicks: 20, heading: 0, grip: 20 }
+  expect Report(Course {}, plan) == Report {
+    headline: "They never parted",
+    finding: "They crossed the line, but he never left the saddle.",
+    advice: "They met no bump. Try another heading.",
+  }
+
+  one_bump = model.course_of([])
+  expect Report(one_bump, plan).advice == "He held on. Try a looser grip or a faster bird."
+  expect Report(one_bump, Plan { ..plan, clicks: 24 }).advice == "He held on. Try a looser grip."
+}
+
 // The remedies that suit the way that a race ended, each with whether the player could apply it.
 fn remedies(course: Course, plan: Plan, record: model.Run) -> List<(Text, Bool)> {
   (ahead, left) = (record.jockey.x - record.bird.x, record.jockey.y - record.bird.y)
@@ -205,7 +219,9 @@ fn remedies(course: Course, plan: Plan, record: model.Run) -> List<(Text, Bool)>
     :caught if record.counts => []
     :caught if record.finish_tick is none => [("another click", plan.clicks < 24)]
     :caught => [("tighter grip", plan.grip < 20)]
-    :never_thrown => [("Wind it", plan.clicks < 24)]
+    :never_thrown if record.finish_tick is none => [("Wind it", plan.clicks < 24)]
+    :never_thrown if record.stills.all(still => still.jolt == 0) => [("another heading", true)]
+    :never_thrown => [("looser grip", plan.grip > 1), ("faster bird", plan.clicks < 24)]
     :blocked | :wedged => []
   }
 }
