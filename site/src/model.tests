@@ -7,6 +7,7 @@
 import ./course { Awning, Bump, Course, Fence, Haystack, Obstacle, Puddle }
 import ./every_race { Entry, entry, first_to_break }
 import ./film { Film }
+import ./made
 import ./plan { Plan }
 import ./space { Point }
 
@@ -179,8 +180,10 @@ pub data Figures {
   overshoot: Int?,
 }
 
-pub fn figures(race: Entry) -> Figures {
-  record = run(race.course(), race.plan)
+pub fn figures(race: Entry) -> Figures { figures_on(race.course(), race.plan) }
+
+pub fn figures_on(course: Course, plan: Plan) -> Figures {
+  record = run(course, plan)
   last = record.stills.size - 1
   gap = F64(squared_gap(record.jockey, record.bird)).sqrt() / 1000.0
   Figures {
@@ -249,6 +252,11 @@ pub fn course_of(props: [Prop]) -> Course {
 
 test "so does a race on a course that's thrown together" (props: List<Prop>, plan: Plan) {
   expect matches_game(course_of(props), plan)
+}
+
+test "so does a race on a made course" {
+  set_time_limit(120s)
+  expect made.first_to_break((layout, plan) => matches_game(layout.course(), plan)) == none
 }
 
 // The courses were laid out with another model, which is lost. These numbers are from that one.

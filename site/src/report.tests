@@ -1,5 +1,6 @@
 import ./card
 import ./every_race { Entry, entries, entry, first_to_break }
+import ./made
 import ./model
 import ./plan { Dial, Heading }
 import ./space { Point }
@@ -70,7 +71,8 @@ fn headline_and_numbers(it: model.Figures) -> (Text, List<Int>) {
     (:caught, some(tick)) if it.counts => ("Together again!", [gap, it.to_go, tick])
     (:caught, some(_)) => ("Reunited, too late", [gap, it.to_go])
     (:caught, none) => ("The spring ran out", [gap, it.shortfall])
-    (:never_thrown, _) => ("The spring ran out", [it.shortfall])
+    (:never_thrown, some(_)) => ("They never parted", [])
+    (:never_thrown, none) => ("The spring ran out", [it.shortfall])
     (:missed, _) => ("They finish separately", [gap, 18])
     (:blocked, _) => ("They finish separately", [gap])
     (:struck, _) => ("They finish separately", [])
@@ -257,6 +259,17 @@ test "so does one on a course that's thrown together, with the dials at their en
   for (clicks, grip) in [(1, 1), (1, 20), (24, 1), (24, 20)] {
     expect offers_just_what_can_be_done(model.course_of(props), Plan { clicks, heading, grip })
   }
+}
+
+test "on a made course, a report has the model's ending and figures, and the right remedies" {
+  set_time_limit(120s)
+  expect made.first_to_break((layout, plan) => {
+    course = layout.course()
+    words = Report(course, plan)
+    (words.headline, numbers_in("{words.finding} {words.advice}"))
+        == headline_and_numbers(model.figures_on(course, plan))
+      and offers_just_what_can_be_done(course, plan)
+  }) == none
 }
 
 fn is_on_the_right_side(race: Entry) -> Bool {
