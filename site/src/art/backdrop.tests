@@ -1,4 +1,6 @@
 import ../every_race { entry }
+import ../film { Film }
+import ../made
 import ../playback
 import ./camera { Frame }
 
@@ -9,5 +11,18 @@ test "the backdrop fills the picture, from the start to the end of the longest r
   for tick in 0..=playback.end(film).to_int_clamped() {
     lens = camera.following(film, F64(tick), frame)
     expect left <= lens.x - lens.width / 2.0 and lens.x + lens.width / 2.0 <= right
+  }
+}
+
+test "so it does on the made courses that take the camera furthest along, and furthest back" {
+  frame = each(Frame { width: 1920.0, height: 700.0 }, Frame { width: 1100.0, height: 640.0 })
+  for (layout, plan) in made.extremes() {
+    film = Film(layout.course(), plan)
+    for tick in 0..=playback.end(film).to_int_clamped() {
+      lens = camera.following(film, F64(tick), frame)
+      reach = lens.width * frame.height / frame.width / 2.0
+      expect left <= lens.x - lens.width / 2.0 and lens.x + lens.width / 2.0 <= right
+      expect -1400.0 <= lens.y - reach and lens.y + reach <= horizon + 700.0
+    }
   }
 }

@@ -16,6 +16,9 @@ const resting_x = 672.0
 pub const resting_width = 1660.0
 const lowest_y = 150.0
 
+// The room that the bird needs to see out of the tallest haystack.
+const craned_height = 190.0
+
 // The picture's sides go no further than just beyond the toy's ends.
 pub const leftmost_x = resting_x - resting_width / 2.0
 const rightmost_x = track.end + 160.0
@@ -53,8 +56,11 @@ fn framing(race: Race, frame: Frame) -> Camera {
 
   // It looks below the toy's front only for a jockey who is coming down there.
   bottom = max(min(bird.1 + 70.0, lowest_y), jockey.1 + 70.0)
-  height = max(bottom - min(bird.1, jockey.1) + 100.0, 345.0)
-  width = min(max(height * aspect, (bird.0 - jockey.0).abs() + 330.0), resting_width)
+  top = min(bird.1 - craned_height, jockey.1 - 100.0)
+  height = max(bottom - top, 345.0)
+
+  // It draws back beyond the overview for a pair who are far apart, but not for a high flight.
+  width = max(min(height * aspect, resting_width), (bird.0 - jockey.0).abs() + 330.0)
   x = ((bird.0 + jockey.0) / 2.0 + 20.0).clamp(leftmost_x + width / 2.0, rightmost_x - width / 2.0)
   Camera { x, y: bottom - width / aspect / 2.0, width }
 }

@@ -1,5 +1,8 @@
+import ../course { Course }
 import ../every_race { entry, first_to_break }
+import ../made
 import ../model
+import ../plan { Plan }
 import ../space { Point }
 import ./pose { Pose }
 
@@ -53,31 +56,54 @@ fn shows_whole_jockey(place: Point, lens: Camera, frame: Frame) -> Bool {
 }
 
 // A slow screen may skip the very tick, so this tries a little before and after it too.
+fn shows_both_for_the_photograph(course: Course, plan: Plan) -> Bool {
+  (film, moment) = (Film(course, plan), model.figures_on(course, plan).photo_tick)
+  frames.all(frame => [moment - 4, moment, moment + 4].all(tick => {
+    lens = following(film, F64(tick), frame)
+    pose = Pose(course, film, F64(tick))
+
+    // Its head goes further when it ducks, or cranes its neck.
+    (x, y) = pose.ostrich.head
+    shows_whole_bird(pose.bird_place, lens, frame)
+      and shows_box(pose.bird_place, (x - 8.0, y - 12.0), (x + 18.0, y + 7.0), lens, frame)
+      and shows_whole_jockey(pose.jockey_place, lens, frame)
+  }))
+}
+
 test "in every race, the whole of both is in the picture at the moment of the photograph" {
   set_time_limit(240s)
-  expect first_to_break(it => {
-    (film, moment) = (it.film(), model.figures(it).photo_tick)
-    frames.all(frame => [moment - 4, moment, moment + 4].all(tick => {
-      lens = following(film, F64(tick), frame)
-      pose = Pose(it.course(), film, F64(tick))
+  expect first_to_break(it => shows_both_for_the_photograph(it.course(), it.plan)) == none
+}
 
-      // Its head goes further when it ducks, or cranes its neck.
-      (x, y) = pose.ostrich.head
-      shows_whole_bird(pose.bird_place, lens, frame)
-        and shows_box(pose.bird_place, (x - 8.0, y - 12.0), (x + 18.0, y + 7.0), lens, frame)
-        and shows_whole_jockey(pose.jockey_place, lens, frame)
-    }))
-  }) == none
+test "so it is on a made course" {
+  set_time_limit(240s)
+  expect made.first_to_break((layout, plan) => shows_both_for_the_photograph(layout.course(), plan))
+    == none
+}
+
+fn draws_back_with_the_bird(film: Film) -> Bool {
+  frames.all(frame => {
+    lens = following(film, playback.end(film), frame)
+    shows_whole_bird(film.ending().bird.place, lens, frame)
+      and (lens == overview(frame) or not film.counts())
+  })
 }
 
 test "the camera draws back to the overview, or as far along as keeps the bird in the picture" {
   set_time_limit(120s)
-  expect first_to_break(it => {
-    film = it.film()
-    frames.all(frame => {
-      lens = following(film, playback.end(film), frame)
-      shows_whole_bird(film.ending().bird.place, lens, frame)
-        and (lens == overview(frame) or not film.counts())
-    })
-  }) == none
+  expect first_to_break(it => draws_back_with_the_bird(it.film())) == none
+}
+
+test "so it does on a made course" {
+  set_time_limit(120s)
+  expect made.first_to_break(
+    (layout, plan) => draws_back_with_the_bird(Film(layout.course(), plan))
+  ) == none
+}
+
+test "the camera keeps up with the made courses that send them furthest, and furthest apart" {
+  for (layout, plan) in made.extremes() {
+    expect shows_both_for_the_photograph(layout.course(), plan)
+    expect draws_back_with_the_bird(Film(layout.course(), plan))
+  }
 }

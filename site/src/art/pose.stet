@@ -52,11 +52,12 @@ fn hop(film: Film, time: F64) -> F64 {
 
 // The bird ducks for a fence, and cranes its neck to see out of a haystack.
 fn head(course: Course, place: Point) -> Spot {
-  var (x, y) = figures.upright_head
+  (x, upright) = figures.upright_head
+  var y = upright
   for stack in course.haystacks {
     ahead = Point { ..place, x: place.x + 35 * mm }
     gap = F64(ahead.squared_gap(stack.center)).sqrt() / F64(stack.radius)
-    y -= (millimeters(stack.height) - 78.0) * ink.ease(2.0 - 1.5 * gap)
+    y = min(y, upright - (millimeters(stack.height) - 78.0) * ink.ease(2.0 - 1.5 * gap))
   }
 
   duck = course.fences.map(fence => ducking(millimeters(fence.x - place.x))).max() else 0.0

@@ -13,8 +13,9 @@ const awning_stripes = 7
 // The bird's back just fits under this.
 pub const lowest_rail = 72.0
 
-// About how far the bird's head and tail are from its middle.
-const bird_reach = 60.0
+// About how far the bird's tail is from its middle, and its beak when it ducks.
+const tail_reach = 60.0
+const beak_reach = 85.0
 
 pub type Prop =
   | fence_panel(Fence, Int)
@@ -63,7 +64,7 @@ pub fn Prop.may_hide(self, bird: Point) -> Bool {
     else => return false
   }
 
-  from - bird_reach <= ink.spot_below(bird).0 <= to + bird_reach
+  from - beak_reach <= ink.spot_below(bird).0 <= to + tail_reach
 }
 
 pub fn Prop.draw(self, pen: Pen) {

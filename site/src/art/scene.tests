@@ -1,5 +1,7 @@
-import ../every_race { Entry, entry, first_to_break }
+import ../every_race { entry, first_to_break }
+import ../made
 import ../model
+import ../plan { Plan }
 import ./ink { millimeters }
 
 // Whether a flat's paint is over a spot. Fences and posts are too thin to hide anybody.
@@ -25,12 +27,12 @@ fn covers(prop: Prop, at: Spot) -> Bool {
   }
 }
 
-fn is_in_plain_sight(race: Entry) -> Bool {
-  (film, time) = (race.film(), F64(model.figures(race).photo_tick))
-  pose = Pose(race.course(), film, time)
+fn is_in_plain_sight(course: Course, plan: Plan) -> Bool {
+  (film, time) = (Film(course, plan), F64(model.figures_on(course, plan).photo_tick))
+  pose = Pose(course, film, time)
   (x, y) = ink.spot_of(pose.bird_place)
-  in_front = props.of(race.course())
-    .filter(prop => prop.depth(pose.bird_place) < millimeters(pose.bird_place.y))
+  in_front =
+    props.of(course).filter(prop => prop.depth(pose.bird_place) < millimeters(pose.bird_place.y))
 
   // The bird's head, body, tail and feet, and where its rider sits. Elsewhere he's drawn on top.
   parts = [pose.ostrich.head, (0.0, -44.0), (-38.0, -52.0), (0.0, -5.0), (0.0, -85.0)]
@@ -42,7 +44,12 @@ fn is_in_plain_sight(race: Entry) -> Bool {
 
 test "in every race, nothing solid hides either of them at the moment of the photograph" {
   set_time_limit(120s)
-  expect first_to_break(is_in_plain_sight) == none
+  expect first_to_break(it => is_in_plain_sight(it.course(), it.plan)) == none
+}
+
+test "nor does anything on a made course" {
+  set_time_limit(120s)
+  expect made.first_to_break((layout, plan) => is_in_plain_sight(layout.course(), plan)) == none
 }
 
 test "the scenery is solid at the release, and again once the camera has drawn back" {

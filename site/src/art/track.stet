@@ -7,8 +7,9 @@ import ./lettering
 
 const start = -75.0
 
-// The bird runs on for as long as the jockey flies, which takes it up to 786 mm past the line.
-pub const end = millimeters(finish_line) + 860.0
+// The bird runs on for as long as the jockey flies, and a made course can keep him up for a long
+// time. So the track goes further than a whole spring could take the bird, even with no rider.
+pub const end = millimeters(finish_line) + 1900.0
 
 const side = millimeters(half_width)
 
