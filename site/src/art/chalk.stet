@@ -20,7 +20,14 @@ pub fn draw_flight(pen: Pen, forecast: Forecast, shown_width: F64) {
     plumb_line(pen, place, ink.red)
   }
 
-  for tag in lettering.tags(forecast.jolts, shown_width) { draw_tag(pen, tag) }
+  // The strings go first, so that none crosses another tag's figure.
+  tags = lettering.tags(forecast, shown_width)
+  for tag in tags {
+    width = 1.5 * tag.size / lettering.usual_tag_size
+    ink.line(pen, [ink.spot_below(tag.jolt.place), tag.knot], ink.black, width)
+  }
+
+  for tag in tags { draw_tag(pen, tag) }
 }
 
 // The line that the jockey has drawn through the air, up to a tick.
@@ -55,7 +62,6 @@ fn draw_tag(pen: Pen, tag: Tag) {
   (paper, text) = if tag.jolt.throws_him { (ink.red, ink.cream) } else { (ink.cream, ink.black) }
   scale = tag.size / lettering.usual_tag_size
   middle = (tag.corner.0 + tag.extent.0 / 2.0, tag.corner.1 + tag.extent.1 / 2.0 + scale)
-  ink.line(pen, [ink.spot_below(tag.jolt.place), tag.knot], ink.black, 1.5 * scale)
   ink.box(pen, tag.corner, tag.extent, 6.0 * scale, paper, edge: 1.2 * scale)
   ink.write(pen, "jolt {tag.jolt.figure()}", middle, tag.size, text)
 }

@@ -1,7 +1,7 @@
 // Where the rule's numbers and the jolts' tags go, and how large they're set. They grow when the
 // picture is shown small, so that they can still be read.
 import ../course { finish_line, half_width }
-import ../forecast { Jolt }
+import ../forecast { Forecast, Jolt }
 import ./camera
 import ./ink { Spot, millimeters }
 
@@ -41,20 +41,33 @@ pub fn numbers(shown_width: F64) -> List<Label> {
   })
 }
 
-// A tag hangs below its jolt. If it would cover a number there, or has grown and would hide the
-// track, it flies from a pole instead. It flies backward, away from the chalked flight, and above
-// any earlier one.
-pub fn tags(jolts: [Jolt], shown_width: F64) -> List<Tag> {
+// A tag hangs below its jolt. If it would cover a number or another tag there, or has grown and
+// would hide the track, it flies from a pole instead. It flies backward, away from the chalked
+// flight, and above any earlier one.
+pub fn tags(chalk: Forecast, shown_width: F64) -> List<Tag> {
   size = legible(usual_tag_size, shown_width)
   extent = (78.0 * size / usual_tag_size, 24.0 * size / usual_tag_size)
   var placed = List<Tag>(), foot = skyline
-  for jolt in jolts {
+  for jolt in chalk.jolts {
     (x, y) = ink.spot_below(jolt.place)
-    if size == usual_tag_size and y + 14.0 + extent.1 <= numbers_top {
-      corner = (x - extent.0 / 2.0, y + 14.0)
-      placed.push(Tag { jolt, size, corner, extent, knot: (x, corner.1) })
+    below = (x - extent.0 / 2.0, y + 14.0)
+    is_taken = placed.any(tag => {
+      (tag.corner.0 - below.0).abs() < extent.0 and (tag.corner.1 - below.1).abs() < extent.1
+    })
+
+    if size == usual_tag_size and below.1 + extent.1 <= numbers_top and not is_taken {
+      placed.push(Tag { jolt, size, corner: below, extent, knot: (x, below.1) })
     } else {
-      corner = (max(x + size / 2.0 - extent.0, camera.leftmost_x + 8.0), foot - extent.1)
+      // A steep flight pushes it further back, or up if it's at the picture's edge.
+      climb = chalk.flight.map(ink.spot_of).filter(spot => spot.1 < foot)
+      var right = x + size / 2.0
+      if climb.first() is some(spot) { right = min(right, spot.0 - 1.0) }
+      left = max(right - extent.0, camera.leftmost_x + 8.0)
+      for spot in climb {
+        if spot.0 <= left + extent.0 { foot = min(foot, spot.1 - 1.0) }
+      }
+
+      corner = (left, foot - extent.1)
       placed.push(Tag { jolt, size, corner, extent, knot: (x, foot) })
       foot = corner.1 - size / 4.0
     }

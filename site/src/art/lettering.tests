@@ -1,5 +1,6 @@
 import ../every_race { entry, first_to_break }
-import ../forecast { Forecast }
+import ../made
+import ../plan { Plan }
 import ./camera { Frame }
 
 // How wide the canvas is in windows from 320 to 1920 pixels. At 390 it's 364, or 349 beside a
@@ -63,7 +64,7 @@ test "at any width, the rule's numbers are 10 pixels or more, apart, and in the 
 
 // In that widest serif, "jolt 18.6" is 4.7 em long.
 fn are_readable(chalk: Forecast, width: F64, rule: [Area]) -> Bool {
-  hung = tags(chalk.jolts, width)
+  hung = tags(chalk, width)
   areas = hung.map(area_of_tag)
   hung.map(tag => tag.jolt) == chalk.jolts
     and hung.all(tag => in_pixels(tag.size, width) >= 10.0)
@@ -89,4 +90,39 @@ test "the two tags that are closest together can be read at any width" {
   for width in 294..=1900 {
     expect are_readable(chalk, F64(width), numbers(F64(width)).map(area_of_number))
   }
+}
+
+test "three bumps that are 5 mm apart have three tags that can be read at any width" {
+  course = made.on_bare_track([1100, 1095, 1090].map(place => made.bump(place, 2))).course()
+  chalk = Forecast(course, Plan { clicks: 20, heading: 0, grip: 20 })
+  expect chalk.jolts.size == 3
+  for width in 294..=1900 {
+    expect are_readable(chalk, F64(width), numbers(F64(width)).map(area_of_number))
+  }
+}
+
+test "on a made course too, no tag covers a tag, a number or the flight" {
+  set_time_limit(240s)
+  rules = shown_widths.map(width => (width, numbers(width).map(area_of_number)))
+  expect made.first_to_break((layout, plan) => {
+    chalk = Forecast(layout.course(), plan)
+    rules.all(((width, rule)) => are_readable(chalk, width, rule))
+  }) == none
+}
+
+// Near the start, a large tag has no room to fly backward.
+test "nor does one in any plan when three bumps are crowded together" {
+  set_time_limit(240s)
+  first = each(1200, 1170, 800)
+  course = made.on_bare_track([
+    made.bump(first, 1),
+    made.bump(first - 5, 2),
+    made.bump(first - 10, 6),
+  ]).course()
+  rules = shown_widths.map(width => (width, numbers(width).map(area_of_number)))
+  expect first_to_break(it => {
+    if it.event != 1 { return true }
+    chalk = Forecast(course, it.plan)
+    rules.all(((width, rule)) => are_readable(chalk, width, rule))
+  }) == none
 }
