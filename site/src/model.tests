@@ -9,6 +9,7 @@ import ./every_race { Entry, entry, first_to_break }
 import ./film { Film }
 import ./made
 import ./plan { Plan }
+import ./rosettes { Rosette }
 import ./space { Point }
 
 pub type Seat = riding | flying | fallen
@@ -200,6 +201,20 @@ pub fn figures_on(course: Course, plan: Plan) -> Figures {
       none
     },
   }
+}
+
+pub fn deserved(course: Course, ring: Point, plan: Plan) -> List<Rosette> {
+  measured = figures_on(course, plan)
+  if not measured.counts { return [] }
+  path = run(course, plan).stills.map(still => still.jockey)
+  Rosette.all.filter(rosette => match rosette {
+    :reunion => true
+    :bullseye => measured.gap is some(0..=3)
+    :ring => path.any(
+      at => (at.x - ring.x).pow(2) + (at.y - ring.y).pow(2) + (at.z - ring.z).pow(2)
+        <= 20_000.pow(2)
+    )
+  })
 }
 
 fn matches_game(course: Course, plan: Plan) -> Bool {

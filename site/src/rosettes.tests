@@ -1,5 +1,5 @@
 import ./card
-import ./every_race { Entry, entries, first_to_break }
+import ./every_race { entries, first_to_break }
 import ./model
 import ./plan { Plan }
 
@@ -68,20 +68,6 @@ test "every race wins the rosettes that the model's does" {
   set_time_limit(120s)
   expect first_to_break(it => {
     ring = card.fixture(it.event).ring
-    earned(it.film(), ring) == deserved(it, ring)
+    earned(it.film(), ring) == model.deserved(it.course(), ring, it.plan)
   }) == none
-}
-
-fn deserved(race: Entry, ring: Point) -> List<Rosette> {
-  figures = model.figures(race)
-  if not figures.counts { return [] }
-  path = model.run(race.course(), race.plan).stills.map(still => still.jockey)
-  Rosette.all.filter(rosette => match rosette {
-    :reunion => true
-    :bullseye => figures.gap is some(0..=3)
-    :ring => path.any(
-      at => (at.x - ring.x).pow(2) + (at.y - ring.y).pow(2) + (at.z - ring.z).pow(2)
-        <= 20_000.pow(2)
-    )
-  })
 }
