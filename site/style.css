@@ -87,6 +87,8 @@ h1 {
     line-height: 1.2;
   }
 
+  button:has(small) { flex: none; width: auto; padding: 0 3px }
+  small { color: inherit; font-size: 0.65rem; font-weight: 400; line-height: 1 }
   button:hover { background: rgb(255 246 223 / 0.15) }
   button[aria-selected="true"] { background: var(--cream); color: var(--red) }
 }
@@ -168,6 +170,21 @@ h1 {
   white-space: normal;
 
   &:hover { background: #dd4436 }
+}
+
+.bench {
+  display: grid;
+  align-content: start;
+  gap: 8px;
+  min-width: 0;
+  margin: 0;
+  padding: 10px 12px;
+  border: 2px solid var(--ink);
+  border-radius: 12px;
+  background: var(--cream);
+
+  .row { --gap: 6px }
+  .row > button { border: 2px solid var(--ink); background: var(--paper); color: var(--ink) }
 }
 
 main :focus-visible { outline: 3px solid #4aa8ff; outline-offset: 2px }

@@ -2,8 +2,12 @@
 import router
 import ./card
 import ./plan { Clicks, Grip, Heading, Plan }
+import ./venue { Venue }
 
-pub fn event() -> card.Number? { card.Number.of(try number("event")) }
+pub fn venue() -> Venue? {
+  if router.query("event") == "workshop" { return :workshop }
+  :event(try card.Number.of(try number("event")))
+}
 
 // An address that anyone could have typed gives a plan only if all three dials are in range.
 pub fn plan() -> Plan? {
@@ -16,6 +20,12 @@ pub fn plan() -> Plan? {
 
 fn number(name: Str) -> Int? { (try router.query(name)).to_int() }
 
-pub fn show(shown: card.Number, dials: Plan) {
-  router.replace("?event={shown}&clicks={dials.clicks}&heading={dials.heading}&grip={dials.grip}")
+// The Workshop's address doesn't hold its course, which may be one that can't be won.
+pub fn show(shown: Venue, dials: Plan) {
+  event = match shown {
+    :event(number) => "{number}"
+    :workshop => "workshop"
+  }
+
+  router.replace("?event={event}&clicks={dials.clicks}&heading={dials.heading}&grip={dials.grip}")
 }

@@ -1,6 +1,7 @@
 import icons { Icon }
 import widgets/shortcuts
 import widgets/tabs
+import ./bench { Bench }
 import ./card
 import ./controls { Controls }
 import ./game
@@ -10,6 +11,7 @@ import ./results { Results }
 import ./shield { Shield }
 import ./sound
 import ./stage { Stage }
+import ./venue { Venue }
 
 view Page() {
   var keys = shortcuts.Listener()
@@ -24,7 +26,7 @@ view Page() {
     }
   }
 
-  <main on.keydown={obey(event)}>
+  <main class.workshop={game.venue == :workshop} on.keydown={obey(event)}>
     <header class="masthead">
       <h1>"Ostrich " <i>"and"</i> " Jockey " <small>"Finish Separately"</small></h1>
       <p class="tally">"{game.tally} of {3 * card.count} rosettes"</p>
@@ -32,7 +34,10 @@ view Page() {
     </header>
     <tabs.Panel id="events" class="toy">
       <hgroup class="billing">
-        <h2>"{game.event}. {game.fixture.title}"</h2>
+        <h2>
+          if game.venue is :event(number) { "{number}. " }
+          {game.fixture.title}
+        </h2>
         <p>{game.fixture.advice}</p>
       </hgroup>
       <div class="scene">
@@ -42,10 +47,11 @@ view Page() {
         </div>
       </div>
     </tabs.Panel>
+    if game.venue == :workshop { <Bench/> }
     <Controls/>
     <footer>
-      <Prizes won={game.won_in(game.event)} label="Rosettes in this event"/>
-      <StableLad key={game.event}/>
+      <Prizes won={if game.venue is :event(number) { game.won_in(number) } else { [] }} label="Rosettes in this event"/>
+      <StableLad key={(game.venue.number(), game.fixture.tip)}/>
       <button on.click={@shows_help = true}>"How to play"</button>
       <button aria-label="Sound" aria-pressed={sound.is_on} on.click={sound.toggle()}>
         <Icon name={if sound.is_on { icons.volume_2 } else { icons.volume_x }}/>
@@ -61,14 +67,22 @@ view RaceCard() {
     id="events"
     class="race-card"
     aria-label="Events"
-    items={card.numbers}
-    selected={game.event}
+    items={card.numbers.map(number => Venue.event(number)) + [:workshop]}
+    selected={game.venue}
     on.select={game.enter(value)}
   >
-    view label(number) {
-      <span class="sr-only">"Event {number}: {card.fixture(number).title}"</span>
-      <span class="numeral" aria-hidden="true">"{number}"</span>
-      <Pips event={number}/>
+    view label(entry) {
+      match entry {
+        :event(number) => {
+          <span class="sr-only">"Event {number}: {card.fixture(number).title}"</span>
+          <span class="numeral" aria-hidden="true">"{number}"</span>
+          <Pips event={number}/>
+        }
+        :workshop => {
+          <Icon name={icons.hammer}/>
+          <small>"Workshop"</small>
+        }
+      }
     }
   </tabs.Tabs>
 }

@@ -9,8 +9,9 @@ pub data Fixture {
   course: Course,
   // Where the brass ring hangs.
   ring: Point,
-  // A plan that counts, which the stable lad gives away a piece at a time.
-  tip: Plan,
+  // A plan that counts, which the stable lad gives away a piece at a time. Every event has one, but
+  // the Workshop may not.
+  tip: Plan?,
 }
 
 pub const count = 8

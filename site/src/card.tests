@@ -1,13 +1,15 @@
 import ./every_race { entries, first_to_break }
 import ./film { Film }
 
+pub fn tip_for(event: Fixture) -> Plan { event.tip else panic("every event has a tip") }
+
 test "the stable lad's tip counts in every event" {
-  for event in fixtures { expect Film(event.course, event.tip).counts() }
+  for event in fixtures { expect Film(event.course, tip_for(event)).counts() }
 }
 
 // These times come from the model in model.tests.
 test "the tips finish when they should" {
-  expect fixtures.map(event => Film(event.course, event.tip).finish_tick() else 0)
+  expect fixtures.map(event => Film(event.course, tip_for(event)).finish_tick() else 0)
     == [379, 397, 413, 364, 380, 500, 418, 315]
 }
 

@@ -2,7 +2,7 @@
 import json { Json }
 import storage
 import ./address
-import ./card
+import ./card { Fixture }
 import ./cues
 import ./film { Film }
 import ./forecast { Forecast }
@@ -11,6 +11,8 @@ import ./playback
 import ./rosettes { Award, Cabinet, Rosette }
 import ./sound
 import ./space { mm }
+import ./venue { Venue }
+import ./workshop
 
 // This clears the first fence, and misses the saddle by a little.
 const first_plan = Plan { clicks: 20, heading: 0, grip: 6 }
@@ -22,7 +24,7 @@ pub type Phase = planning | racing | finished
 data Shelf { plans: Map<Int, Plan> = Map() }
 Shelf is Json
 
-pub var event: card.Number = address.event() else 1
+pub var venue: Venue = address.venue() else :event(1)
 pub var chosen = address.plan() else first_plan
 pub var phase = Phase.planning
 
@@ -37,7 +39,17 @@ live shelf = storage.slot("ostrich-plans", Shelf {}, area: :session)
 
 live cabinet = storage.slot("ostrich-rosettes", Cabinet {})
 
-pub live fixture = card.fixture(@event)
+pub live fixture = match @venue {
+  :event(number) => card.fixture(number)
+  :workshop => Fixture {
+    title: "Workshop",
+    advice: "Drag the pieces, or point at open track to steer.",
+    course: workshop.draft.layout.course(),
+    ring: workshop.draft.layout.ring(),
+    tip: none,
+  }
+}
+
 pub live outlook = Forecast(@fixture.course, @chosen)
 pub live footage = Film(@fixture.course, @chosen)
 live moments = cues.of(@footage, @fixture.ring)
@@ -47,9 +59,10 @@ pub live clicks_left = @on_screen.bird.clicks_left()
 pub live prizes = rosettes.earned(@footage, @fixture.ring)
 pub live tally = card.numbers.sum(number => won_in(number).size)
 
-// Once the player has seen a race count, its rosettes are in the cabinet, whatever happens next.
-tested claim if @phase != :planning and @on_screen.finish == :counted {
-  @prizes.all(rosette => @cabinet.value.has(@event, rosette))
+// Once the player has seen a race count in an event, its rosettes are in the cabinet, whatever
+// happens next.
+tested claim if @venue is :event(number) and @phase != :planning and @on_screen.finish == :counted {
+  @prizes.all(rosette => @cabinet.value.has(number, rosette))
 }
 
 pub fn won_in(number: Int) -> List<Rosette> {
@@ -57,14 +70,19 @@ pub fn won_in(number: Int) -> List<Rosette> {
 }
 
 // A race that hasn't reached the line is called off.
-pub fn enter(number: card.Number) {
-  if number != @event { @last_try = none }
-  (leaving, dials) = (copy @event, copy @chosen)
+pub fn enter(next: Venue) {
+  if next != @venue { @last_try = none }
+  (leaving, dials) = (@venue.number(), copy @chosen)
   @shelf.change(it => it.plans[leaving] = dials)
-  @chosen = @shelf.value.plans.get(number) else first_plan
-  @event = number
+  @chosen = @shelf.value.plans.get(next.number()) else first_plan
+  @venue = next
   @phase = :planning
-  address.show(@event, @chosen)
+  address.show(@venue, @chosen)
+}
+
+pub fn clear_results() {
+  @last_try = none
+  @phase = :planning
 }
 
 // Nothing can be turned once the bird has been let go, least of all its key.
@@ -82,7 +100,7 @@ action update_address() {
   restart if running
 
   await sleep(300ms)
-  address.show(@event, @chosen)
+  address.show(@venue, @chosen)
 }
 
 pub fn nudge(dial: Dial, amount: Int) { turn(dial, @chosen.setting(dial) + amount) }
@@ -93,7 +111,7 @@ pub fn release_or_skip() {
   } else {
     @time = 0.0
     @phase = :racing
-    address.show(@event, @chosen)
+    address.show(@venue, @chosen)
   }
 }
 
@@ -135,8 +153,11 @@ fn play_to(later: F64) {
   had_counted = @on_screen.finish == :counted
   @time = later
   if had_counted or @on_screen.finish != :counted { return }
+
+  // A made course's aren't kept.
+  :event(number) = @venue else return
   for rosette in @prizes {
-    award = Award { event: @event, rosette }
+    award = Award { event: number, rosette }
     @cabinet.change(it => it.add(award))
   }
 }

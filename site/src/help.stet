@@ -60,16 +60,19 @@ pub view Instructions(on.close) {
   </dialog.Dialog>
 }
 
-// He gives away one dial each time he's asked, and forgets it all when the event changes.
+// He gives away one dial each time he's asked, and forgets it all when the event or his tip
+// changes.
 pub view StableLad() {
   var asked = 0
 
-  live tip = game.fixture.tip
-  live hints = [
-    "Head {@tip.reading(:heading)}.",
-    "Wind {@tip.reading(:clicks)}.",
-    "Grip {@tip.reading(:grip)}.",
-  ]
+  live hints: List<Text> = match game.fixture.tip {
+    some(tip) => [
+      "Head {tip.reading(:heading)}.",
+      "Wind {tip.reading(:clicks)}.",
+      "Grip {tip.reading(:grip)}.",
+    ]
+    none => ["I've no tip until the stewards find one."]
+  }
 
   <p class="whisper" aria-live="polite">
     if @asked > 0 { "“{@hints[..@asked].join(" ")}”" }

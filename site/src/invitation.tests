@@ -23,7 +23,7 @@ test "a link reads back as it was sent, with any title and any dials" (
   title: Title,
   dials: Plan?,
 ) {
-  sent = Invitation.of(title, layout.of_event(number), card.fixture(number).tip)
+  sent = Invitation.of(title, layout.of_event(number), card.tip_for(card.fixture(number)))
     else panic("the tip counts")
   expect read(query_of(sent, dials)) == :accepted(sent, dials: dials)
 }

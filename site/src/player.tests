@@ -13,3 +13,10 @@ pub fn run_race(tab: BrowserTab, clicks: Int, heading: Int, grip: Int) {
   tab.click(test_tabs.css("#release"))
   tab.click("Skip to the finish")
 }
+
+pub fn restart_from(tab: BrowserTab, course: Str) {
+  tab.click("Restart from…")
+  tab.click(course)
+}
+
+pub fn report(tab: BrowserTab) -> List<Text> { tab.texts(test_tabs.css(".report :is(.finding, .advice)")) }

@@ -6,6 +6,7 @@ import ./game
 import ./prizes { Prizes }
 import ./report { Report }
 import ./shield
+import ./venue { Venue }
 
 pub view Results() {
   live words = Report(game.fixture.course, game.chosen)
@@ -35,10 +36,10 @@ pub view Results() {
       <p class="advice">{@words.advice}</p>
       if game.footage.counts() { <Prizes won={game.prizes} label="Won in this race"/> }
       <div class="row">
-        if game.footage.counts() and game.event < card.count {
-          <button class="primary" on.click={leave_for(game.event + 1, event)}>"Next event"</button>
+        if game.footage.counts() and game.venue is :event(number) and number < card.count {
+          <button class="primary" on.click={leave_for(:event(number + 1), event)}>"Next event"</button>
         }
-        <button on.click={leave_for(game.event, event)}>"Try again"</button>
+        <button on.click={leave_for(game.venue, event)}>"Try again"</button>
         <CopyLink/>
       </div>
     </div>
@@ -58,8 +59,8 @@ view CopyLink() {
 }
 
 // The button that was pressed is about to go, so the focus needs somewhere else to be.
-fn leave_for(event: Int, click: PointerEvent) {
+fn leave_for(next: Venue, click: PointerEvent) {
   shield.raise(click)
-  game.enter(event)
+  game.enter(next)
   Window.focus("release")
 }

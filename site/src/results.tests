@@ -90,7 +90,7 @@ test "each event is run on its own course" {
   tab.set_reduced_motion(true)
   for i, time in ["3.79", "3.97", "4.13", "3.64", "3.80", "5.00", "4.18", "3.15"] {
     if i > 0 { tab.click("Next event") }
-    tip = card.fixtures[i].tip
+    tip = card.tip_for(card.fixtures[i])
     run_race(tab, tip.clicks, tip.heading, tip.grip)
     expect report(tab)[3] == "They crossed the line in {time} s."
   }

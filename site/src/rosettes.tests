@@ -42,7 +42,7 @@ test "each ring is grabbed by as many winning plans as it was hung to be" {
 
 test "the stable lad's tips leave the ring and the bullseye to the player" {
   for fixture in card.fixtures {
-    expect earned(Film(fixture.course, fixture.tip), fixture.ring) == [:reunion]
+    expect earned(Film(fixture.course, card.tip_for(fixture)), fixture.ring) == [:reunion]
   }
 }
 

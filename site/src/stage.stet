@@ -31,18 +31,18 @@ pub view Stage() {
   }
 
   task paint {
-    restart on @resizes, game.event, game.chosen, game.phase, game.time
+    restart on @resizes, game.venue, game.fixture, game.chosen, game.phase, game.time
 
     await next_draw()
     canvas = document.element("canvas#stage")
     pen = canvas.get_context("2d") else return
     shown_width = canvas.get_bounding_client_rect().width
     if game.phase == :planning {
-      scene.draw_plan(pen, @frame, shown_width, game.event, game.footage, game.outlook)
+      scene.draw_plan(pen, @frame, shown_width, game.venue, game.fixture, game.footage, game.outlook)
       if game.last_try is some(film) { scene.draw_ghosts(pen, game.fixture.course, film) }
     } else {
       is_still = Window.matches_media("(prefers-reduced-motion: reduce)")
-      scene.draw_race(pen, @frame, shown_width, game.event, game.footage, game.time, is_still)
+      scene.draw_race(pen, @frame, shown_width, game.venue, game.fixture, game.footage, game.time, is_still)
     }
   }
 
@@ -58,7 +58,7 @@ pub view Stage() {
       :racing => return
       :finished => {
         shield.raise(pointer)
-        game.enter(game.event)
+        game.enter(game.venue)
       }
     }
   }

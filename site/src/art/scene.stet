@@ -2,7 +2,7 @@
 // is on the page, in CSS pixels.
 import browser
 import math { tau }
-import ../card
+import ../card { Fixture }
 import ../course { Course }
 import ../cues
 import ../film { Film }
@@ -11,6 +11,7 @@ import ../playback
 import ../rosettes
 import ../shot { Shot }
 import ../space { Point }
+import ../venue { Venue }
 import ./backdrop
 import ./camera { Camera, Frame }
 import ./chalk
@@ -26,16 +27,17 @@ pub fn draw_plan(
   pen: Pen,
   frame: Frame,
   shown_width: F64,
-  event: card.Number,
+  venue: Venue,
+  fixture: Fixture,
   film: Film,
   forecast: Forecast,
 ) {
-  course = card.fixture(event).course
-  draw_setting(pen, frame, shown_width, camera.overview(frame), event)
+  course = fixture.course
+  draw_setting(pen, frame, shown_width, camera.overview(frame), venue, course)
   chalk.draw_route(pen, forecast)
 
   // A flight can seem to go through the ring and really pass behind it, so a true one lights it up.
-  ring = card.fixture(event).ring
+  ring = fixture.ring
   if forecast.flight.any(place => rosettes.can_grab(place, ring)) {
     ink.disc(pen, ink.spot_of(ring), 27, "#fff27a", edge: 1.0)
   }
@@ -49,18 +51,19 @@ pub fn draw_race(
   pen: Pen,
   frame: Frame,
   shown_width: F64,
-  event: card.Number,
+  venue: Venue,
+  fixture: Fixture,
   film: Film,
   time: F64,
   is_still: Bool,
 ) {
-  course = card.fixture(event).course
+  course = fixture.course
   lens = if is_still { camera.overview(frame) } else { camera.following(film, time, frame) }
-  draw_setting(pen, frame, shown_width, lens, event)
+  draw_setting(pen, frame, shown_width, lens, venue, course)
   chalk.draw_trail(pen, film, playback.tick_at(film, time))
 
   pose = Pose(course, film, time)
-  ring = card.fixture(event).ring
+  ring = fixture.ring
   has_ring = rosettes.ring_tick(film, ring) is some(tick) and tick <= pose.race.tick
   if not has_ring { draw_ring(pen, ring) }
   draw_cast(pen, course, pose, prop => opacity(prop, film, time))
@@ -83,10 +86,9 @@ pub fn draw_ghosts(pen: Pen, course: Course, film: Film) {
   pen.restore()
 }
 
-fn draw_setting(pen: Pen, frame: Frame, shown_width: F64, lens: Camera, event: card.Number) {
-  course = card.fixture(event).course
+fn draw_setting(pen: Pen, frame: Frame, shown_width: F64, lens: Camera, venue: Venue, course: Course) {
   lens.aim(pen, frame)
-  backdrop.draw(pen, event, lens.pan())
+  backdrop.draw(pen, venue.number(), lens.pan())
   track.draw(pen, course, shown_width)
   props.draw_shadows(pen, course)
 }
