@@ -184,7 +184,22 @@ h1 {
   background: var(--cream);
 
   .row { --gap: 6px }
-  .row > button { border: 2px solid var(--ink); background: var(--paper); color: var(--ink) }
+  .row > button { gap: 3px; padding: 0 8px; border: 2px solid var(--ink); background: var(--paper); color: var(--ink) }
+  select { flex: 1; width: auto; font-weight: 700 }
+}
+
+.figures { display: grid; grid-template-columns: repeat(auto-fill, minmax(16rem, 1fr)); gap: 6px 24px }
+
+.figure {
+  display: grid;
+  grid-template-columns: 1fr auto 4.6rem auto;
+  align-items: center;
+  gap: 4px;
+  line-height: 1.15;
+
+  small { display: block; color: #5d5060; font-size: 0.8rem }
+  input { width: 100%; min-width: 0; padding-inline: 6px; text-align: center }
+  button { width: 36px; height: 36px; min-height: 0; padding: 0; border: 2px solid var(--ink); border-radius: 50%; background: var(--gold) }
 }
 
 main :focus-visible { outline: 3px solid #4aa8ff; outline-offset: 2px }
@@ -326,6 +341,19 @@ main > footer {
 
 @media (prefers-reduced-motion: reduce) {
   .results, .scene:has(.results) #stage { animation: none }
+}
+
+/* The picture mustn't move under a drag when the tools change their height. */
+main.workshop { align-content: start }
+
+/* In a wide window the tools stand beside the toy, so that nothing has to be scrolled to. */
+@media (min-width: 78rem) {
+  main.workshop {
+    grid-template-columns: minmax(0, 1fr) 19rem;
+    width: min(100%, max(80rem, (100dvh - 400px) * 2.74 + 22rem));
+
+    > :is(.masthead, .controls, footer) { grid-column: 1 / -1 }
+  }
 }
 
 /* In a small window the results won't fit over the toy, so they cover the page instead. */

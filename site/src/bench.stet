@@ -4,6 +4,7 @@ import widgets/menus
 import ./card
 import ./game
 import ./layout
+import ./piece { Figure, Kind, Piece }
 import ./workshop { Draft }
 
 pub view Bench() {
@@ -14,13 +15,99 @@ pub view Bench() {
       </button>
       <Restart/>
     </div>
+    <div class="row" role="group" aria-label="Add a piece">
+      for kind in Kind.all if kind != :ring {
+        <button
+          aria-label="Add {kind.name}"
+          aria-disabled={not workshop.draft.layout.has_room_for(kind)}
+          on.click={workshop.add(kind)}
+        >
+          <Icon name={icons.plus}/>{kind.title}
+        </button>
+      }
+    </div>
+    <ChosenPiece/>
   </fieldset>
+}
+
+// The list reaches a piece that's hidden under others, and needs no pointer.
+view ChosenPiece() {
+  <div class="row">
+    <select
+      aria-label="Chosen piece"
+      value={workshop.chosen_index}
+      on.change={workshop.choose(value)}
+    >
+      for index, it in workshop.draft.layout.pieces key index {
+        <option value="{index}">"{it.kind.title} at {it.place}"</option>
+      }
+    </select>
+    <button
+      aria-disabled={workshop.chosen.kind == :ring}
+      on.click={if event.click_count < 2 { workshop.remove_chosen() }}
+    >
+      "Remove"
+    </button>
+  </div>
+  <div class="figures">
+    for figure in workshop.chosen.kind.figures() { <FigureControl figure={figure}/> }
+    if workshop.chosen.kind == :awning {
+      <label>
+        <input
+          type="checkbox"
+          checked={workshop.chosen.is_blue}
+          on.change={workshop.replace_chosen(Piece { ..workshop.chosen, is_blue: checked })}
+        />
+        "Blue, which turns him"
+      </label>
+    }
+  </div>
+}
+
+view FigureControl(figure: Figure) {
+  live setting = workshop.chosen.setting(figure)
+
+  fn adjust(to: Int) {
+    workshop.replace_chosen(workshop.chosen.adjusted(figure, to))
+  }
+
+  <div class="figure">
+    <span>
+      <b>{figure.title}</b><small id="gloss-{figure.name}">{workshop.chosen.gloss(figure)}</small>
+    </span>
+    <button
+      tabindex="-1"
+      aria-label="Decrease {figure.title.lower_ascii()}"
+      on.click={adjust(@setting - figure.step)}
+    >
+      <Icon name={icons.minus}/>
+    </button>
+    <input
+      type="number"
+      aria-label={figure.title}
+      aria-describedby="gloss-{figure.name}"
+      min={workshop.chosen.range(figure).0}
+      max={workshop.chosen.range(figure).1}
+      step={figure.step}
+      value={@setting}
+      on.change={adjust(value)}
+    />
+    <button
+      tabindex="-1"
+      aria-label="Increase {figure.title.lower_ascii()}"
+      on.click={adjust(@setting + figure.step)}
+    >
+      <Icon name={icons.plus}/>
+    </button>
+  </div>
 }
 
 view Restart() {
   <menus.Menu>
     view label() { "Restart from…" }
-    <menus.MenuItem on.click={workshop.restart(Draft { layout: layout.bare() })}>"A bare track"</menus.MenuItem>
+    <menus.MenuItem on.click={workshop.restart(Draft { layout: layout.bare() })}>
+      "A bare track"
+    </menus.MenuItem>
     for number in card.numbers {
       <menus.MenuItem on.click={workshop.restart(Draft { layout: layout.of_event(number) })}>
         "{number}. {card.fixture(number).title}"

@@ -110,6 +110,23 @@ pub fn Piece.setting(self, figure: Figure) -> Int {
   }
 }
 
+// What a figure's number means.
+pub fn Piece.gloss(self, figure: Figure) -> Text {
+  match (figure, @kind) {
+    (:place, :awning) => "{@place} to {@place - @length}"
+    (:place, _) => "on the rule"
+    (:across, :awning) => "{sideways(@across)} to {sideways(@across + @width)}"
+    (:across | :left_end | :right_end, _) => sideways(@setting(figure))
+    (:size, _) => "of 6"
+    else => "mm"
+  }
+}
+
+fn sideways(across: Int) -> Text {
+  if across == 0 { return "the middle" }
+  "{across.abs()} {if across > 0 { "left" } else { "right" }}"
+}
+
 // How far one figure can go while the others stay as they are.
 pub fn Piece.range(self, figure: Figure) -> (Int, Int) {
   match (figure, @kind) {

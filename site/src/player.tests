@@ -20,3 +20,10 @@ pub fn restart_from(tab: BrowserTab, course: Str) {
 }
 
 pub fn report(tab: BrowserTab) -> List<Text> { tab.texts(test_tabs.css(".report :is(.finding, .advice)")) }
+
+pub fn pieces(tab: BrowserTab) -> List<Text> { tab.texts(test_tabs.css(".bench option")) }
+
+pub fn set_figure(tab: BrowserTab, figure: Str, setting: Int) {
+  tab.type(figure, "{setting}")
+  tab.press("enter")
+}

@@ -5,6 +5,7 @@ import extra/undo
 import ./game
 import ./invitation { Title }
 import ./layout { Layout }
+import ./piece { Kind, Piece }
 
 pub data Draft { title: Title = "", layout: Layout }
 pub Draft is Json
@@ -17,10 +18,42 @@ live saved = storage.slot(
 
 var history = undo.History<Draft>.new(max_steps: Size.largest())
 
+var choice = 0
+
 pub live draft = @saved.value
 pub live can_undo = @history.can_undo()
 
-pub fn restart(fresh: Draft) { change(fresh) }
+// One piece is always chosen. If it goes, another takes its place.
+pub live chosen_index = min(@choice, @draft.layout.pieces.size - 1)
+pub live chosen = @draft.layout.pieces[@chosen_index]
+
+pub fn choose(index: Int) { @choice = index }
+
+pub fn restart(fresh: Draft) {
+  change(fresh)
+  choose(0)
+}
+
+pub fn add(kind: Kind) {
+  var changed = copy @draft
+  index = changed.layout.add(kind) else return
+  change(changed)
+  choose(index)
+}
+
+pub fn remove_chosen() {
+  var changed = copy @draft
+  changed.layout.remove(@chosen_index)
+  change(changed)
+}
+
+pub fn replace_chosen(replacement: Piece) { change(draft_with(replacement)) }
+
+fn draft_with(replacement: Piece) -> Draft {
+  var changed = @draft
+  changed.layout.replace(@chosen_index, replacement)
+  changed
+}
 
 pub fn take_back() {
   if game.is_racing { return }
