@@ -117,6 +117,7 @@ h1 {
 }
 
 #stage { display: block; width: 100%; cursor: crosshair; touch-action: pan-y }
+.workshop #stage { touch-action: none; outline-offset: -3px }
 
 .controls {
   display: grid;

@@ -12,6 +12,7 @@ import ./shield { Shield }
 import ./sound
 import ./stage { Stage }
 import ./venue { Venue }
+import ./workshop
 
 view Page() {
   var keys = shortcuts.Listener()
@@ -21,6 +22,7 @@ view Page() {
     match @keys.press(key, help.commands) {
       some(:nudge(dial, amount)) => game.nudge(dial, amount)
       some(:release) if not key.repeat => game.release_or_skip()
+      some(:undo) if game.venue == :workshop => workshop.take_back()
       some(:help) => @shows_help = true
       else => return
     }

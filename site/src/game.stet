@@ -43,7 +43,7 @@ pub live fixture = match @venue {
   :event(number) => card.fixture(number)
   :workshop => Fixture {
     title: "Workshop",
-    advice: "Drag the pieces, or point at open track to steer.",
+    advice: "Drag the pieces, or move the chosen one with the arrow keys.",
     course: workshop.draft.layout.course(),
     ring: workshop.draft.layout.ring(),
     tip: none,

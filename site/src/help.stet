@@ -5,7 +5,7 @@ import ./game
 import ./plan { Dial }
 import ./shield
 
-pub type Order = nudge(Dial, Int) | release | help
+pub type Order = nudge(Dial, Int) | release | undo | help
 
 pub const commands: List<Command<Order>> = [
   Command { id: :nudge(:clicks, 1), label: "Wind more", keys: "d" },
@@ -15,6 +15,7 @@ pub const commands: List<Command<Order>> = [
   Command { id: :nudge(:grip, 1), label: "Tighten grip", keys: "e" },
   Command { id: :nudge(:grip, -1), label: "Loosen grip", keys: "q" },
   Command { id: :release, label: "Release, or skip", keys: "r" },
+  Command { id: :undo, label: "Undo, in the Workshop", keys: "mod+z" },
   Command { id: :help, label: "How to play", keys: "?" },
 ]
 
@@ -53,6 +54,10 @@ pub view Instructions(on.close) {
       </li>
       <li>
         <b>"The brass ring"</b>" lights up when the chalked flight passes near enough to grab it."
+      </li>
+      <li>
+        <b>"In the Workshop"</b>
+        " you lay out a course of your own. Tap a heap of pieces to choose each in turn. While the picture has the focus, the arrow keys move the chosen one, further with Shift, and Delete removes it."
       </li>
     </ul>
     <shortcuts.Sheet commands={commands}/>

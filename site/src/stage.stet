@@ -1,9 +1,14 @@
-// The canvas that shows the toy, on which the player can also point out a heading.
+// The canvas that shows the toy, on which the player can also point out a heading, and drag the
+// Workshop's pieces.
 import browser
 import ./art/camera { Frame }
+import ./art/handles
+import ./art/ink { Spot }
 import ./art/scene
 import ./game
+import ./piece { notch }
 import ./shield
+import ./workshop
 
 // A phone gets a squarer picture, so that the camera can move in further.
 fn frame_for_window() -> Frame {
@@ -15,9 +20,20 @@ fn frame_for_window() -> Frame {
 // scroll.
 data Drag { pointer: Int, heading_before: Int }
 
+// The press that took hold of a piece. It's a tap until the pointer has clearly moved.
+data Grab { press: PointerEvent, was_chosen: Bool, has_moved: Bool = false }
+
+// How near a piece a press has to be, in the picture's millimeters.
+fn reach(pointer: PointerEvent) -> F64 {
+  (if pointer.touch { 14.0 } else { 6.0 }) * camera.resting_width / pointer.width
+}
+
 pub view Stage() {
   var frame = frame_for_window()
   var drag: Drag? = none
+  var grab: Grab? = none
+
+  live is_workshop = game.venue == :workshop
 
   // The lettering depends on how wide the canvas is shown, so any resize calls for a new picture.
   var resizes = 0
@@ -31,18 +47,29 @@ pub view Stage() {
   }
 
   task paint {
-    restart on @resizes, game.venue, game.fixture, game.chosen, game.phase, game.time
+    restart on @resizes,
+      game.venue,
+      game.fixture,
+      game.chosen,
+      game.phase,
+      game.time,
+      workshop.chosen
 
     await next_draw()
     canvas = document.element("canvas#stage")
     pen = canvas.get_context("2d") else return
     shown_width = canvas.get_bounding_client_rect().width
     if game.phase == :planning {
-      scene.draw_plan(pen, @frame, shown_width, game.venue, game.fixture, game.footage, game.outlook)
+      scene.draw_plan(
+        pen, @frame, shown_width, game.venue, game.fixture, game.footage, game.outlook,
+      )
       if game.last_try is some(film) { scene.draw_ghosts(pen, game.fixture.course, film) }
+      if @is_workshop { handles.draw_chosen(pen, workshop.chosen) }
     } else {
       is_still = Window.matches_media("(prefers-reduced-motion: reduce)")
-      scene.draw_race(pen, @frame, shown_width, game.venue, game.fixture, game.footage, game.time, is_still)
+      scene.draw_race(
+        pen, @frame, shown_width, game.venue, game.fixture, game.footage, game.time, is_still,
+      )
     }
   }
 
@@ -52,6 +79,8 @@ pub view Stage() {
     match game.phase {
       :planning => {
         if @drag is some(first) and first.pointer != pointer.id { return }
+        if @grab is some(first) and first.press.id != pointer.id { return }
+        if @is_workshop and take_hold(pointer) { return }
         @drag = Drag { pointer: pointer.id, heading_before: game.chosen.heading }
         aim(pointer)
       }
@@ -74,17 +103,86 @@ pub view Stage() {
     if @drag?.pointer == some(pointer.id) { @drag.take() } else { none }
   }
 
+  fn spot_under(pointer: PointerEvent) -> Spot {
+    scale = @frame.width / pointer.width
+    camera.spot_at((pointer.x * scale, pointer.y * scale), @frame)
+  }
+
+  // Returns false if there's no piece there.
+  fn take_hold(pointer: PointerEvent) -> Bool {
+    chosen = copy workshop.chosen_index
+    index = handles.pressed(workshop.draft.layout, spot_under(pointer), reach(pointer), chosen)
+      else return false
+    @grab = Grab { press: pointer, was_chosen: index == chosen }
+    workshop.pick_up(index)
+    true
+  }
+
+  fn carry(pointer: PointerEvent) {
+    (some(hold), some(held)) = (copy @grab, copy workshop.held) else return
+    if hold.press.id != pointer.id or not @is_workshop { return }
+    (x, y) = (pointer.client_x - hold.press.client_x, pointer.client_y - hold.press.client_y)
+    if not hold.has_moved and x.hypot(y) < 3.0 { return }
+
+    @grab = Grab { ..hold, has_moved: true }
+    scale = camera.resting_width / pointer.width
+    workshop.slide_chosen(handles.dragged(held, (x * scale, y * scale)))
+  }
+
+  // A tap on the chosen piece passes on to the next that's there. A touch that's interrupted puts
+  // its piece back.
+  fn let_go(pointer: PointerEvent, is_interrupted: Bool = false) {
+    if @grab?.press.id != some(pointer.id) { return }
+    hold = @grab.take() else return
+    held = copy workshop.held else return
+    if is_interrupted {
+      workshop.slide_chosen(held)
+    } else if hold.was_chosen and not hold.has_moved {
+      heap = handles.near(workshop.draft.layout, spot_under(hold.press), reach(hold.press))
+      workshop.choose(heap.first_where(index => index > workshop.chosen_index) else heap[0])
+    }
+
+    workshop.end_run()
+  }
+
+  // A key that's held down is one change, like a drag.
+  fn obey(key: KeyEvent) {
+    if not @is_workshop or key.ctrl or key.alt or key.meta { return }
+    step = if key.shift { 10 * notch } else { notch }
+    (forward, leftward) = match key.key {
+      "ArrowRight" => (step, 0)
+      "ArrowLeft" => (-step, 0)
+      "ArrowUp" => (0, step)
+      "ArrowDown" => (0, -step)
+      "Delete" | "Backspace" if not key.repeat => return workshop.remove_chosen()
+      else => return
+    }
+
+    key.prevent_default()
+    if not key.repeat or workshop.held is not none { workshop.end_run() }
+    workshop.slide_chosen(workshop.chosen.moved(forward, leftward))
+  }
+
   <canvas
     id="stage"
     width={@frame.width}
     height={@frame.height}
     role="img"
     aria-label="The course for {game.fixture.title}"
+    tabindex={if @is_workshop { 0 }}
+    on.keydown={obey(event)}
     on.pointerdown={press(event)}
-    on.pointermove={aim(event)}
-    on.pointerup={_ = end_drag(event)}
+    on.pointermove={
+      aim(event)
+      carry(event)
+    }
+    on.pointerup={
+      _ = end_drag(event)
+      let_go(event)
+    }
     on.pointercancel={
       if end_drag(event) is some(ended) { game.turn(:heading, ended.heading_before) }
+      let_go(event, is_interrupted: true)
     }
   ></canvas>
 }

@@ -258,3 +258,129 @@ test "on a phone, both of event 8's tags are drawn large, one above the other" {
   expect across.any(along => color(tab, held.0 + along, 0.0, held.1 + 9.0).r < 150)
   expect across.any(along => color(tab, thrown.0 + along, 0.0, thrown.1 + 9.0).g > 150)
 }
+
+fn drag(tab: BrowserTab, from: (F64, F64), stops: [(F64, F64)]) {
+  point_at_track(tab, from.0, from.1)
+  tab.pointer_down()
+  for (along, left) in stops { point_at_track(tab, along, left) }
+  tab.pointer_up()
+}
+
+test "a piece follows a drag without steering, and one Undo takes the whole drag back" {
+  set_time_limit(120s)
+  tab = open_tab("/?event=workshop")
+  drag(tab, (570.0, 0.0), [(700.0, 80.0), (900.0, -40.0), (600.0, 0.0)])
+  expect player.pieces(tab)[2] == "Haystack at 700" and tab.value("Across") == "0"
+  expect heading(tab) == "straight"
+  player.run_race(tab, 17, -4, 9)
+  expect player.report(tab)[0] == "He landed 7 mm behind the saddle's center, with 529 mm to go."
+  expect tab.texts(css(".report .won b")) == ["Reunion", "Brass ring"]
+  tab.press("ctrl+z")
+  expect player.pieces(tab)[2] == "Haystack at 730" and tab.is_disabled("Undo")
+
+  // Open track still steers.
+  drag(tab, (1000.0, 70.0), [])
+  expect heading(tab) == "4° left"
+}
+
+test "the picture and the chalk follow a change, and the last try's ghost goes" {
+  set_time_limit(120s)
+  tab = open_tab("/?event=workshop")
+  tab.set_reduced_motion(true)
+  player.run_race(tab, 20, 0, 6)
+  tab.click("Try again")
+  wait(1s)
+  expect color(tab, 1017.0, 0.0, 33.0).r < 190 and is_marked(tab, 988.0)
+  drag(tab, (200.0, 0.0), [(100.0, 0.0)])
+  expect color(tab, 1017.0, 0.0, 33.0).r > 220 and not is_marked(tab, 988.0)
+}
+
+test "a bump can't be dragged nearer the finish than 100, and throws him far past it from there" {
+  set_time_limit(120s)
+  tab = open_tab("/?event=workshop")
+  player.restart_from(tab, "A bare track")
+  tab.click("Add bump")
+  player.set_figure(tab, "Size", 6)
+  drag(tab, (200.0, 0.0), [(1400.0, 0.0)])
+  expect player.pieces(tab)[0] == "Bump at 100"
+  player.run_race(tab, 24, 0, 1)
+  expect player.report(tab)[0]
+    == "He came down 124 mm behind the saddle's center, and can reach only 18 mm. He was 840 mm past the line, where no landing counts."
+}
+
+test "neither a drag that's under way nor a key changes the course once the bird is released" {
+  set_time_limit(120s)
+  tab = open_tab("/?event=workshop")
+  tab.set_frame_rate(4)
+  point_at_track(tab, 570.0, 0.0)
+  tab.pointer_down()
+  point_at_track(tab, 600.0, 0.0)
+  tab.press("r")
+  point_at_track(tab, 800.0, 0.0)
+  tab.pointer_up()
+  for key in ["left", "delete", "ctrl+z"] { tab.press_in(css(stage), key) }
+  expect tab.is_visible("Skip to the finish") and player.pieces(tab)[2] == "Haystack at 700"
+}
+
+test "the arrow keys move the chosen piece, a held key is one change, and Delete removes it" {
+  tab = open_tab("/?event=workshop")
+  tab.type("Chosen piece", "Haystack at 730")
+  tab.press_in(css(stage), "shift+up")
+  tab.key_down("right")
+  for _ in 0..2 { tab.key_repeat("right") }
+  tab.key_up("right")
+  expect (tab.value("Place"), tab.value("Across")) == ("715", "50")
+  tab.press("ctrl+z")
+  expect (tab.value("Place"), tab.value("Across")) == ("730", "50")
+  tab.press("delete")
+  expect player.pieces(tab) == ["Bump at 1100", "Fence at 920", "Ring at 800"]
+}
+
+test "a figure that's half typed when another piece is pressed goes to the piece that it was for" {
+  set_time_limit(120s)
+  tab = open_tab("/?event=workshop")
+  tab.type("Place", "1150")
+  drag(tab, (570.0, 0.0), [(600.0, 0.0)])
+  expect player.pieces(tab) == ["Bump at 1150", "Fence at 920", "Haystack at 700", "Ring at 800"]
+}
+
+test "on a phone, each of three bumps in a heap can be chosen and dragged, without steering or scrolling" {
+  set_time_limit(120s)
+  tab = open_blank_tab()
+  tab.add_touch_screen()
+  tab.resize(390, 844)
+  tab.visit("/?event=workshop&clicks=20&heading=0&grip=20")
+  for control in ["Restart from…", "A bare track"] { tab.tap(control) }
+  for nudges in [2, 1, 0] {
+    for control in ["Add bump", "Decrease size", "Decrease size"] { tab.tap(control) }
+    for _ in 0..nudges { tab.tap("Decrease place") }
+  }
+
+  ((x, y), before) = (pixel(tab, 205.0, 60.0, 0.0), tab.bounding_box(css(stage)))
+  for (place, moved) in [("1090", "860"), ("1095", "865"), ("1100", "870")] {
+    tab.finger_down(css(stage), x, y)
+    tab.finger_up()
+    expect tab.value("Place") == place
+    tab.finger_down(css(stage), x, y)
+    tab.finger_move(css(stage), x + 50.0, y - 120.0)
+    tab.finger_up()
+    expect tab.value("Place") == moved and tab.bounding_box(css(stage)) == before
+  }
+
+  expect heading(tab) == "straight" and tab.is_disabled("Add bump")
+}
+
+test "a second finger neither steers nor takes over a drag, and an interrupted one is put back" {
+  set_time_limit(120s)
+  tab = open_blank_tab()
+  tab.add_touch_screen()
+  tab.visit("/?event=workshop")
+  (first, other) = (pixel(tab, 570.0, 0.0, 0.0), pixel(tab, 1000.0, -70.0, 0.0))
+  tab.finger_down(css(stage), first.0, first.1)
+  tab.finger_move(css(stage), pixel(tab, 600.0, 0.0, 0.0).0, first.1)
+  tab.finger_down(css(stage), other.0, other.1, finger: 2)
+  tab.finger_move(css(stage), other.0 + 30.0, other.1, finger: 2)
+  expect player.pieces(tab)[2] == "Haystack at 700" and heading(tab) == "straight"
+  tab.cancel_touch()
+  expect player.pieces(tab)[2] == "Haystack at 730" and tab.is_disabled("Undo")
+}

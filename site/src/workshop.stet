@@ -20,14 +20,23 @@ var history = undo.History<Draft>.new(max_steps: Size.largest())
 
 var choice = 0
 
+// How things stood before a run of changes that Undo takes back as one, such as a drag.
+var run_began: Draft? = none
+
+// The piece that's being dragged, as it was when it was picked up.
+pub var held: Piece? = none
+
 pub live draft = @saved.value
-pub live can_undo = @history.can_undo()
+pub live can_undo = @history.can_undo() or (@run_began is some(before) and before != @draft)
 
 // One piece is always chosen. If it goes, another takes its place.
 pub live chosen_index = min(@choice, @draft.layout.pieces.size - 1)
 pub live chosen = @draft.layout.pieces[@chosen_index]
 
-pub fn choose(index: Int) { @choice = index }
+pub fn choose(index: Int) {
+  end_run()
+  @choice = index
+}
 
 pub fn restart(fresh: Draft) {
   change(fresh)
@@ -49,6 +58,13 @@ pub fn remove_chosen() {
 
 pub fn replace_chosen(replacement: Piece) { change(draft_with(replacement)) }
 
+pub fn pick_up(index: Int) {
+  choose(index)
+  @held = @chosen
+}
+
+pub fn slide_chosen(replacement: Piece) { change_in_run(draft_with(replacement)) }
+
 fn draft_with(replacement: Piece) -> Draft {
   var changed = @draft
   changed.layout.replace(@chosen_index, replacement)
@@ -57,15 +73,27 @@ fn draft_with(replacement: Piece) -> Draft {
 
 pub fn take_back() {
   if game.is_racing { return }
+  end_run()
   var earlier = copy @draft
   @history.undo(edit earlier)
   put(earlier)
 }
 
 fn change(changed: Draft) {
+  end_run()
+  change_in_run(changed)
+  end_run()
+}
+
+fn change_in_run(changed: Draft) {
   if game.is_racing or changed == @draft { return }
-  @history.record(@draft)
+  if @run_began is none { @run_began = @draft }
   put(changed)
+}
+
+pub fn end_run() {
+  @held = none
+  if @run_began.take() is some(before) and before != @draft { @history.record(before) }
 }
 
 fn put(changed: Draft) {
@@ -75,6 +103,7 @@ fn put(changed: Draft) {
 
 // Undo would otherwise erase that tab's work.
 fn follow_other_tab() {
+  end_run()
   @history.clear()
   forget_old_course()
 }

@@ -89,12 +89,18 @@ pub fn Camera.aim(self, pen: Pen, frame: Frame) {
   pen.line_join = :round
 }
 
-// The heading, in degrees, from the start to the ground that's drawn at a pixel of the overview.
-pub fn heading_toward(pixel: Spot, frame: Frame) -> F64 {
+// What's drawn at a pixel of the overview.
+pub fn spot_at(pixel: Spot, frame: Frame) -> Spot {
   lens = overview(frame)
   scale = lens.width / frame.width
-  across = -(lens.y + (pixel.1 - frame.height / 2.0) * scale) / ink.tilt
-  along = lens.x + (pixel.0 - frame.width / 2.0) * scale - ink.lean * across
+  (lens.x + (pixel.0 - frame.width / 2.0) * scale, lens.y + (pixel.1 - frame.height / 2.0) * scale)
+}
+
+// The heading, in degrees, from the start to the ground that's drawn at a pixel of the overview.
+pub fn heading_toward(pixel: Spot, frame: Frame) -> F64 {
+  (x, y) = spot_at(pixel, frame)
+  across = -y / ink.tilt
+  along = x - ink.lean * across
 
   // Near the start, or behind it, the smallest movement would swing the bird right round.
   across.atan2(max(along, 150.0)).to_degrees()
