@@ -189,6 +189,24 @@ h1 {
   select { flex: 1; width: auto; font-weight: 700 }
 }
 
+.offices { display: grid; grid-template-columns: repeat(auto-fit, minmax(min(100%, 30rem), 1fr)); gap: 10px 12px }
+
+.office {
+  display: flex;
+  flex-wrap: wrap;
+  align-items: center;
+  align-content: start;
+  gap: 4px 10px;
+  padding: 6px 12px;
+  border: 2px solid var(--ink);
+  border-radius: 12px;
+  background: var(--cream);
+
+  button { border: 2px solid var(--ink); background: var(--gold); color: var(--ink); font-weight: 700 }
+  .inspection { flex: 1 1 10rem; margin: 0; line-height: 1.2 }
+  progress { flex: 1 1 8rem; width: auto }
+}
+
 .figures { display: grid; grid-template-columns: repeat(auto-fill, minmax(16rem, 1fr)); gap: 6px 24px }
 
 .figure {

@@ -1,6 +1,7 @@
 import icons { Icon }
 import widgets/shortcuts
 import widgets/tabs
+import widgets/toasts
 import ./bench { Bench }
 import ./card
 import ./controls { Controls }
@@ -11,6 +12,7 @@ import ./results { Results }
 import ./shield { Shield }
 import ./sound
 import ./stage { Stage }
+import ./stewards { Stewards }
 import ./venue { Venue }
 import ./workshop
 
@@ -51,6 +53,11 @@ view Page() {
     </tabs.Panel>
     if game.venue == :workshop { <Bench/> }
     <Controls/>
+    if game.venue == :workshop {
+      <div class="offices">
+        <Stewards/>
+      </div>
+    }
     <footer>
       <Prizes won={if game.venue is :event(number) { game.won_in(number) } else { [] }} label="Rosettes in this event"/>
       <StableLad key={(game.venue.number(), game.fixture.tip)}/>
@@ -61,6 +68,7 @@ view Page() {
     </footer>
     if @shows_help { <Instructions on.close={@shows_help = false}/> }
     <Shield/>
+    <toasts.ToastList/>
   </main>
 }
 

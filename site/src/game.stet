@@ -46,7 +46,7 @@ pub live fixture = match @venue {
     advice: "Drag the pieces, or move the chosen one with the arrow keys.",
     course: workshop.draft.layout.course(),
     ring: workshop.draft.layout.ring(),
-    tip: none,
+    tip: workshop.finding?.tip,
   }
 }
 

@@ -85,7 +85,7 @@ pub view StableLad() {
   <button aria-disabled={@asked == @hints.size} on.click={@asked = min(@asked + 1, @hints.size)}>
     match @asked {
       0 => "Ask the stable lad"
-      1 | 2 => "Ask him more"
+      _ if @asked < @hints.size => "Ask him more"
       else => "That's all he knows"
     }
   </button>

@@ -27,3 +27,22 @@ pub fn set_figure(tab: BrowserTab, figure: Str, setting: Int) {
   tab.type(figure, "{setting}")
   tab.press("enter")
 }
+
+pub fn finding(tab: BrowserTab) -> Text { tab.texts(test_tabs.css(".inspection")).join("") }
+
+pub fn inspect(tab: BrowserTab) -> Text {
+  tab.click("Call the stewards")
+  expect test_tabs.becomes_true(10s, () => tab.is_enabled("Call the stewards"))
+  finding(tab)
+}
+
+// All that the stable lad has to say.
+pub fn tip(tab: BrowserTab) -> Text {
+  tab.click("Ask the stable lad")
+  for _ in 0..2 {
+    if tab.is_visible("Ask him more") { tab.click("Ask him more") }
+  }
+
+  expect tab.is_visible("That's all he knows")
+  tab.texts(test_tabs.css(".whisper")).join("")
+}

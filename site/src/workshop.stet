@@ -1,11 +1,17 @@
 // The course that the player is making, and the changes that can be taken back.
 import json { Json }
 import storage
+import widgets/toasts
+import worker
 import extra/undo
 import ./game
+import ./inspection { Inspection }
 import ./invitation { Title }
 import ./layout { Layout }
 import ./piece { Kind, Piece }
+
+// The stewards report their progress after this many plans.
+const batch = 310
 
 pub data Draft { title: Title = "", layout: Layout }
 pub Draft is Json
@@ -26,8 +32,15 @@ var run_began: Draft? = none
 // The piece that's being dragged, as it was when it was picked up.
 pub var held: Piece? = none
 
+pub var inspection: Inspection? = none
+
 pub live draft = @saved.value
 pub live can_undo = @history.can_undo() or (@run_began is some(before) and before != @draft)
+
+pub live finding: Inspection? = if @inspection is some(found) and found.is_done() { found } else { none }
+
+// An inspection, whether it's done or not, is always of the course that's laid out.
+tested claim if @inspection is some(found) { found.layout == @draft.layout }
 
 // One piece is always chosen. If it goes, another takes its place.
 pub live chosen_index = min(@choice, @draft.layout.pieces.size - 1)
@@ -108,6 +121,21 @@ fn follow_other_tab() {
   forget_old_course()
 }
 
+pub action call_stewards() {
+  skip if running
+
+  @inspection = Inspection(@draft.layout)
+  while copy @inspection is some(so_far) and not so_far.is_done() {
+    @inspection = await worker.run(() => so_far.continued(batch))
+  }
+
+  if @inspection is none {
+    toasts.show("The stewards couldn't be reached. Check your connection, and call them again.", kind: :error)
+  }
+}
+
 fn forget_old_course() {
+  call_stewards.stop()
+  @inspection = none
   if game.venue == :workshop { game.clear_results() }
 }
