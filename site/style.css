@@ -112,7 +112,7 @@ h1 {
   padding: 7px 16px;
   border-bottom: 2px solid var(--ink);
 
-  h2 { margin: 0; color: var(--red); font-size: 1.2rem }
+  h2 { margin: 0; color: var(--red); font-size: 1.2rem; white-space: pre-wrap; overflow-wrap: anywhere }
   p { margin: 0; color: var(--ink); font-size: 1rem }
 }
 

@@ -3,14 +3,26 @@ import router
 import ./card
 import ./plan { Clicks, Grip, Heading, Plan }
 import ./venue { Venue }
+import ./invitation
 
-pub fn venue() -> Venue? {
+// What an address asks for. A link that's refused asks for nothing, not even its dials.
+pub data Arrival { venue: Venue = :event(1), dials: Plan? = none, is_refused: Bool = false }
+
+pub fn arrival() -> Arrival {
+  match invitation.read(router.url.cut('#').0.cut('?').1 else "") {
+    :no_course => Arrival { venue: venue() else :event(1), dials: plan() }
+    :accepted(sent, dials) => Arrival { venue: :guest(sent), dials }
+    :refused => Arrival { is_refused: true }
+  }
+}
+
+fn venue() -> Venue? {
   if router.query("event") == "workshop" { return :workshop }
   :event(try card.Number.of(try number("event")))
 }
 
 // An address that anyone could have typed gives a plan only if all three dials are in range.
-pub fn plan() -> Plan? {
+fn plan() -> Plan? {
   Plan {
     clicks: try Clicks.of(try number("clicks")),
     heading: try Heading.of(try number("heading")),
@@ -25,6 +37,7 @@ pub fn show(shown: Venue, dials: Plan) {
   event = match shown {
     :event(number) => "{number}"
     :workshop => "workshop"
+    :guest(sent) => return router.replace(sent.link(dials))
   }
 
   router.replace("?event={event}&clicks={dials.clicks}&heading={dials.heading}&grip={dials.grip}")

@@ -7,6 +7,7 @@ import ./card
 import ./controls { Controls }
 import ./game
 import ./help { Instructions, StableLad }
+import ./invitation { Invitation }
 import ./prizes { Pips, Prizes }
 import ./results { Results }
 import ./shield { Shield }
@@ -61,6 +62,9 @@ view Page() {
     <footer>
       <Prizes won={if game.venue is :event(number) { game.won_in(number) } else { [] }} label="Rosettes in this event"/>
       <StableLad key={(game.venue.number(), game.fixture.tip)}/>
+      if game.venue is :guest(sent) {
+        <button disabled={game.is_racing} on.click={copy_to_workshop(sent, event)}>"Copy to my workshop"</button>
+      }
       <button on.click={@shows_help = true}>"How to play"</button>
       <button aria-label="Sound" aria-pressed={sound.is_on} on.click={sound.toggle()}>
         <Icon name={if sound.is_on { icons.volume_2 } else { icons.volume_x }}/>
@@ -72,12 +76,21 @@ view Page() {
   </main>
 }
 
+fn copy_to_workshop(sent: Invitation, click: PointerEvent) {
+  shield.raise(click)
+  workshop.restart(workshop.Draft { title: sent.title, layout: sent.layout })
+  game.enter(:workshop)
+  Window.focus("stage")
+}
+
 view RaceCard() {
+  live visiting: List<Venue> = if game.guest is some(sent) { [:guest(sent)] } else { [] }
+
   <tabs.Tabs
     id="events"
     class="race-card"
     aria-label="Events"
-    items={card.numbers.map(number => Venue.event(number)) + [:workshop]}
+    items={card.numbers.map(number => Venue.event(number)) + [:workshop] + @visiting}
     selected={game.venue}
     on.select={game.enter(value)}
   >
@@ -91,6 +104,10 @@ view RaceCard() {
         :workshop => {
           <Icon name={icons.hammer}/>
           <small>"Workshop"</small>
+        }
+        :guest(_) => {
+          <Icon name={icons.mail_open}/>
+          <small>"Guest"</small>
         }
       }
     }

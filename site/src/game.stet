@@ -1,11 +1,13 @@
 // What the player has chosen, and how far the race has got.
 import json { Json }
 import storage
+import widgets/toasts
 import ./address
 import ./card { Fixture }
 import ./cues
 import ./film { Film }
 import ./forecast { Forecast }
+import ./invitation { Invitation }
 import ./plan { Dial, Plan }
 import ./playback
 import ./rosettes { Award, Cabinet, Rosette }
@@ -24,8 +26,10 @@ pub type Phase = planning | racing | finished
 data Shelf { plans: Map<Int, Plan> = Map() }
 Shelf is Json
 
-pub var venue: Venue = address.venue() else :event(1)
-pub var chosen = address.plan() else first_plan
+var arrival = address.arrival()
+
+pub var venue = @arrival.venue
+pub var chosen = @arrival.dials else first_plan
 pub var phase = Phase.planning
 
 // How far the film has played, in ticks.
@@ -37,6 +41,15 @@ pub var last_try: Film? = none
 // How the dials were left in the other events, for as long as this tab is open.
 live shelf = storage.slot("ostrich-plans", Shelf {}, area: :session)
 
+// The last course that this tab was sent, which stays on the card while the player is elsewhere.
+// It's kept as its link, so that it's checked again as it's read.
+live guest_link = storage.slot("ostrich-guest", "", area: :session, shows_notice: false)
+
+pub live guest: Invitation? = match (@arrival.venue, invitation.read(@guest_link.value)) {
+  (:guest(sent), _) | (_, :accepted(sent, _)) => sent
+  else => none
+}
+
 live cabinet = storage.slot("ostrich-rosettes", Cabinet {})
 
 pub live fixture = match @venue {
@@ -47,6 +60,13 @@ pub live fixture = match @venue {
     course: workshop.draft.layout.course(),
     ring: workshop.draft.layout.ring(),
     tip: workshop.finding?.tip,
+  }
+  :guest(sent) => Fixture {
+    title: sent.title,
+    advice: "A guest event. It can be won, but its rosettes aren't kept.",
+    course: sent.layout.course(),
+    ring: sent.layout.ring(),
+    tip: sent.tip,
   }
 }
 
@@ -63,6 +83,13 @@ pub live tally = card.numbers.sum(number => won_in(number).size)
 // happens next.
 tested claim if @venue is :event(number) and @phase != :planning and @on_screen.finish == :counted {
   @prizes.all(rosette => @cabinet.value.has(number, rosette))
+}
+
+task greet {
+  if @arrival.venue is :guest(sent) { @guest_link.set(Str(sent.link(none)).trim_prefix("?")) }
+  if @arrival.is_refused {
+    toasts.show("That link can't be opened. It's damaged, or its course isn't one that the stewards would pass.", kind: :error, duration: 0s)
+  }
 }
 
 pub fn won_in(number: Int) -> List<Rosette> {
