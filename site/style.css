@@ -205,7 +205,11 @@ h1 {
   button { border: 2px solid var(--ink); background: var(--gold); color: var(--ink); font-weight: 700 }
   .inspection { flex: 1 1 10rem; margin: 0; line-height: 1.2 }
   progress { flex: 1 1 8rem; width: auto }
+  label { display: flex; flex: 1 1 14rem; align-items: center; gap: 8px; margin: 0; font-weight: 700 }
+  input { flex: 1; min-width: 0; font-weight: 400 }
 }
+
+.unsent { flex-basis: 100%; margin: 0; color: #a82a20; line-height: 1.2 }
 
 .figures { display: grid; grid-template-columns: repeat(auto-fill, minmax(16rem, 1fr)); gap: 6px 24px }
 
@@ -371,7 +375,8 @@ main.workshop { align-content: start }
     grid-template-columns: minmax(0, 1fr) 19rem;
     width: min(100%, max(80rem, (100dvh - 400px) * 2.74 + 22rem));
 
-    > :is(.masthead, .controls, footer) { grid-column: 1 / -1 }
+    > :is(.masthead, .controls, .offices, footer) { grid-column: 1 / -1 }
+    .toy { align-self: start }
   }
 }
 

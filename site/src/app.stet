@@ -10,6 +10,7 @@ import ./help { Instructions, StableLad }
 import ./invitation { Invitation }
 import ./prizes { Pips, Prizes }
 import ./results { Results }
+import ./sending { PostOffice }
 import ./shield { Shield }
 import ./sound
 import ./stage { Stage }
@@ -57,6 +58,7 @@ view Page() {
     if game.venue == :workshop {
       <div class="offices">
         <Stewards/>
+        <PostOffice/>
       </div>
     }
     <footer>

@@ -12,6 +12,7 @@ import ./piece { Kind, Piece }
 import ./plan { Clicks, Dial, Grip, Heading, Plan }
 
 pub const max_title = 40
+pub const untitled = "A friend's course"
 
 pub type Title = Text where it.char_count() <= max_title
 
@@ -30,7 +31,7 @@ pub fn Invitation.of(title: Title, layout: Layout, tip: Plan) -> Invitation? {
 
   if not Film(layout.course(), tip).counts() { return none }
   Invitation {
-    title: if unicode.trim(title).is_empty() { "A friend's course" } else { title },
+    title: if unicode.trim(title).is_empty() { untitled } else { title },
     layout,
     tip,
   }

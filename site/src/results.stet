@@ -5,6 +5,7 @@ import ./card
 import ./game
 import ./prizes { Prizes }
 import ./report { Report }
+import ./sending { SendButton }
 import ./shield
 import ./venue { Venue }
 
@@ -40,7 +41,7 @@ pub view Results() {
           <button class="primary" on.click={leave_for(:event(number + 1), event)}>"Next event"</button>
         }
         <button on.click={leave_for(game.venue, event)}>"Try again"</button>
-        <CopyLink/>
+        if game.venue is :event(_) { <CopyLink/> } else { <SendButton label="Copy link" dials={game.chosen}/> }
       </div>
     </div>
   </section>

@@ -6,7 +6,7 @@ import worker
 import extra/undo
 import ./game
 import ./inspection { Inspection }
-import ./invitation { Title }
+import ./invitation { Invitation, Title, max_title }
 import ./layout { Layout }
 import ./piece { Kind, Piece }
 
@@ -39,6 +39,8 @@ pub live can_undo = @history.can_undo() or (@run_began is some(before) and befor
 
 pub live finding: Inspection? = if @inspection is some(found) and found.is_done() { found } else { none }
 
+pub live offer = if @finding?.tip is some(tip) { Invitation.of(@draft.title, @draft.layout, tip) } else { none }
+
 // An inspection, whether it's done or not, is always of the course that's laid out.
 tested claim if @inspection is some(found) { found.layout == @draft.layout }
 
@@ -55,6 +57,8 @@ pub fn restart(fresh: Draft) {
   change(fresh)
   choose(0)
 }
+
+pub fn retitle(typed: Str) { change_in_run(Draft { ..@draft, title: typed.first_chars(max_title) }) }
 
 pub fn add(kind: Kind) {
   var changed = copy @draft

@@ -1,0 +1,114 @@
+import test_tabs { BrowserTab, becomes_true, css, open_tab }
+import ./invitation { ducks_query, ducks_title }
+import ./player { finding, inspect, run_race }
+
+with test_tabs
+
+fn refusals(tab: BrowserTab) -> List<Text> { tab.texts(css(".unsent")) }
+
+fn copied_query(tab: BrowserTab) -> Text? { (try tab.copied()).cut('?').1 }
+
+// Moves the focus to a control, by the Tab key alone.
+fn tab_to(tab: BrowserTab, control: Str, key: Str = "tab") {
+  for _ in 0..40 {
+    if tab.is_focused(control) { return }
+    tab.press(key)
+  }
+
+  panic("the Tab key doesn't reach a control")
+}
+
+fn key_in(tab: BrowserTab, figures: [(Str, Int)]) {
+  for (figure, setting) in figures {
+    tab_to(tab, figure)
+    player.set_figure(tab, figure, setting)
+  }
+}
+
+test "a course can be laid out, inspected and sent by keyboard alone" {
+  set_time_limit(240s)
+  tab = open_tab("/")
+  for key in ["tab", "end"] { tab.press(key) }
+  tab_to(tab, "Restart from…")
+  for key in ["enter", "enter"] { tab.press(key) }
+  tab_to(tab, "Add bump")
+  tab.press("enter")
+  key_in(tab, [("Place", 1150), ("Size", 5)])
+  tab_to(tab, "Add fence", key: "shift+tab")
+  tab.press("enter")
+  key_in(tab, [("Place", 980), ("Height", 150)])
+  for (place, radius) in [(700, 120), (450, 100)] {
+    tab_to(tab, "Add puddle", key: "shift+tab")
+    tab.press("enter")
+    key_in(tab, [("Place", place), ("Across", 40), ("Radius", radius)])
+  }
+
+  tab_to(tab, "Chosen piece", key: "shift+tab")
+  tab.press("down")
+  key_in(tab, [("Place", 850), ("Across", 30), ("Height", 250)])
+  tab_to(tab, "Call the stewards")
+  tab.press("enter")
+
+  // The title isn't a piece, so they carry on.
+  tab_to(tab, "Title")
+  tab.type("Title", ducks_title)
+  expect becomes_true(
+    10s,
+    () => finding(tab) == "Plans that win: Reunion 500, Bullseye 79, Brass ring 102.",
+  )
+  tab_to(tab, "Send this course")
+  tab.press("enter")
+  expect tab.is_visible("Copied") and tab.copied() == "https://page.test/?{ducks_query}"
+}
+
+test "a course is sent only while it has a finding, and Copy link adds the dials" {
+  set_time_limit(240s)
+  tab = open_tab("/?event=workshop")
+  tab.click("Call the stewards")
+  tab.click("Send this course")
+  expect refusals(tab) == ["The stewards haven't finished their inspection."]
+    and tab.copied() is none
+  expect becomes_true(10s, () => refusals(tab).is_empty())
+  run_race(tab, 12, 3, 4)
+  tab.click("Copy link")
+
+  friend = open_tab("/?{copied_query(tab) else ""}", browser: "friend")
+  expect friend.texts(css("h2, .reading b")) == ["A friend's course", "12 clicks", "3° left", "4"]
+
+  // The friend can pass it on.
+  run_race(friend, 12, 3, 4)
+  friend.click("Copy link")
+  expect friend.is_visible("Copied") and copied_query(friend) == copied_query(tab)
+
+  tab.set_clipboard("unchanged")
+  tab.click("Increase place")
+  tab.click("Send this course")
+  expect refusals(tab) == ["It needs an inspection first. Call the stewards."]
+  expect tab.copied() == "unchanged"
+}
+
+test "a course that can't be won gets no link from either button, or from the address" {
+  set_time_limit(240s)
+  tab = open_tab("/?event=workshop")
+  tab.type("Chosen piece", "Haystack at 730")
+  tab.click("Remove")
+  expect inspect(tab) == "This course can't be won. Reunion 0, Bullseye 0, Brass ring 0."
+  run_race(tab, 18, 0, 6)
+  for button in ["Send this course", "Copy link"] { tab.click(button) }
+  expect refusals(tab) == List.filled(2, "This course can't be won, so it can't be sent.")
+  expect tab.copied() is none and tab.address() == "/?event=workshop&clicks=18&heading=0&grip=6"
+}
+
+test "a title stops at 40 characters, is one change to undo, and is saved" {
+  tab = open_tab("/?event=workshop")
+  tab.type("Title", "ë".repeat(45))
+  expect tab.value("Title") == "ë".repeat(40)
+  tab.click("Undo")
+  expect tab.value("Title") == "" and tab.is_disabled("Undo")
+
+  // Its letters aren't taken for the game's keys.
+  tab.type("Title", "rewards?")
+  expect tab.texts(css(".reading b, #release")) == ["20 clicks", "straight", "6", "Release!"]
+  tab.reload()
+  expect tab.value("Title") == "rewards?"
+}
