@@ -62,10 +62,15 @@ view Page() {
       </div>
     }
     <footer>
-      <Prizes won={if game.venue is :event(number) { game.won_in(number) } else { [] }} label="Rosettes in this event"/>
+      <Prizes
+        won={if game.venue is :event(number) { game.won_in(number) } else { [] }}
+        label="Rosettes in this event"
+      />
       <StableLad key={(game.venue.number(), game.fixture.tip)}/>
       if game.venue is :guest(sent) {
-        <button disabled={game.is_racing} on.click={copy_to_workshop(sent, event)}>"Copy to my workshop"</button>
+        <button disabled={game.is_racing} on.click={copy_to_workshop(sent, event)}>
+          "Copy to my workshop"
+        </button>
       }
       <button on.click={@shows_help = true}>"How to play"</button>
       <button aria-label="Sound" aria-pressed={sound.is_on} on.click={sound.toggle()}>

@@ -88,7 +88,11 @@ tested claim if @venue is :event(number) and @phase != :planning and @on_screen.
 task greet {
   if @arrival.venue is :guest(sent) { @guest_link.set(Str(sent.link(none)).trim_prefix("?")) }
   if @arrival.is_refused {
-    toasts.show("That link can't be opened. It's damaged, or its course isn't one that the stewards would pass.", kind: :error, duration: 0s)
+    toasts.show(
+      "That link can't be opened. It's damaged, or its course isn't one that the stewards would pass.",
+      kind: :error,
+      duration: 0s,
+    )
   }
 }
 

@@ -30,11 +30,7 @@ pub fn Invitation.of(title: Title, layout: Layout, tip: Plan) -> Invitation? {
   claim if result is some(made) { made.layout == layout and made.tip == tip }
 
   if not Film(layout.course(), tip).counts() { return none }
-  Invitation {
-    title: if unicode.trim(title).is_empty() { untitled } else { title },
-    layout,
-    tip,
-  }
+  Invitation { title: if unicode.trim(title).is_empty() { untitled } else { title }, layout, tip }
 }
 
 pub fn Invitation.link(self, dials: Plan?) -> Href {

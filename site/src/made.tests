@@ -45,11 +45,15 @@ fn awning(place: Int, across: Int, length: Int, width: Int, height: Int) -> Piec
 // about 1.5 m ahead of the jockey in the second, and 1.3 m behind him in the third.
 pub fn extremes() -> List<(Layout, Plan)> {
   longest = [
-    bump(1200, 6), hay(1200, 40, 40, 150), Piece { ..awning(350, -50, 250, 250, 120), is_blue: true }, awning(900, -20, 50, 110, 125),
+    bump(1200, 6),
+    hay(1200, 40, 40, 150),
+    Piece { ..awning(350, -50, 250, 250, 120), is_blue: true },
+    awning(900, -20, 50, 110, 125),
   ]
   bird_ahead = [
     bump(1150, 6), hay(1200, -100, 95, 125), hay(560, 145, 70, 150), hay(540, 0, 85, 100),
-    awning(950, -145, 205, 150, 130), awning(745, -200, 225, 250, 110), awning(330, -190, 225, 100, 100),
+    awning(950, -145, 205, 150, 130), awning(745, -200, 225, 250, 110),
+    awning(330, -190, 225, 100, 100),
   ]
   jockey_ahead = [
     bump(1200, 6), hay(935, 70, 100, 70), hay(1095, 10, 100, 70), hay(540, 0, 95, 100),

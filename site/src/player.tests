@@ -19,7 +19,9 @@ pub fn restart_from(tab: BrowserTab, course: Str) {
   tab.click(course)
 }
 
-pub fn report(tab: BrowserTab) -> List<Text> { tab.texts(test_tabs.css(".report :is(.finding, .advice)")) }
+pub fn report(tab: BrowserTab) -> List<Text> {
+  tab.texts(test_tabs.css(".report :is(.finding, .advice)"))
+}
 
 pub fn pieces(tab: BrowserTab) -> List<Text> { tab.texts(test_tabs.css(".bench option")) }
 

@@ -38,10 +38,16 @@ pub view Results() {
       if game.footage.counts() { <Prizes won={game.prizes} label="Won in this race"/> }
       <div class="row">
         if game.footage.counts() and game.venue is :event(number) and number < card.count {
-          <button class="primary" on.click={leave_for(:event(number + 1), event)}>"Next event"</button>
+          <button class="primary" on.click={leave_for(:event(number + 1), event)}>
+            "Next event"
+          </button>
         }
         <button on.click={leave_for(game.venue, event)}>"Try again"</button>
-        if game.venue is :event(_) { <CopyLink/> } else { <SendButton label="Copy link" dials={game.chosen}/> }
+        if game.venue is :event(_) {
+          <CopyLink/>
+        } else {
+          <SendButton label="Copy link" dials={game.chosen}/>
+        }
       </div>
     </div>
   </section>

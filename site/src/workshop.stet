@@ -1,9 +1,9 @@
 // The course that the player is making, and the changes that can be taken back.
 import json { Json }
 import storage
-import widgets/toasts
 import worker
 import extra/undo
+import widgets/toasts
 import ./game
 import ./inspection { Inspection }
 import ./invitation { Invitation, Title, max_title }
@@ -37,9 +37,17 @@ pub var inspection: Inspection? = none
 pub live draft = @saved.value
 pub live can_undo = @history.can_undo() or (@run_began is some(before) and before != @draft)
 
-pub live finding: Inspection? = if @inspection is some(found) and found.is_done() { found } else { none }
+pub live finding: Inspection? = if @inspection is some(found) and found.is_done() {
+  found
+} else {
+  none
+}
 
-pub live offer = if @finding?.tip is some(tip) { Invitation.of(@draft.title, @draft.layout, tip) } else { none }
+pub live offer = if @finding?.tip is some(tip) {
+  Invitation.of(@draft.title, @draft.layout, tip)
+} else {
+  none
+}
 
 // An inspection, whether it's done or not, is always of the course that's laid out.
 tested claim if @inspection is some(found) { found.layout == @draft.layout }
@@ -58,7 +66,9 @@ pub fn restart(fresh: Draft) {
   choose(0)
 }
 
-pub fn retitle(typed: Str) { change_in_run(Draft { ..@draft, title: typed.first_chars(max_title) }) }
+pub fn retitle(typed: Str) {
+  change_in_run(Draft { ..@draft, title: typed.first_chars(max_title) })
+}
 
 pub fn add(kind: Kind) {
   var changed = copy @draft
@@ -134,7 +144,10 @@ pub action call_stewards() {
   }
 
   if @inspection is none {
-    toasts.show("The stewards couldn't be reached. Check your connection, and call them again.", kind: :error)
+    toasts.show(
+      "The stewards couldn't be reached. Check your connection, and call them again.",
+      kind: :error,
+    )
   }
 }
 

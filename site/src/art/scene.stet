@@ -86,7 +86,14 @@ pub fn draw_ghosts(pen: Pen, course: Course, film: Film) {
   pen.restore()
 }
 
-fn draw_setting(pen: Pen, frame: Frame, shown_width: F64, lens: Camera, venue: Venue, course: Course) {
+fn draw_setting(
+  pen: Pen,
+  frame: Frame,
+  shown_width: F64,
+  lens: Camera,
+  venue: Venue,
+  course: Course,
+) {
   lens.aim(pen, frame)
   backdrop.draw(pen, venue.number(), lens.pan())
   track.draw(pen, course, shown_width)
