@@ -391,7 +391,10 @@ main.workshop { align-content: start }
   main { align-content: start; gap: 8px; padding: 8px 10px 16px }
   h1 { font-size: 1.35rem }
   h1 small { margin: 0; font-size: 0.6rem; letter-spacing: 0.08em }
-  .race-card { flex: 1 0 100%; gap: 4px }
+  .masthead { min-width: 0 }
+  .race-card { flex: 1 0 100%; gap: 3px; min-width: 0 }
+  .pips { gap: 1px }
+  .pips i { width: min(8px, 1.9vw); height: min(8px, 1.9vw) }
   .race-card button { flex: 1; width: auto; min-width: 0 }
   .billing { padding: 6px 12px }
   .billing p { font-size: 0.9rem; line-height: 1.25 }

@@ -147,3 +147,36 @@ test "pressing things at random breaks nothing" {
   tab.set_frame_rate(4)
   tab.run_random_steps(60)
 }
+
+test "nor does it in the Workshop" {
+  set_time_limit(240s)
+  tab = open_tab("/?event=workshop")
+  tab.set_frame_rate(4)
+  tab.run_random_steps(60)
+}
+
+test "the whole Workshop fits a laptop, and a phone is scrolled back to the picture for a race" {
+  set_time_limit(120s)
+  tab = open_tab("/?event=workshop")
+  tab.set_frame_rate(4)
+  tab.resize(1366, 768)
+  tab.click("Add awning")
+  expect tab.bounding_boxes(css(".toy, .bench, .controls, .office, footer"))
+    .all(box => box.y + box.height <= 768.0)
+
+  tab.resize(320, 640)
+  expect not tab.overflows_horizontally(css("html"))
+  tab.click("Release!")
+  expect becomes_true(2s, () => tab.bounding_box(css("#stage")).y.round() >= 0.0)
+}
+
+test "a guest event fits the window as the others do, even with the widest title" {
+  set_time_limit(120s)
+  (width, height) = each((390, 844), (1366, 768))
+  tab = open_tab("/?title={"W".repeat(40)}&{invitation.ducks_query.cut('&').1 else ""}")
+  tab.resize(width, height)
+  boxes = tab.bounding_boxes(css("#stage, .dial, #release"))
+  expect tab.is_visible("Guest")
+    and boxes.all(box => box.y >= 0.0 and box.y + box.height <= F64(height))
+  expect not tab.overflows_horizontally(css("html, .billing"))
+}

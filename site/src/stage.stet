@@ -46,6 +46,13 @@ pub view Stage() {
     }
   }
 
+  // On a phone, the Workshop's tools come between the picture and Release.
+  task show_race {
+    run while @is_workshop and game.is_racing
+
+    Window.scroll_into_view("stage")
+  }
+
   task paint {
     restart on @resizes,
       game.venue,
@@ -61,10 +68,16 @@ pub view Stage() {
     shown_width = canvas.get_bounding_client_rect().width
     if game.phase == :planning {
       scene.draw_plan(
-        pen, @frame, shown_width, game.venue, game.fixture, game.footage, game.outlook,
+        pen,
+        @frame,
+        shown_width,
+        game.venue,
+        game.fixture,
+        game.footage,
+        game.outlook,
+        if @is_workshop { workshop.chosen } else { none },
       )
       if game.last_try is some(film) { scene.draw_ghosts(pen, game.fixture.course, film) }
-      if @is_workshop { handles.draw_chosen(pen, workshop.chosen) }
     } else {
       is_still = Window.matches_media("(prefers-reduced-motion: reduce)")
       scene.draw_race(

@@ -384,3 +384,45 @@ test "a second finger neither steers nor takes over a drag, and an interrupted o
   tab.cancel_touch()
   expect player.pieces(tab)[2] == "Haystack at 730" and tab.is_disabled("Undo")
 }
+
+test "hay and water at the side of the track don't spill over the rule or the grass" {
+  set_time_limit(120s)
+  tab = open_tab("/?event=workshop")
+  for kind in ["haystack", "puddle"] {
+    tab.click("Add {kind}")
+    player.set_figure(tab, "Across", -150)
+    player.set_figure(tab, "Radius", 120)
+  }
+
+  expect color(tab, 900.0, -140.0, 0.0).b > 190 and color(tab, 750.0, -150.0, 10.0).b < 140
+  expect is_red(color(tab, 750.0, -150.0, -20.0))
+  expect color(tab, 860.0, -150.0, -52.0) == color(tab, 200.0, -150.0, -52.0)
+}
+
+// This looks along the middle of each tag, for its paper and its lettering. `size` is its type's.
+test "three bumps in a heap have their three tags drawn, one above the other" {
+  set_time_limit(120s)
+  tab = open_tab("/?event=workshop&clicks=20&heading=0&grip=20")
+  player.restart_from(tab, "A bare track")
+  for place in [1100, 1095, 1090] {
+    tab.click("Add bump")
+    player.set_figure(tab, "Place", place)
+    player.set_figure(tab, "Size", 2)
+  }
+
+  for (width, height, size) in [(1366, 768, 17.0), (390, 844, 46.0)] {
+    tab.resize(width, height)
+    for row in 0..3 {
+      line = List.filled_by(16, i => {
+        color(
+          tab,
+          200.0 - size * (0.4 + 0.2 * F64(i)),
+          0.0,
+          135.0 + size * (0.75 + 1.75 * F64(row)),
+        )
+      })
+
+      expect line.any(it => it.g > 235 and it.b > 210) and line.any(it => it.r < 110)
+    }
+  }
+}

@@ -50,6 +50,14 @@ pub fn placed(pen: Pen, at: Spot, draw: fn()) {
   pen.restore()
 }
 
+pub fn clipped(pen: Pen, outline: [Spot], draw: fn()) {
+  pen.save()
+  path(pen, outline)
+  pen.clip()
+  draw()
+  pen.restore()
+}
+
 // Draws flat on the ground around a place, with y running across the track.
 pub fn on_ground(pen: Pen, place: Point, draw: fn()) {
   placed(pen, spot_below(place), () => {

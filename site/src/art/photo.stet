@@ -96,7 +96,7 @@ fn draw_props(pen: Pen, course: Course, bird: Point, jockey: Point) {
   for fence in course.fences {
     (x, top) = (millimeters(fence.x), millimeters(fence.height))
     ink.line(pen, [(x, 0.0), (x, -top)], "rgb(42 34 51 / 0.3)", 3)
-    ink.box(pen, (x - 3.0, -top), (6.0, top - props.lowest_rail), 1, ink.red, edge: 1.0)
+    ink.box(pen, (x - 3.0, -top), (6.0, top - props.lowest_rail(fence)), 1, ink.red, edge: 1.0)
   }
 
   for awning in course.awnings {

@@ -10,9 +10,6 @@ const side = millimeters(half_width)
 const fence_panels = 10
 const awning_stripes = 7
 
-// The bird's back just fits under this.
-pub const lowest_rail = 72.0
-
 // About how far the bird's tail is from its middle, and its beak when it ducks.
 const tail_reach = 60.0
 const beak_reach = 85.0
@@ -71,7 +68,9 @@ pub fn Prop.draw(self, pen: Pen) {
   match self {
     :fence_panel(fence, i) => fence_panel(pen, fence, i)
     :awning_stripe(awning, i) => awning_stripe(pen, awning, i)
-    :haystack(stack) => ink.placed(pen, ink.spot_below(stack.center), () => hay(pen, stack))
+    :haystack(stack) => track.behind_rule(pen, () => {
+      ink.placed(pen, ink.spot_below(stack.center), () => hay(pen, stack))
+    })
     :finish_post(y) => finish_post(pen, y)
   }
 }
@@ -90,11 +89,14 @@ pub fn draw_shadows(pen: Pen, course: Course) {
   }
 
   for stack in course.haystacks {
-    ink.on_ground(pen, stack.center, () => {
+    track.within_sides(pen, () => ink.on_ground(pen, stack.center, () => {
       ink.disc(pen, (0.0, 0.0), millimeters(stack.radius) + 3.0, ink.shade)
-    })
+    }))
   }
 }
+
+// The bird's back just fits under this, even on the lowest fence.
+pub fn lowest_rail(fence: Fence) -> F64 { min(72.0, millimeters(fence.height) - 10.0) }
 
 fn panel_edge(i: Int) -> F64 { ink.blend(-side, side, F64(i) / F64(fence_panels)) }
 
@@ -105,7 +107,7 @@ fn fence_panel(pen: Pen, fence: Fence, i: Int) {
 
   rails = if top > 115.0 { 3 } else { 2 }
   for rail in 0..rails {
-    z = ink.blend(lowest_rail, top - 10.0, F64(rail) / F64(rails - 1))
+    z = ink.blend(lowest_rail(fence), top - 10.0, F64(rail) / F64(rails - 1))
     corners = [
       project(x, near, z),
       project(x, far, z),
@@ -150,7 +152,7 @@ fn awning_stripe(pen: Pen, awning: Awning, i: Int) {
     scallop(pen, from, to, if piece % 2 == 0 { color } else { ink.cream })
   }
 
-  if awning.is_slanted { arrows(pen, awning) }
+  if awning.is_slanted and awning.left != -awning.right { arrows(pen, awning) }
 }
 
 // One tongue of the cloth that hangs from an awning's edge.
@@ -162,7 +164,8 @@ fn scallop(pen: Pen, from: Spot, to: Spot, color: Str) {
   ink.paint(pen, color, edge: 0.8)
 }
 
-// The arrows on a slanted awning point the way that it sends the jockey.
+// The arrows on a slanted awning point the way that it sends the jockey. One that's right in the
+// middle of the track has none, since it sends him both ways.
 fn arrows(pen: Pen, awning: Awning) {
   y = millimeters(awning.right + awning.left) / 2.0
   (top, inward) = (millimeters(awning.height), -y.sign() * 26.0)

@@ -7,6 +7,7 @@ import ../course { Course }
 import ../cues
 import ../film { Film }
 import ../forecast { Forecast }
+import ../piece { Piece }
 import ../playback
 import ../rosettes
 import ../shot { Shot }
@@ -17,6 +18,7 @@ import ./camera { Camera, Frame }
 import ./chalk
 import ./figures
 import ./flourishes
+import ./handles
 import ./ink { Pen, Spot }
 import ./pose { Pose }
 import ./props { Prop }
@@ -31,6 +33,7 @@ pub fn draw_plan(
   fixture: Fixture,
   film: Film,
   forecast: Forecast,
+  chosen: Piece?,
 ) {
   course = fixture.course
   draw_setting(pen, frame, shown_width, camera.overview(frame), venue, course)
@@ -44,6 +47,7 @@ pub fn draw_plan(
 
   draw_ring(pen, ring)
   draw_cast(pen, course, Pose(course, film, 0.0), _ => 1.0)
+  if chosen is some(it) { handles.draw_chosen(pen, it) }
   chalk.draw_flight(pen, forecast, shown_width)
 }
 

@@ -23,7 +23,10 @@ pub fn draw(pen: Pen, course: Course, shown_width: F64) {
   ink.polygon(pen, patch(-3.0, 3.0, -side, side), ink.cream)
   checkers(pen)
   ink.rod(pen, [project(start, side, 4), project(end, side, 4)], ink.cream, 4)
-  for puddle in course.puddles { draw_puddle(pen, puddle) }
+  within_sides(pen, () => {
+    for puddle in course.puddles { draw_puddle(pen, puddle) }
+  })
+
   for bump in course.bumps { draw_bump(pen, bump) }
   apron(pen, shown_width)
 }
@@ -31,6 +34,22 @@ pub fn draw(pen: Pen, course: Course, shown_width: F64) {
 // A rectangle that lies level, at a height of `z`.
 pub fn patch(from: F64, to: F64, right: F64, left: F64, z: F64 = 0.0) -> List<Spot> {
   [project(from, right, z), project(to, right, z), project(to, left, z), project(from, left, z)]
+}
+
+// Draws what lies flat, and leaves out any of it that would spill over the track's sides.
+pub fn within_sides(pen: Pen, draw_flat: fn()) {
+  ink.clipped(pen, patch(start, end, -side, side), draw_flat)
+}
+
+// Draws what stands up, and leaves out any of it that would hang over the rule.
+pub fn behind_rule(pen: Pen, draw_upright: fn()) {
+  corners = [
+    project(start, -side, 0),
+    project(end, -side, 0),
+    project(end, -side, 999),
+    project(start, -side, 999),
+  ]
+  ink.clipped(pen, corners, draw_upright)
 }
 
 fn checkers(pen: Pen) {
