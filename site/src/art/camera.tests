@@ -107,3 +107,15 @@ test "the camera keeps up with the made courses that send them furthest, and fur
     expect draws_back_with_the_bird(Film(layout.course(), plan))
   }
 }
+
+test "in a race that counts on a made course, the camera loses him only at the top of a flight" {
+  set_time_limit(120s)
+  expect made.first_to_break((layout, plan) => {
+    film = Film(layout.course(), plan)
+    not film.counts() or frames.all(frame => film.frames.all(race => {
+      lens = following(film, F64(race.tick), frame)
+      lowered = Point { ..race.jockey_place(), z: min(race.jockey_place().z, 250_000) }
+      is_in_view(race.bird.place, lens, frame) and is_in_view(lowered, lens, frame)
+    }))
+  }) == none
+}
