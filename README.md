@@ -4,6 +4,8 @@ A puzzle about a tin toy. The windup ostrich can run under fences that its jocke
 
 Wind the **spring**, pick a **heading** (or point at the track), set his **grip**, and release. The chalk shows where he'll fly, but not where the bird will be by then. Hay and puddles slow the bird, and awnings bounce the jockey. Each of the eight events has three rosettes: for a race that counts, for a last landing within 3 mm, and for grabbing the brass ring. The stable lad has a tip if you're stuck, "How to play" lists the keys, and "Copy link" sets up the same race for a friend. Rosettes are kept in your browser from the moment that the pair cross the line, and each event's dials for as long as the tab is open.
 
+In the **Workshop** you lay out a course of your own. Add pieces, drag them in the picture or move them with the arrow keys, and type their figures. "Call the stewards" finds out whether it can be won, which takes about two seconds, and "Send this course" then copies a link that opens it as a guest event.
+
     stet run --watch    # serves it at http://127.0.0.1:8080
     stet test           # needs Node 22.15 or later, and Chromium
     stet prove
@@ -54,6 +56,16 @@ A course has one ring, and up to three of each other piece, which may overlap. L
 - A link opens as a guest event, at 20 clicks, straight, grip 6 unless it carries dials. It leaves the reader's course alone, until "Copy to my workshop", which is a restart.
 - A link that can't be read, breaks a limit, or has a tip that doesn't count is refused whole, with a notice, and event 1 opens.
 
+The ticket left these open, and they're for the owner to confirm:
+
+- Without a fence, the pair can cross the line without ever parting. That doesn't count, and has a report of its own. Its advice is another heading if they met no bump, and otherwise a looser grip or a faster bird.
+- Both of an awning's ends stay between 1200 and 100. Where awnings overlap he bounces off the highest, or the blue one if they're level.
+- The title belongs to the course. It's saved, a spell of typing is one change to undo, a restart clears it, and "Copy to my workshop" brings the guest's. It isn't a piece, so changing it keeps the finding and the results. Its characters are Unicode code points.
+- In the Workshop a press on a piece takes hold of it, and one on open track steers. Where pieces overlap, a drag takes the chosen one, and a tap chooses the next. A finger on that picture never scrolls the page.
+- The finding and the steps to undo last until a reload, and Undo doesn't bring a finding back. The stewards work on while the player is at another event.
+- Every tab shares the one course. A change in another tab clears this one's steps to undo and its finding, and calls off a race in its Workshop.
+- The last guest event stays on the card for as long as its tab is open. The Workshop's own address holds no course.
+
 ### Proved
 
 These hold for any course and any plan. A proof says nothing about a call that panics or never ends, as one would if a number overflowed. The tests below rule that out for the races on the card.
@@ -69,6 +81,9 @@ These hold for any course and any plan. A proof says nothing about a call that p
 - A race that doesn't count earns no rosette. One that counts earns Reunion, with Bullseye just if his last landing was within 3 mm, and Brass ring just if he came within 20 mm of the ring at some tick. Saving them is only tested.
 - The photo finish is of the moment described under "What the brief left open". Its distance is between where he and the saddle were at that moment, rounded up to a millimeter.
 - The photograph's drawing asks for that moment's time and distance to be written, and for no other number. Spelling them out as "2.34 s" and "29 mm" is only tested. The proof stops at `ink.write`, which puts a text on the canvas, and it rests on Stet's experimental model of a page.
+- No made course has a piece beyond its limits, a fourth of a kind, or other than one ring. A link or a saved course is checked for that as it's read. A figure takes any setting that's allowed, and changes no other figure.
+- The stewards try each of the 14,880 plans once. Each count is the number of plans that win that rosette, and the tip is the plan that wins the most, with ties broken as above. There's no tip just when no plan wins anything. Turning the pieces into a course to race on, and showing the finding only for the course on the screen, are only tested.
+- A course that's ready to be sent, or is opened as a guest event, has a tip that counts. That's checked on every call, by running the tip. Writing the link and reading it back are only tested.
 
 ### Tested on every race
 
@@ -86,11 +101,22 @@ The other tests' distances and times can be worked out from the model too:
 
     stet eval site/src/model.tests 'figures(entry(1, 18, 0, 6))'    # event, clicks, heading, grip
 
+### Tested on made courses
+
+There are too many to try them all, so the tests run 100,000 races on 4,000 random courses, which lean toward the limits.
+
+- The races match the model, and so do the reports' endings, figures and remedies.
+- The rules above for the photograph's moment, the scenery and the tags hold. The camera is also tried on the longest and most widely parted races that a search could find.
+- The track is longer than a whole spring can take a bird with no rider.
+- On 20 of the courses, the stewards' finding is the model's.
+
 ### Tested by example
 
 - Each piece of advice is given for the right ending, and every rosette can be won.
 - The page plays the race that's on the dials, right to their ends, on the chosen event's course. The dials are locked during a race, a film only plays forward, and the dials outlast a reload.
-- After every event in every page test, a race that the screen shows as counted has its rosettes in the cabinet.
+- After every event in every page test, a race that the screen shows as counted in one of the eight events has its rosettes in the cabinet.
+- A course can be laid out by mouse, finger or keyboard, and undone, inspected, sent and opened. A link that's cut short anywhere is refused. After every event in every page test, any inspection is of the course that's laid out.
+- A race on a made course saves no rosette.
 - A double click that puts the results or the instructions away turns no dial, and a second finger doesn't steer.
 - In every event, the picture, the dials and Release fit in 390 by 844 and in 1366 by 768.
 - Tests read back the reports, the forecast's note and a few pixels of each canvas. They see that the lettering on the photograph's plates changes with the race, but can't read it.
@@ -103,9 +129,9 @@ Nothing checks the camera through the rest of a race that's lost, most of the dr
 - A bump that he can hold doesn't throw him, so the first bump needn't be the one.
 - A fence or a haystack that he meets in the saddle stops them both, and doesn't unseat him.
 - A saddle that's buried in hay, or on the other side of a fence, can't be landed on. The report says what was in the way.
-- He may be thrown more than once. The photo finish is of the last time that he came down to the saddle's height, with the distance. But if a fence, a haystack or an awning stops him, in the air or in the saddle, it's of that, with no distance, even after a good landing. What he hits after he has missed the saddle doesn't count. If he's neither thrown nor stopped, it's of where the bird ran down.
+- He may be thrown more than once. The photo finish is of the last time that he came down to the saddle's height, with the distance. But if a fence, a haystack or an awning stops him, in the air or in the saddle, it's of that, with no distance, even after a good landing. What he hits after he has missed the saddle doesn't count. If he's neither thrown nor stopped, it's of where the race ended.
 - Hay or an awning that would hide the bird at that moment fades for a little while around it.
-- At the top of the very highest flights he may leave the picture. None of those races counts.
+- At the top of the very highest flights he may leave the picture. In the eight events, none of those races counts.
 - While the player plans, the track beyond the finish runs out of the picture. After a race that overruns, the camera draws back to a view that keeps the bird.
 - The tags and the rule's numbers keep to 10 pixels in any window of 320 or more, and on a phone the rule has a number every 200 mm. A tag that has had to grow, or would cover a number, flies from a pole above the track.
 
@@ -118,13 +144,14 @@ It's all in site/src. The rules use whole numbers, so a plan gives the same race
 | The rules | `race` has the main claims. It builds on `bird`, `flight`, `course`, `plan` and `space`, and `film` records a whole race |
 | Reading a film | `verdict`, `report`, `shot`, `forecast`, `rosettes`, `cues` and `playback` |
 | The events | `card` |
-| For the tests | `model.tests` is the plain model, and `every_race.tests` lists the races |
-| State | `game`, `address` and `sound` |
-| Views | `app`, `stage`, `controls`, `results`, `prizes`, `help` and `shield` |
+| Made courses | `piece` and `layout` have the limits, `inspection` is the stewards' search, and `invitation` is the link |
+| For the tests | `model.tests` is the plain model, `every_race.tests` lists the races, and `made.tests` makes courses |
+| State | `game`, `venue`, `workshop`, `address` and `sound` |
+| Views | `app`, `stage`, `controls`, `results`, `prizes`, `help` and `shield`, and for made courses `bench`, `stewards` and `sending` |
 | Drawing | `art/`, starting from `scene` and `photo` |
 
-The page uses Stet's look, icons, tabs, dialog and shortcuts. It leaves out these parts:
+The page uses Stet's look, icons, tabs, dialog, menus, toasts, shortcuts and undo. It leaves out these parts:
 
 - The dialog, for the results, since it's modal and the dials should stay usable beside them.
-- Toasts, since the one notice, "Copied", fits on its own button.
-- extra/gestures, since aiming needs only the pointer's place, and nothing is panned or zoomed by hand.
+- Toasts, for "Copied" and the reason that a course can't be sent, since those belong at their button.
+- extra/gestures, since aiming and dragging need only the pointer's place, and nothing is panned or zoomed by hand.
