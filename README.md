@@ -30,7 +30,7 @@ The owner has settled these:
 
 ### Made courses
 
-These must always hold:
+The owner has settled these too. The first three must always hold:
 
 - The page never sends a course that can't be won, or opens one from a link.
 - The stewards' finding is exact, and is always of the course on the screen.
@@ -55,9 +55,6 @@ A course has one ring, and up to three of each other piece, which may overlap. L
 - A course can be sent once the stewards have found a plan that counts. The link holds the course, the tip, and a title of up to 40 characters, or "A friend's course" if that's blank. "Copy link" adds the dials.
 - A link opens as a guest event, at 20 clicks, straight, grip 6 unless it carries dials. It leaves the reader's course alone, until "Copy to my workshop", which is a restart.
 - A link that can't be read, breaks a limit, or has a tip that doesn't count is refused whole, with a notice, and event 1 opens.
-
-The ticket left these open, and they're for the owner to confirm:
-
 - Without a fence, the pair can cross the line without ever parting. That doesn't count, and has a report of its own. Its advice is another heading if they met no bump, and otherwise a looser grip or a faster bird.
 - Both of an awning's ends stay between 1200 and 100. Where awnings overlap he bounces off the highest, or the blue one if they're level.
 - The title belongs to the course. It's saved, a spell of typing is one change to undo, a restart clears it, and "Copy to my workshop" brings the guest's. It isn't a piece, so changing it keeps the finding and the results. Its characters are Unicode code points.
@@ -65,6 +62,9 @@ The ticket left these open, and they're for the owner to confirm:
 - The finding and the steps to undo last until a reload, and Undo doesn't bring a finding back. The stewards work on while the player is at another event.
 - Every tab shares the one course. A change in another tab clears this one's steps to undo and its finding, and calls off a race in its Workshop.
 - The last guest event stays on the card for as long as its tab is open. The Workshop's own address holds no course.
+- The track runs 1,900 mm past the line, further than a whole spring can take the bird. The camera draws back further for a pair who are far apart or a bird craning out of hay, and scenery also fades for a ducking bird's head. These can show slightly in the events too.
+- Hay and puddles at the track's side are cut off at the rule, and a fence 70 high is drawn at its height.
+- The ring's balloon may be cut by the top of the picture, so long as the ring shows.
 
 ### Proved
 
