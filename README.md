@@ -50,7 +50,7 @@ A course has one ring, and up to three of each other piece, which may overlap. L
 - The Workshop begins as a copy of event 1, and can be restarted from any event or a bare track. Its course outlasts closing the browser.
 - Undo takes back each change in turn, and a whole drag or a restart is one. Nothing can be changed during a race. A change clears the results and the last try's ghost.
 - The events' rules hold, including those for track, camera, tags and advice. He may still leave the picture at the top of a flight, and on a phone the Workshop may scroll. Rosettes show in the results, but aren't kept.
-- The stewards try all 14,880 plans, and say how many win each rosette. Changing any piece discards their finding, even one under way.
+- The stewards try all 14,880 plans, and say how many win each rosette. Changing any piece, except by a flip, discards their finding, even one under way.
 - The stable lad's tip is the plan that wins the most rosettes. Ties go to fewest clicks, then loosest grip, then furthest left. Until one is found, he has no tip.
 - A course can be sent once the stewards have found a plan that counts. The link holds the course, the tip, and a title of up to 40 characters, or "A friend's course" if that's blank. "Copy link" adds the dials.
 - A link opens as a guest event, at 20 clicks, straight, grip 6 unless it carries dials. It leaves the reader's course alone, until "Copy to my workshop", which is a restart.
@@ -65,6 +65,25 @@ A course has one ring, and up to three of each other piece, which may overlap. L
 - The track runs 1,900 mm past the line, further than a whole spring can take the bird. The camera draws back further for a pair who are far apart or a bird craning out of hay, and scenery also fades for a ducking bird's head. These can show slightly in the events too.
 - Hay and puddles at the track's side are cut off at the rule, and a fence 70 high is drawn at its height.
 - The ring's balloon may be cut by the top of the picture, so long as the ring shows.
+
+### Flipping
+
+These must always hold:
+
+- Flipping twice gives back the same course and dials, figure for figure.
+- The eight events, saved courses and links that were already sent work as they did before there was Flip.
+
+Only the Workshop has Flip.
+
+- It mirrors the course about the track's middle, so the two sides of a bump or an awning change over. Every other figure stays, as do each awning's color, the title and which piece is chosen. The heading flips too, and the spring and grip stay.
+- It's a change, so it's saved, clears the results and the ghost, and can't be made during a race. One Undo takes it back, and leaves the dials alone. If it moves no piece, only the heading turns, and there's nothing to undo.
+- If the stewards had reported, or were at work, the flipped course gets its counts and its tip without their being called again. A course that had no inspection still needs one.
+
+The ticket left these open, and they're for the owner to confirm:
+
+- After a flip the stewards start again by themselves, so the counts, the tip and sending take their usual two seconds. The old finding can't just be mirrored. Ties still go to the furthest left, and a blue awning turns him left if he lands on it at the track's exact middle, which on a rare course changes the counts.
+- Undoing a flip discards the finding, as undoing any change to a piece does. So does a flip in another tab, which leaves this tab's heading alone.
+- A flip that moves no piece is like any turn of the heading dial. It puts the results away, and keeps the ghost and the finding. Two like pieces that change places have moved.
 
 ### Proved
 
