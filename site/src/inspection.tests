@@ -1,6 +1,7 @@
 import ./every_race
 import ./made
 import ./model
+import ./piece { Piece }
 
 fn finding(course: Layout) -> (List<Int>, Plan?) {
   found = Inspection(course).continued(plan_count)
@@ -47,4 +48,33 @@ test "on other courses, they find what the model does" {
   }
 
   expect 0 < winnable < 20
+}
+
+// This test and the next are why a flipped course is inspected afresh.
+test "a flipped course's tip needn't be the old one mirrored, since ties still go to the left" {
+  set_time_limit(120s)
+  expect finding(made.duck_pond()).1 == tip(17, 6, 10)
+  expect finding(made.duck_pond().flipped()) == ([500, 79, 102], tip(17, -5, 10))
+}
+
+// With 19 clicks, 15° and grip 14, he lands on the blue awning at the track's exact middle. It
+// turns him left, whichever way he came.
+test "a flipped course's counts needn't be the old ones" {
+  set_time_limit(120s)
+  course = made.on_bare_track([
+    made.bump(510, 5),
+    Piece { kind: :puddle, place: 1040, across: 30, radius: 100 },
+    Piece { kind: :puddle, place: 180, radius: 100 },
+    Piece {
+      kind: :awning,
+      place: 315,
+      across: -25,
+      length: 50,
+      width: 50,
+      height: 130,
+      is_blue: true,
+    },
+  ])
+  expect finding(course).0 == [411, 59, 0] and finding(course.flipped()).0 == [412, 59, 0]
+  expect finding(course.flipped()) == models_finding(course.flipped())
 }

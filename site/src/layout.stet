@@ -125,3 +125,13 @@ pub fn Layout.replace(edit self, index: Int, changed: Piece) {
 
   @pieces[index] = changed
 }
+
+// Each piece keeps its position in the list, so the chosen one stays chosen.
+pub fn Layout.flipped(self) -> Layout {
+  claim result.pieces.size == @pieces.size
+  claim every index, it in @pieces { result.pieces[index] == it.flipped() }
+
+  Layout { pieces: @pieces.map(it => it.flipped()) }
+}
+
+pub proof fn flipping_twice_changes_nothing(made: Layout) { claim made.flipped().flipped() == made }

@@ -54,3 +54,14 @@ test "where awnings overlap he bounces off the top one, whichever was laid first
     }
   }
 }
+
+test "a flipped copy of event 8 has on its left what was on its right" {
+  (before, after) = (of_event(8).pieces, of_event(8).flipped().pieces)
+  expect after.map(it => (it.kind, it.place, it.setting(:right_end), it.setting(:left_end))) == [
+    (:bump, 1150, -150, 150), (:bump, 1050, 20, 150), (:fence, 930, 0, 0), (:fence, 350, 0, 0),
+    (:haystack, 830, 80, 80), (:haystack, 460, 65, 65), (:awning, 740, 80, 185),
+    (:ring, 810, 95, 95),
+  ]
+  expect after[6].is_blue and after[7].height == 225
+  expect [0, 2, 3].all(index => after[index] == before[index])
+}

@@ -194,3 +194,14 @@ pub proof fn takes_any_allowed_setting(piece: Piece, figure: Figure, setting: In
 pub fn Piece.moved(self, forward: Int, leftward: Int) -> Piece {
   @adjusted(:place, @place - forward).adjusted(:across, @across + leftward)
 }
+
+// The piece's mirror image about the track's middle.
+pub fn Piece.flipped(self) -> Piece {
+  // Its two sides change over, and every other figure stays, as does its color.
+  claim result.setting(:left_end) == -@setting(:right_end)
+  claim result.setting(:right_end) == -@setting(:left_end)
+  claim Piece { ..result, across: @across } == self
+  claim if @is_allowed() { result.is_allowed() }
+
+  Piece { ..self, across: -(@across + @width) }
+}
