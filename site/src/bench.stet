@@ -14,6 +14,7 @@ pub view Bench() {
         <Icon name={icons.undo_2}/>"Undo"
       </button>
       <Restart/>
+      <button on.click={workshop.flip()}><Icon name={icons.flip_vertical_2}/>"Flip"</button>
     </div>
     <div class="row" role="group" aria-label="Add a piece">
       for kind in Kind.all if kind != :ring {

@@ -65,5 +65,7 @@ test "a fourth of a kind can't be added, and Undo takes back each change in turn
 test "nothing can be changed during a race" {
   tab = open_tab("/?event=workshop")
   tab.click("Release!")
-  expect ["Add fence", "Remove", "Place", "Increase size"].all(control => tab.is_disabled(control))
+  expect ["Add fence", "Flip", "Remove", "Place", "Increase size"].all(
+    control => tab.is_disabled(control)
+  )
 }

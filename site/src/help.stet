@@ -57,7 +57,7 @@ pub view Instructions(on.close) {
       </li>
       <li>
         <b>"In the Workshop"</b>
-        " you lay out a course of your own. Tap a heap of pieces to choose each in turn. While the picture has the focus, the arrow keys move the chosen one, further with Shift, and Delete removes it."
+        " you lay out a course of your own. Tap a heap of pieces to choose each in turn. While the picture has the focus, the arrow keys move the chosen one, further with Shift, and Delete removes it. Flip mirrors the course and the heading from left to right."
       </li>
     </ul>
     <shortcuts.Sheet commands={commands}/>

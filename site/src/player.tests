@@ -14,6 +14,16 @@ pub fn run_race(tab: BrowserTab, clicks: Int, heading: Int, grip: Int) {
   tab.click("Skip to the finish")
 }
 
+// Moves the focus to a control, by the Tab key alone.
+pub fn tab_to(tab: BrowserTab, control: Str, key: Str = "tab") {
+  for _ in 0..40 {
+    if tab.is_focused(control) { return }
+    tab.press(key)
+  }
+
+  panic("the Tab key doesn't reach a control")
+}
+
 pub fn restart_from(tab: BrowserTab, course: Str) {
   tab.click("Restart from…")
   tab.click(course)

@@ -1,22 +1,12 @@
 import test_tabs { BrowserTab, becomes_true, css, open_tab }
 import ./invitation { ducks_query, ducks_title }
-import ./player { finding, inspect, run_race }
+import ./player { finding, inspect, run_race, tab_to }
 
 with test_tabs
 
 fn refusals(tab: BrowserTab) -> List<Text> { tab.texts(css(".unsent")) }
 
 fn copied_query(tab: BrowserTab) -> Text? { (try tab.copied()).cut('?').1 }
-
-// Moves the focus to a control, by the Tab key alone.
-fn tab_to(tab: BrowserTab, control: Str, key: Str = "tab") {
-  for _ in 0..40 {
-    if tab.is_focused(control) { return }
-    tab.press(key)
-  }
-
-  panic("the Tab key doesn't reach a control")
-}
 
 fn key_in(tab: BrowserTab, figures: [(Str, Int)]) {
   for (figure, setting) in figures {

@@ -295,6 +295,25 @@ test "the picture and the chalk follow a change, and the last try's ghost goes" 
   expect color(tab, 1017.0, 0.0, 33.0).r > 220 and not is_marked(tab, 988.0)
 }
 
+test "the picture follows a flip, and the ghost goes unless the flip moved no piece" {
+  set_time_limit(120s)
+  tab = open_tab("/?event=workshop")
+  tab.set_reduced_motion(true)
+  tab.type("Chosen piece", "Ring at 800")
+  across = each(100, 0)
+  player.set_figure(tab, "Across", across)
+  player.run_race(tab, 20, 0, 6)
+  tab.click("Try again")
+  wait(1s)
+  expect color(tab, 1017.0, 0.0, 33.0).r < 190
+  expect (color(tab, 505.0, -F64(across), 256.0).r < 60) == (across == 0)
+  tab.click("Flip")
+  expect (color(tab, 1017.0, 0.0, 33.0).r > 220) == (across != 0)
+
+  // The ring's balloon is blue.
+  expect color(tab, 505.0, -F64(across), 256.0).r < 60
+}
+
 test "a bump can't be dragged nearer the finish than 100, and throws him far past it from there" {
   set_time_limit(120s)
   tab = open_tab("/?event=workshop")

@@ -98,6 +98,11 @@ fn draft_with(replacement: Piece) -> Draft {
   changed
 }
 
+pub fn flip() {
+  change(Draft { ..@draft, layout: @draft.layout.flipped() })
+  game.turn(:heading, -game.chosen.heading)
+}
+
 pub fn take_back() {
   if game.is_racing { return }
   end_run()
