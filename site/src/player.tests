@@ -42,10 +42,15 @@ pub fn set_figure(tab: BrowserTab, figure: Str, setting: Int) {
 
 pub fn finding(tab: BrowserTab) -> Text { tab.texts(test_tabs.css(".inspection")).join("") }
 
-pub fn inspect(tab: BrowserTab) -> Text {
-  tab.click("Call the stewards")
+// Waits for the stewards, if they're at work.
+pub fn final_finding(tab: BrowserTab) -> Text {
   expect test_tabs.becomes_true(10s, () => tab.is_enabled("Call the stewards"))
   finding(tab)
+}
+
+pub fn inspect(tab: BrowserTab) -> Text {
+  tab.click("Call the stewards")
+  final_finding(tab)
 }
 
 // All that the stable lad has to say.

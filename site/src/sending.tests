@@ -1,6 +1,6 @@
 import test_tabs { BrowserTab, becomes_true, css, open_tab }
 import ./invitation { ducks_query, ducks_title }
-import ./player { finding, inspect, run_race, tab_to }
+import ./player { final_finding, finding, inspect, run_race, tab_to }
 
 with test_tabs
 
@@ -87,6 +87,37 @@ test "a course that can't be won gets no link from either button, or from the ad
   for button in ["Send this course", "Copy link"] { tab.click(button) }
   expect refusals(tab) == List.filled(2, "This course can't be won, so it can't be sent.")
   expect tab.copied() is none and tab.address() == "/?event=workshop&clicks=18&heading=0&grip=6"
+}
+
+test "a course that was inspected and then flipped can be sent, with no second call" {
+  set_time_limit(240s)
+  tab = open_tab("/?event=workshop")
+  _ = inspect(tab)
+  tab.type("Chosen piece", "Ring at 800")
+  tab.click("Flip")
+  expect tab.texts(css("#gloss-across")) == ["15 left"]
+  expect final_finding(tab) == "Plans that win: Reunion 395, Bullseye 79, Brass ring 39."
+  expect player.tip(tab) == "“Head 4° left. Wind 17 clicks. Grip 9.”"
+  tab.click("Send this course")
+
+  friend = open_tab("/?{copied_query(tab) else ""}", browser: "friend")
+  expect player.tip(friend) == "“Head 4° left. Wind 17 clicks. Grip 9.”"
+  expect not friend.is_visible("Flip")
+  run_race(friend, 17, 4, 9)
+  expect friend.texts(css(".report .won b")) == ["Reunion", "Bullseye", "Brass ring"]
+}
+
+test "one that can't be won is found so again after a flip, and isn't sent" {
+  set_time_limit(240s)
+  tab = open_tab("/?event=workshop")
+  tab.type("Chosen piece", "Haystack at 730")
+  tab.click("Remove")
+  _ = inspect(tab)
+  tab.click("Flip")
+  expect final_finding(tab) == "This course can't be won. Reunion 0, Bullseye 0, Brass ring 0."
+  tab.click("Send this course")
+  expect refusals(tab) == ["This course can't be won, so it can't be sent."]
+    and tab.copied() is none
 }
 
 test "a title stops at 40 characters, is one change to undo, and is saved" {

@@ -1,5 +1,5 @@
 import test_tabs { BrowserTab, css, open_tab, wait }
-import ./player { finding, inspect, tip }
+import ./player { final_finding, finding, inspect, tip }
 
 with test_tabs
 
@@ -26,7 +26,14 @@ test "the stewards' finding gives the stable lad his tip, and both go when a pie
   expect finding(tab) == uninspected
 }
 
-type Upset = moved | moved_and_back | restarted | moved_in_another_tab
+type Upset =
+  | moved
+  | moved_and_back
+  | restarted
+  | moved_in_another_tab
+  | flipped_and_moved
+  | flipped_and_undone
+  | flipped_in_another_tab
 
 test "no finding appears if the course changes while they're at work" {
   set_time_limit(240s)
@@ -43,6 +50,12 @@ test "no finding appears if the course changes while they're at work" {
     }
     :restarted => player.restart_from(tab, "2. Hold Tight")
     :moved_in_another_tab => move_hay(other)
+    :flipped_and_moved => {
+      tab.click("Flip")
+      move_hay(tab)
+    }
+    :flipped_and_undone => for control in ["Flip", "Undo"] { tab.click(control) }
+    :flipped_in_another_tab => other.click("Flip")
   }
 
   wait(10s)
@@ -65,4 +78,38 @@ test "they show their progress, and go on while the player races elsewhere" {
   tab.click("Workshop")
   expect finding(tab) == "Plans that win: Reunion 23, Bullseye 2, Brass ring 3."
   expect tip(tab) == "“Head 11° right. Wind 19 clicks. Grip 1.”"
+}
+
+test "they carry on through any number of flips, but not through another change" {
+  set_time_limit(240s)
+  tab = open_tab("/?event=workshop")
+  player.restart_from(tab, "7. Separate Ways")
+  tab.click("Call the stewards")
+  wait(30ms)
+  expect finding(tab) == "The stewards are at work."
+  for flips in [1, 2] {
+    for _ in 0..flips { tab.click("Flip") }
+    expect final_finding(tab) == "Plans that win: Reunion 13, Bullseye 1, Brass ring 4."
+    expect tip(tab) == "“Head 12° right. Wind 17 clicks. Grip 8.”"
+  }
+
+  tab.type("Chosen piece", "Haystack at 490")
+  tab.click("Decrease place")
+  wait(10s)
+  expect finding(tab) == uninspected and tip(tab) == no_tip
+
+  // Nor does a later flip bring them back.
+  tab.click("Flip")
+  wait(10s)
+  expect finding(tab) == uninspected
+}
+
+test "a flip that moves no piece doesn't make them start again" {
+  set_time_limit(240s)
+  tab = open_tab("/?event=workshop")
+  tab.type("Chosen piece", "Ring at 800")
+  player.set_figure(tab, "Across", 0)
+  found = inspect(tab)
+  tab.click("Flip")
+  expect finding(tab) == found and found.starts_with("Plans that win: Reunion 395")
 }
