@@ -119,3 +119,13 @@ test "in a race that counts on a made course, the camera loses him only at the t
     }))
   }) == none
 }
+
+// Its balloon may be cut by the top of the picture.
+test "the whole ring is in the overview, even at its highest and furthest left" {
+  for place in [1200, 100] {
+    ring = Point { x: (1300 - place) * 1000, y: 150_000, z: 300_000 }
+    expect frames.all(
+      frame => shows_box(ring, (-16.0, -16.0), (16.0, 16.0), overview(frame), frame)
+    )
+  }
+}
