@@ -4,7 +4,7 @@ A puzzle about a tin toy. The windup ostrich can run under fences that its jocke
 
 Wind the **spring**, pick a **heading** (or point at the track), set his **grip**, and release. The chalk shows where he'll fly, but not where the bird will be by then. Hay and puddles slow the bird, and awnings bounce the jockey. Each of the eight events has three rosettes: for a race that counts, for a last landing within 3 mm, and for grabbing the brass ring. The stable lad has a tip if you're stuck, "How to play" lists the keys, and "Copy link" sets up the same race for a friend. Rosettes are kept in your browser from the moment that the pair cross the line, and each event's dials for as long as the tab is open.
 
-In the **Workshop** you lay out a course of your own. Add pieces, drag them in the picture or move them with the arrow keys, and type their figures. "Call the stewards" finds out whether it can be won, which takes about two seconds, and "Send this course" then copies a link that opens it as a guest event.
+In the **Workshop** you lay out a course of your own. Add pieces, drag them in the picture or move them with the arrow keys, and type their figures. "Flip" mirrors the course from left to right. "Call the stewards" finds out whether it can be won, which takes about two seconds, and "Send this course" then copies a link that opens it as a guest event.
 
     stet run --watch    # serves it at http://127.0.0.1:8080
     stet test           # needs Node 22.15 or later, and Chromium
@@ -50,7 +50,7 @@ A course has one ring, and up to three of each other piece, which may overlap. L
 - The Workshop begins as a copy of event 1, and can be restarted from any event or a bare track. Its course outlasts closing the browser.
 - Undo takes back each change in turn, and a whole drag or a restart is one. Nothing can be changed during a race. A change clears the results and the last try's ghost.
 - The events' rules hold, including those for track, camera, tags and advice. He may still leave the picture at the top of a flight, and on a phone the Workshop may scroll. Rosettes show in the results, but aren't kept.
-- The stewards try all 14,880 plans, and say how many win each rosette. Changing any piece, except by a flip, discards their finding, even one under way.
+- The stewards try all 14,880 plans, and say how many win each rosette. Changing any piece discards their finding, even one under way, but after a flip they start again by themselves.
 - The stable lad's tip is the plan that wins the most rosettes. Ties go to fewest clicks, then loosest grip, then furthest left. Until one is found, he has no tip.
 - A course can be sent once the stewards have found a plan that counts. The link holds the course, the tip, and a title of up to 40 characters, or "A friend's course" if that's blank. "Copy link" adds the dials.
 - A link opens as a guest event, at 20 clicks, straight, grip 6 unless it carries dials. It leaves the reader's course alone, until "Copy to my workshop", which is a restart.
@@ -101,6 +101,7 @@ These hold for any course and any plan. A proof says nothing about a call that p
 - The photo finish is of the moment described under "What the brief left open". Its distance is between where he and the saddle were at that moment, rounded up to a millimeter.
 - The photograph's drawing asks for that moment's time and distance to be written, and for no other number. Spelling them out as "2.34 s" and "29 mm" is only tested. The proof stops at `ink.write`, which puts a text on the canvas, and it rests on Stet's experimental model of a page.
 - No made course has a piece beyond its limits, a fourth of a kind, or other than one ring. A link or a saved course is checked for that as it's read. A figure takes any setting that's allowed, and changes no other figure.
+- A flip changes over each piece's two sides, and keeps its other figures, its color and its position in the list. The flipped course is within the limits, and flipping it again gives back the first. The heading, the title, Undo and the fresh inspection are only tested.
 - The stewards try each of the 14,880 plans once. Each count is the number of plans that win that rosette, and the tip is the plan that wins the most, with ties broken as above. There's no tip just when no plan wins anything. Turning the pieces into a course to race on, and showing the finding only for the course on the screen, are only tested.
 - A course that's ready to be sent, or is opened as a guest event, has a tip that counts. That's checked on every call, by running the tip. Writing the link and reading it back are only tested.
 
@@ -135,6 +136,7 @@ There are too many to try them all, so the tests run 100,000 races on 4,000 rand
 - The page plays the race that's on the dials, right to their ends, on the chosen event's course. The dials are locked during a race, a film only plays forward, and the dials outlast a reload.
 - After every event in every page test, a race that the screen shows as counted in one of the eight events has its rosettes in the cabinet.
 - A course can be laid out by mouse, finger or keyboard, and undone, inspected, sent and opened. A link that's cut short anywhere is refused. After every event in every page test, any inspection is of the course that's laid out.
+- A course can be flipped by mouse, finger or keyboard, and two flips give back the dials at every heading. The stewards carry on through flips, and through no other change to a piece.
 - A race on a made course saves no rosette.
 - A double click that puts the results or the instructions away turns no dial, and a second finger doesn't steer.
 - In every event, the picture, the dials and Release fit in 390 by 844 and in 1366 by 768.
