@@ -103,8 +103,8 @@ pub fn flip() {
   change(Draft { ..@draft, layout: @draft.layout.flipped() })
   game.turn(:heading, -game.chosen.heading)
 
-  // The stewards start again, since their finding can't just be mirrored. Ties for the tip go to the
-  // left, and so does a jockey who lands on a blue awning at the track's exact middle.
+  // The stewards start again, since their finding can't just be mirrored. Ties for the tip go to
+  // the left, and so does a jockey who lands on a blue awning at the track's exact middle.
   if had_inspection and @inspection is none { call_stewards() }
 }
 
