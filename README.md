@@ -87,22 +87,31 @@ The ticket left these open, and they're for the owner to confirm:
 
 ### Proved
 
-These hold for any course and any plan. A proof says nothing about a call that panics or never ends, as one would if a number overflowed. The tests below rule that out for the races on the card.
+These hold for any course and any plan, with two gaps that they share:
 
-- A race's film starts from the whole plan, and each frame is one step on from the last, on that course. So the rules here hold all through it. Turning the heading into a direction is only tested.
-- The spring starts with a whole number of clicks, and at no time has more than it had earlier.
+- They're about the rules, and not the controls or the screen. That the page races the plan on the dials, changes the piece that you meant, and shows and saves the right answers is only tested.
+- A proof says nothing about a call that panics or never ends, as one would if a number overflowed. The tests below rule that out for the races in the eight events.
+
+In a race:
+
+- It starts with the planned clicks and grip, and every tick, a hundredth of a second, follows the rules here. Turning the heading into a direction is only tested.
+- The spring starts with a whole number of clicks, and never regains any.
 - The jockey comes off when a jolt exceeds his grip, and at no other time. He holds on in a tie. A jolt is the size of the bump that he rides over times the bird's speed, and nothing else gives one.
-- He leaves from the saddle with the speed over the ground that he had, and keeps it for as long as he flies. He falls freely, unless he comes down on an awning from above.
-- The bird carries his weight just when he's in the saddle. While the spring drives it, each stride without him is faster than it would have been with him, whether he's flying or has fallen.
-- He remounts only by falling from above the saddle to within 18 mm of its center, and such a landing seats him just when no obstacle is found in the way. The shapes of haystacks and awnings are only tested.
+- He leaves the saddle with the speed over the ground that he had, and keeps it for as long as he flies. Only coming down on an awning can break his free fall. How high he's tossed, and that an awning does bounce him, are only tested.
+- The bird carries his weight just when he's in the saddle. While the spring drives it, each stride without him is faster than it would have been with him.
+- He remounts only by falling from above the saddle to within 18 mm of its center. Such a landing seats him unless an obstacle is found in the way. Finding haystacks and awnings in his way is only tested.
 - He never gets past a fence, in either direction, except over its top.
 - A race counts just when the bird carries him over the line after he has remounted.
-- A race that doesn't count earns no rosette. One that counts earns Reunion, with Bullseye just if his last landing was within 3 mm, and Brass ring just if he came within 20 mm of the ring at some tick. Saving them is only tested.
-- The photo finish is of the moment described under "What the brief left open". Its distance is between where he and the saddle were at that moment, rounded up to a millimeter.
-- The photograph's drawing asks for that moment's time and distance to be written, and for no other number. Spelling them out as "2.34 s" and "29 mm" is only tested. The proof stops at `ink.write`, which puts a text on the canvas, and it rests on Stet's experimental model of a page.
-- No made course has a piece beyond its limits, a fourth of a kind, or other than one ring. A link or a saved course is checked for that as it's read. A figure takes any setting that's allowed, and changes no other figure.
+- A race that doesn't count earns no rosette. One that counts earns Reunion, with Bullseye just if his last landing was within 3 mm, and Brass ring just if he came within 20 mm of the ring at some tick.
+- The photo finish is of the moment described under "What the brief left open". Its distance is from him to the saddle's center at that moment, as seen from above, rounded up to a millimeter.
+- The photograph is given that moment's time, its distance if it has one, and no other number. Spelling them as "2.34 s" and "29 mm", and painting them, are only tested. This proof rests on Stet's experimental model of a page.
+
+On a made course:
+
+- No course has a piece beyond its limits, a fourth of a kind, or other than one ring. A link or a saved course is checked for that as it's read.
+- Giving a piece's figure a setting within its limits sets it exactly, and changes none of that piece's other figures. That any other setting goes to the nearest step or limit is only tested.
 - A flip changes over each piece's two sides, and keeps its other figures, its color and its position in the list. The flipped course is within the limits, and flipping it again gives back the first. The heading, the title, Undo and the fresh inspection are only tested.
-- The stewards try each of the 14,880 plans once. Each count is the number of plans that win that rosette, and the tip is the plan that wins the most, with ties broken as above. There's no tip just when no plan wins anything. Turning the pieces into a course to race on, and showing the finding only for the course on the screen, are only tested.
+- The stewards try each of the 14,880 plans once. Each count is the number of plans that win that rosette, and the tip is the plan that wins the most, with ties broken as above. There's no tip just when no plan wins anything. Turning the pieces into a course to race on, and discarding a finding when the course changes, are only tested.
 - A course that's ready to be sent, or is opened as a guest event, has a tip that counts. That's checked on every call, by running the tip. Writing the link and reading it back are only tested.
 
 ### Tested on every race
