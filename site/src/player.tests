@@ -1,6 +1,57 @@
 // What a player does, for the page tests to share.
 import test_tabs { BrowserTab }
 
+// A touch screen that's held upright.
+pub fn open_phone(address: Str, browser: Str = "tab") -> BrowserTab {
+  tab = test_tabs.open_blank_tab(browser: browser)
+  tab.add_touch_screen()
+  tab.resize(390, 844)
+  tab.visit(address)
+  tab
+}
+
+// Where the overview draws a place, which is given in millimeters from the start.
+pub fn pixel(tab: BrowserTab, along: F64, left: F64, up: F64) -> (F64, F64) {
+  box = tab.bounding_box(test_tabs.css("#stage"))
+  scale = box.width / 1660.0
+  ((158.0 + along + 0.42 * left) * scale, box.height - (150.0 + 0.52 * left + up) * scale)
+}
+
+// What a player presses things with. A place in the picture is on the track's middle, unless it's
+// said to be to the `left`.
+pub type Hand = finger | mouse
+
+pub fn Hand.click(self, tab: BrowserTab, control: Str) {
+  if self == :finger { tab.tap(control) } else { tab.click(control) }
+}
+
+pub fn Hand.press(self, tab: BrowserTab, along: F64, left: F64 = 0.0) {
+  (x, y) = pixel(tab, along, left, 0.0)
+  if self == :finger { return tab.finger_down(test_tabs.css("#stage"), x, y) }
+  tab.point_at(test_tabs.css("#stage"), x, y)
+  tab.pointer_down()
+}
+
+pub fn Hand.slide(self, tab: BrowserTab, along: F64, left: F64 = 0.0) {
+  (x, y) = pixel(tab, along, left, 0.0)
+  if self == :finger { return tab.finger_move(test_tabs.css("#stage"), x, y) }
+  tab.point_at(test_tabs.css("#stage"), x, y)
+}
+
+pub fn Hand.lift(self, tab: BrowserTab) {
+  if self == :finger { tab.finger_up() } else { tab.pointer_up() }
+}
+
+pub fn Hand.tap(self, tab: BrowserTab, along: F64, left: F64 = 0.0) {
+  @press(tab, along, left: left)
+  @lift(tab)
+}
+
+// How far from the start a new Workshop's pieces are.
+pub const at_bump = 200.0
+pub const at_fence = 380.0
+pub const at_haystack = 570.0
+
 // A heading here is in degrees to the left, as it is in the rules.
 pub fn set_dials(tab: BrowserTab, clicks: Int, heading: Int, grip: Int) {
   tab.type("Spring", "{clicks}")
@@ -34,6 +85,10 @@ pub fn report(tab: BrowserTab) -> List<Text> {
 }
 
 pub fn pieces(tab: BrowserTab) -> List<Text> { tab.texts(test_tabs.css(".bench option")) }
+
+pub fn chosen(tab: BrowserTab) -> Text {
+  pieces(tab)[tab.value("Chosen piece").to_int() else panic("a piece is always chosen")]
+}
 
 pub fn set_figure(tab: BrowserTab, figure: Str, setting: Int) {
   tab.type(figure, "{setting}")

@@ -1,16 +1,9 @@
 import test_tabs { BrowserTab, TestColor, becomes_true, css, open_blank_tab, open_tab, wait }
-import ./player
+import ./player { pixel }
 
 with test_tabs
 
 const stage = "#stage"
-
-// Where the overview draws a place, which is given in millimeters from the start.
-fn pixel(tab: BrowserTab, along: F64, left: F64, up: F64) -> (F64, F64) {
-  box = tab.bounding_box(css(stage))
-  scale = box.width / 1660.0
-  ((158.0 + along + 0.42 * left) * scale, box.height - (150.0 + 0.52 * left + up) * scale)
-}
 
 fn point_at_track(tab: BrowserTab, along: F64, left: F64) {
   (x, y) = pixel(tab, along, left, 0.0)
