@@ -1,6 +1,10 @@
 // What's typed in a figure's box, and when it takes effect.
-import test_tabs
-import ./player { Hand, at_fence, at_haystack, chosen, open_phone, pieces }
+import json
+import test_tabs { BrowserTab, css, open_tab, wait }
+import ./layout
+import ./piece { Figure, Piece }
+import ./player { Hand, at_bump, at_fence, at_haystack, chosen, open_phone, pieces }
+import ./workshop { Draft }
 
 with test_tabs
 
@@ -29,4 +33,120 @@ test "a typed figure and the finger's drag that follows it are two changes, in t
   expect pieces(tab) == ["Bump at 1000", "Fence at 920", "Haystack at 730", "Ring at 800"]
   tab.tap("Undo")
   expect pieces(tab)[0] == "Bump at 1100" and tab.is_disabled("Undo")
+}
+
+fn saved_pieces(tab: BrowserTab) -> List<Piece> {
+  text = tab.stored(:local, "ostrich-workshop") else return layout.of_event(1).pieces
+  (json.try_decode<Draft>(text) else panic("the saved course can be read")).layout.pieces
+}
+
+// Undoes every change, and returns the course as it was after each, from the first to the last.
+fn unwind(tab: BrowserTab) -> List<List<Piece>> {
+  var courses = List<List<Piece>>()
+  while tab.is_enabled("Undo") {
+    courses.insert(0, saved_pieces(tab))
+    tab.click("Undo")
+  }
+
+  courses
+}
+
+// The ways out of a figure's box, and how many changes of its own each makes to the course.
+table Exit    | changes: Int {
+  tab_key     | 0
+  tap_piece   | 0
+  tap_track   | 0
+  drag_piece  | 1
+  interrupted | 0
+  list        | 0
+  stepper     | 1
+  title       | 0
+  add         | 1
+  remove      | 1
+  flip        | 1
+  restart     | 1
+  release     | 0
+  other_event | 0
+}
+
+// `other` is where a piece stands that isn't the chosen one.
+fn leave_box(tab: BrowserTab, exit: Exit, hand: Hand, other: F64) {
+  match exit {
+    :tab_key => tab.press("tab")
+    :tap_piece => hand.tap(tab, other)
+    :tap_track => hand.tap(tab, 1100.0)
+    :drag_piece | :interrupted => {
+      hand.press(tab, other)
+      hand.slide(tab, 900.0)
+      if exit == :drag_piece { return hand.lift(tab) }
+      if hand == :finger { return tab.cancel_touch() }
+      hand.slide(tab, other)
+      hand.lift(tab)
+    }
+    :list => tab.type("Chosen piece", "Ring at 800")
+    :stepper => hand.click(tab, "Decrease place")
+    :title => hand.click(tab, "Title")
+    :add => hand.click(tab, "Add awning")
+    :remove => hand.click(tab, "Remove")
+    :flip => hand.click(tab, "Flip")
+    :restart => for control in ["Restart from…", "A bare track"] { hand.click(tab, control) }
+    :release => {
+      hand.click(tab, "Release!")
+      tab.press("r")
+      hand.click(tab, "Try again")
+    }
+    :other_event => for control in ["Event 2: Hold Tight", "Workshop"] { hand.click(tab, control) }
+  }
+}
+
+// The other piece has the same figure at the same setting, at another setting, or not at all.
+test "however its box is left, a typed figure is the next change, and changes only its own piece" {
+  set_time_limit(240s)
+  hand = each(Hand.all)
+  (index, figure, setting, other) = each(
+    (1, Figure.height, 150, at_haystack),
+    (0, Figure.place, 1000, at_fence),
+    (2, Figure.radius, 45, at_bump),
+  )
+  var wanted = copy layout.of_event(1).pieces
+  wanted[index] = wanted[index].forced(figure, setting)
+
+  tab = open_phone("/?event=workshop")
+  tab.set_frame_rate(4)
+  for exit in Exit.all {
+    tab.type("Chosen piece", pieces(tab)[index])
+    tab.type(figure.title, "{setting}")
+    leave_box(tab, exit, hand, other)
+    wait(1s)
+    courses = unwind(tab)
+    expect (exit, courses.first(), courses.size) == (exit, some(wanted), 1 + exit.changes)
+  }
+}
+
+test "a figure doesn't go to the piece that another tab has put in its own piece's place" {
+  (typist, other) = (open_tab("/?event=workshop"), open_tab("/?event=workshop"))
+  player.restart_from(other, "7. Separate Ways")
+  for tab in [typist, other] { tab.type("Chosen piece", pieces(tab)[1]) }
+  typist.type("Height", "195")
+  other.click("Remove")
+  left = saved_pieces(other)
+  expect left[1].kind == :fence
+  typist.click("Title")
+  expect saved_pieces(typist) == left and typist.value("Height") == "{left[1].height}"
+}
+
+test "nor to the next in a heap, when a finger that was resting there is lifted" {
+  set_time_limit(120s)
+  tab = open_phone("/?event=workshop")
+  tab.click("Add bump")
+  player.set_figure(tab, "Place", 1095)
+  tab.type("Chosen piece", "Bump at 1100")
+  Hand.finger.press(tab, at_bump)
+  tab.focus("Size")
+  tab.press("backspace")
+  tab.press("delete")
+  tab.press("2")
+  Hand.finger.lift(tab)
+  tab.press("tab")
+  expect saved_pieces(tab)[..2].map(it => it.size) == [2, 4]
 }
