@@ -30,11 +30,12 @@ The owner has settled these:
 
 ### Made courses
 
-The owner has settled these too. The first three must always hold:
+The owner has settled these too. The first four must always hold:
 
 - The page never sends a course that can't be won, or opens one from a link.
 - The stewards' finding is exact, and is always of the course on the screen.
 - The eight events keep every ending, photograph figure and rosette, whatever is done on a made course.
+- A typed figure changes only the piece that it was typed for.
 
 A course has one ring, and up to three of each other piece, which may overlap. Lengths go in steps of 5 mm. Places are read off the rule, from 1200 to 100, and lie within 150 of the track's middle. A change stops at its limit.
 
@@ -48,6 +49,7 @@ A course has one ring, and up to three of each other piece, which may overlap. L
 | Ring | 80 to 300 high |
 
 - The Workshop begins as a copy of event 1, and can be restarted from any event or a bare track. Its course outlasts closing the browser.
+- A typed figure takes effect at Enter, or however its box is left, by finger as by mouse. Entering a box ends any drag, and another tab's change discards typing that hasn't taken effect.
 - Undo takes back each change in turn, and a whole drag or a restart is one. Nothing can be changed during a race. A change clears the results and the last try's ghost.
 - The events' rules hold, including those for track, camera, tags and advice. He may still leave the picture at the top of a flight, and on a phone the Workshop may scroll. Rosettes show in the results, but aren't kept.
 - The stewards try all 14,880 plans, and say how many win each rosette. Changing any piece discards their finding, even one under way, but after a flip they start again by themselves.

@@ -1,4 +1,5 @@
 // The Workshop's tools.
+import browser
 import icons { Icon }
 import widgets/menus
 import ./card
@@ -50,7 +51,7 @@ view ChosenPiece() {
       "Remove"
     </button>
   </div>
-  <div class="figures">
+  <div class="figures" key={workshop.chosen_key}>
     for figure in workshop.chosen.kind.figures() { <FigureControl figure={figure}/> }
     if workshop.chosen.kind == :awning {
       <label>
@@ -65,6 +66,15 @@ view ChosenPiece() {
   </div>
 }
 
+// Has what's typed in a figure's box take effect. A mouse leaves the box as it's pressed, but a
+// finger only after a tap, and never for a drag.
+pub fn leave_box() {
+  box = document.query_selector(".figure input:focus") else return
+  box.blur()
+  await next_draw()
+}
+
+// Entering the box lets go of a piece that's held, or lifting the finger could choose another.
 view FigureControl(figure: Figure) {
   live setting = workshop.chosen.setting(figure)
 
@@ -91,6 +101,7 @@ view FigureControl(figure: Figure) {
       max={workshop.chosen.range(figure).1}
       step={figure.step}
       value={@setting}
+      on.focus={workshop.end_run()}
       on.change={adjust(value)}
     />
     <button

@@ -5,6 +5,7 @@ import ./art/camera { Frame }
 import ./art/handles
 import ./art/ink { Spot }
 import ./art/scene
+import ./bench
 import ./game
 import ./piece { notch }
 import ./shield
@@ -184,7 +185,10 @@ pub view Stage() {
     aria-label="The course for {game.fixture.title}"
     tabindex={if @is_workshop { 0 }}
     on.keydown={obey(event)}
-    on.pointerdown={press(event)}
+    on.pointerdown={
+      await bench.leave_box()
+      press(event)
+    }
     on.pointermove={
       aim(event)
       carry(event)

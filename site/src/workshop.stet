@@ -25,6 +25,7 @@ live saved = storage.slot(
 var history = undo.History<Draft>.new(max_steps: Size.largest())
 
 var choice = 0
+var outside_changes = 0
 
 // How things stood before a run of changes that Undo takes back as one, such as a drag.
 var run_began: Draft? = none
@@ -55,6 +56,9 @@ tested claim if @inspection is some(found) { found.layout == @draft.layout }
 // One piece is always chosen. If it goes, another takes its place.
 pub live chosen_index = min(@choice, @draft.layout.pieces.size - 1)
 pub live chosen = @draft.layout.pieces[@chosen_index]
+
+// Tells one chosen piece from the next. Another tab may have put any piece in its position.
+pub live chosen_key = (@chosen_index, @outside_changes)
 
 pub fn choose(index: Int) {
   end_run()
@@ -142,6 +146,7 @@ fn put(changed: Draft) {
 fn follow_other_tab() {
   end_run()
   @history.clear()
+  @outside_changes += 1
   forget_old_course()
 }
 
