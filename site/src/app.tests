@@ -180,3 +180,31 @@ test "a guest event fits the window as the others do, even with the widest title
     and boxes.all(box => box.y >= 0.0 and box.y + box.height <= F64(height))
   expect not tab.overflows_horizontally(css("html, .billing"))
 }
+
+// Scrolling stops at a whole pixel.
+fn is_in_window(tab: BrowserTab, target: Str, height: Int) -> Bool {
+  box = tab.bounding_box(css(target))
+  box.y > -1.0 and box.y + box.height < F64(height) + 1.0
+}
+
+fn scroll_down(tab: BrowserTab, pixels: F64) {
+  tab.scroll_by(css("#release"), 0.0, pixels)
+  wait(1s)
+}
+
+test "on a phone held sideways, Release brings the picture into view, and the report follows" {
+  set_time_limit(120s)
+  tab = player.open_phone("/?event=1&clicks=18&heading=0&grip=6")
+  tab.set_frame_rate(10)
+  tab.resize(844, 390)
+  scroll_down(tab, 0.0)
+  expect not is_in_window(tab, "#stage", 390)
+  tab.tap("Release!")
+  for _ in 0..8 {
+    wait(1s)
+    expect is_in_window(tab, "#stage", 390)
+  }
+
+  expect is_in_window(tab, ".results", 390) and is_in_window(tab, ".finding", 390)
+  expect player.report(tab)[0] == "He landed 8 mm ahead of the saddle's center, with 417 mm to go."
+}
