@@ -208,3 +208,49 @@ test "on a phone held sideways, Release brings the picture into view, and the re
   expect is_in_window(tab, ".results", 390) and is_in_window(tab, ".finding", 390)
   expect player.report(tab)[0] == "He landed 8 mm ahead of the saddle's center, with 417 mm to go."
 }
+
+// Turns the wheel until the picture's top is at `y` in the window, or as near as the page goes.
+fn put_picture_at(tab: BrowserTab, y: F64, over: Str) {
+  tab.hover(css(over))
+  tab.scroll_by(css(over), 0.0, tab.bounding_box(css("#stage")).y - y)
+  wait(1s)
+}
+
+// The key is pressed with the dials on show, and then with the focus on the results.
+test "wherever a race is started, the whole picture is in view, and the page moves only if it must" {
+  set_time_limit(240s)
+  (width, height) = each((844, 390), (568, 320), (1000, 400), (390, 844))
+  tab = player.open_phone("/?{invitation.ducks_query}")
+  tab.set_frame_rate(4)
+  tab.resize(width, height)
+  for place in ["Guest", "Event 1: The First Bump", "Workshop"] {
+    tab.click(place)
+    for y in [-200.0, 2.0, 400.0] {
+      for has_results in [false, true] {
+        if has_results { tab.focus("Try again") }
+        put_picture_at(tab, y, if has_results { ".results" } else { "#stage" })
+        (before, was_in_view) =
+          (tab.bounding_box(css("#stage")), is_in_window(tab, "#stage", height))
+        tab.press("r")
+        wait(1s)
+        expect tab.is_visible("Skip to the finish") and is_in_window(tab, "#stage", height)
+        if was_in_view { expect tab.bounding_box(css("#stage")) == before }
+        tab.press("r")
+      }
+
+      tab.click("Try again")
+    }
+  }
+}
+
+test "Release doesn't move the page where the picture and the dials fit together" {
+  set_time_limit(120s)
+  (width, height) = each((390, 844), (1366, 768))
+  tab = player.open_phone("/")
+  tab.set_frame_rate(4)
+  tab.resize(width, height)
+  before = tab.bounding_box(css("#stage"))
+  tab.tap("Release!")
+  wait(1s)
+  expect tab.is_visible("Skip to the finish") and tab.bounding_box(css("#stage")) == before
+}
