@@ -47,9 +47,9 @@ pub view Stage() {
     }
   }
 
-  // On a phone, the Workshop's tools come between the picture and Release.
+  // In a small window, the player may have scrolled past the picture to reach Release.
   task show_race {
-    run while @is_workshop and game.is_racing
+    run while game.is_racing
 
     Window.scroll_into_view("stage")
   }
