@@ -28,6 +28,7 @@ The owner has settled these:
 - There's no end wall. The track goes on as far as any race takes the bird, and the camera follows, so that both can be seen at the moment of the photograph. With reduced motion the camera doesn't move.
 - On a phone, the jolts' tags and the rule's numbers are set in at least 10 CSS pixels. No tag covers another tag or a number, or is cut off. The course, the dials and Release fit in 390 by 844.
 - Starting any race brings the whole picture into view. If it's already in view, the page doesn't move.
+- If the window's width changes during a press on the picture, the press is called off, as an interrupted touch is, so the heading or the piece goes back. A change of height alone calls off nothing.
 
 ### Made courses
 

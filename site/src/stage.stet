@@ -21,8 +21,9 @@ fn frame_for_window() -> Frame {
 // scroll.
 data Drag { pointer: Int, heading_before: Int }
 
-// The press that took hold of a piece. It's a tap until the pointer has clearly moved.
-data Grab { press: PointerEvent, was_chosen: Bool, has_moved: Bool = false }
+// The press that took hold of a piece. It's a tap until the pointer has clearly moved, and a tap
+// chooses the piece at `tapped` in the list.
+data Grab { press: PointerEvent, tapped: Int, has_moved: Bool = false }
 
 // How near a piece a press has to be, in the picture's millimeters.
 fn reach(pointer: PointerEvent) -> F64 {
@@ -39,9 +40,12 @@ pub view Stage() {
   // The lettering depends on how wide the canvas is shown, so any resize calls for a new picture.
   var resizes = 0
 
+  // A new width moves the picture out from under a press. A new height may only be the keyboard's.
   task fit_window {
     loop {
+      width = Window.size().0
       await Window.wait_for(["resize"])
+      if Window.size().0 != width { call_off() }
       @frame = frame_for_window()
       @resizes += 1
     }
@@ -113,21 +117,19 @@ pub view Stage() {
     game.turn(:heading, degrees.round().to_int_clamped())
   }
 
-  fn end_drag(pointer: PointerEvent) -> Drag? {
-    if @drag?.pointer == some(pointer.id) { @drag.take() } else { none }
-  }
-
   fn spot_under(pointer: PointerEvent) -> Spot {
     scale = @frame.width / pointer.width
     camera.spot_at((pointer.x * scale, pointer.y * scale), @frame)
   }
 
-  // Returns false if there's no piece there.
+  // Returns false if there's no piece there. A tap on the chosen piece passes on to the next that's
+  // there.
   fn take_hold(pointer: PointerEvent) -> Bool {
-    chosen = copy workshop.chosen_index
-    index = handles.pressed(workshop.draft.layout, spot_under(pointer), reach(pointer), chosen)
-      else return false
-    @grab = Grab { press: pointer, was_chosen: index == chosen }
+    (chosen, spot) = (copy workshop.chosen_index, spot_under(pointer))
+    index = handles.pressed(workshop.draft.layout, spot, reach(pointer), chosen) else return false
+    heap = handles.near(workshop.draft.layout, spot, reach(pointer))
+    next = heap.first_where(it => it > index) else heap[0]
+    @grab = Grab { press: pointer, tapped: if index == chosen { next } else { index } }
     workshop.pick_up(index)
     true
   }
@@ -143,19 +145,22 @@ pub view Stage() {
     workshop.slide_chosen(handles.dragged(held, (x * scale, y * scale)))
   }
 
-  // A tap on the chosen piece passes on to the next that's there. A touch that's interrupted puts
-  // its piece back.
-  fn let_go(pointer: PointerEvent, is_interrupted: Bool = false) {
-    if @grab?.press.id != some(pointer.id) { return }
-    hold = @grab.take() else return
-    held = copy workshop.held else return
-    if is_interrupted {
-      workshop.slide_chosen(held)
-    } else if hold.was_chosen and not hold.has_moved {
-      heap = handles.near(workshop.draft.layout, spot_under(hold.press), reach(hold.press))
-      workshop.choose(heap.first_where(index => index > workshop.chosen_index) else heap[0])
-    }
+  fn is_pressing(pointer: PointerEvent) -> Bool {
+    @drag?.pointer == some(pointer.id) or @grab?.press.id == some(pointer.id)
+  }
 
+  fn let_go() {
+    @drag = none
+    (some(hold), some(_)) = (@grab.take(), copy workshop.held) else return
+    if not hold.has_moved { workshop.choose(hold.tapped) }
+    workshop.end_run()
+  }
+
+  // Puts back the heading or the piece that the press has moved.
+  fn call_off() {
+    if @drag.take() is some(ended) { game.turn(:heading, ended.heading_before) }
+    (some(_), some(held)) = (@grab.take(), copy workshop.held) else return
+    workshop.slide_chosen(held)
     workshop.end_run()
   }
 
@@ -193,13 +198,7 @@ pub view Stage() {
       aim(event)
       carry(event)
     }
-    on.pointerup={
-      _ = end_drag(event)
-      let_go(event)
-    }
-    on.pointercancel={
-      if end_drag(event) is some(ended) { game.turn(:heading, ended.heading_before) }
-      let_go(event, is_interrupted: true)
-    }
+    on.pointerup={if is_pressing(event) { let_go() }}
+    on.pointercancel={if is_pressing(event) { call_off() }}
   ></canvas>
 }
