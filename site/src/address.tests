@@ -1,4 +1,4 @@
-import test_tabs { css, open_tab, wait }
+import test_tabs { BrowserTab, css, open_tab, wait }
 import ./invitation { ducks_query, ducks_title }
 import ./player { run_race }
 
@@ -160,4 +160,42 @@ test "a link that's refused opens event 1 with a notice, and changes nothing tha
   tab.visit("/?event=3&clicks=16&heading=-8&grip=13")
   expect tab.texts(css("h2, .reading b")) == ["3. Making Hay", "16 clicks", "8° right", "13"]
   expect tab.count(css(".toast")) == 0
+}
+
+fn dials(tab: BrowserTab) -> Text { tab.texts(css(".reading b")).join(", ") }
+
+test "opening another address in the tab loses no event's dials, and a new tab has its own" {
+  set_time_limit(120s)
+  tab = open_tab("/")
+  tab.click("Event 3: Making Hay")
+  run_race(tab, 17, 1, 6)
+  tab.visit("/?event=5&clicks=18&heading=-1&grip=11")
+  expect dials(tab) == "18 clicks, 1° right, 11"
+  tab.visit("/?event=3")
+  expect dials(tab) == "17 clicks, 1° left, 6"
+  tab.click("Event 5: Twice Thrown")
+  expect dials(tab) == "18 clicks, 1° right, 11"
+
+  tab.click("Event 1: The First Bump")
+  tab.type("Spring", "17")
+  tab.click("Event 2: Hold Tight")
+  tab.visit("/")
+  expect dials(tab) == "17 clicks, straight, 6"
+  expect dials(open_tab("/")) == "20 clicks, straight, 6"
+}
+
+const course_a = "title=A&tip=17.6.10&course=bump.1150.5.150.-150_fence.980.150_puddle.700.40.120_puddle.450.40.100_ring.850.30.250"
+const course_b = "title=B&tip=17.6.10&course=bump.1150.5.150.-150_fence.980.145_puddle.700.40.120_puddle.450.40.100_ring.850.30.250"
+
+test "a guest event doesn't get the dials of the one before" {
+  set_time_limit(120s)
+  tab = open_tab("/?{course_a}")
+  tab.type("Spring", "18")
+  tab.click("Event 2: Hold Tight")
+  tab.visit("/?{course_b}")
+  expect dials(tab) == "20 clicks, straight, 6"
+  tab.type("Spring", "21")
+  tab.visit("/")
+  tab.click("Guest")
+  expect tab.texts(css("h2")) == ["B"] and dials(tab) == "21 clicks, straight, 6"
 }
