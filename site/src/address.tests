@@ -1,3 +1,4 @@
+import random
 import test_tabs { BrowserTab, css, open_tab, wait }
 import ./invitation { ducks_query, ducks_title }
 import ./player { run_race }
@@ -198,4 +199,72 @@ test "a guest event doesn't get the dials of the one before" {
   tab.visit("/")
   tab.click("Guest")
   expect tab.texts(css("h2")) == ["B"] and dials(tab) == "21 clicks, straight, 6"
+}
+
+// Where a player can be: its button on the race card, its address without dials, and its heading.
+table Stop | button: Str               | query: Str       | heading: Str {
+  first    | "Event 1: The First Bump" | ""               | "1. The First Bump"
+  third    | "Event 3: Making Hay"     | "event=3"        | "3. Making Hay"
+  workshop | "Workshop"                | "event=workshop" | "Workshop"
+  guest_a  | "Guest"                   | course_a         | "A"
+  guest_b  | "Guest"                   | course_b         | "B"
+}
+
+type Move = turn | choose | open | open_with_dials | open_refused | reload
+
+// The model keeps one number for each stop, and sets all three dials by it.
+test "wherever a tab goes, each event has the dials that were last set for it" {
+  set_time_limit(240s)
+  var rng = random.new(each(0..4))
+  var settings = Map<Stop, Int>(), here = Stop.first, last_guest: Stop? = none
+  tab = open_tab("/")
+  for _ in 0..50 {
+    (move, stop) = (Move.all[rng.below(Move.all.size)], Stop.all[rng.below(Stop.all.size)])
+    (setting, is_guest) = (1 + rng.below(15), stop.button == "Guest")
+    match move {
+      :turn => {
+        player.set_dials(tab, setting, setting, setting)
+        settings[here] = setting
+      }
+      :choose => {
+        here = if is_guest { last_guest else continue } else { stop }
+        tab.click(here.button)
+      }
+      :open => {
+        tab.visit("/?{stop.query}")
+        here = stop
+        if is_guest { _ = settings.swap_remove(stop) }
+      }
+      :open_with_dials => {
+        tab.visit("/?clicks={setting}&heading={setting}&grip={setting}&{stop.query}")
+        here = stop
+        settings[stop] = setting
+      }
+      :open_refused => {
+        tab.visit("/?event=3&clicks=9&heading=2&grip=2&title=x")
+        here = :first
+      }
+      :reload => {
+        wait(1s)
+        tab.reload()
+      }
+    }
+
+    if here.button == "Guest" { last_guest = here }
+    wanted = match settings.get(here) {
+      some(n) => "{n.with_noun("click", "clicks")}, {n}° left, {n}"
+      none => "20 clicks, straight, 6"
+    }
+
+    expect (move, tab.texts(css("h2")), dials(tab)) == (move, [here.heading], wanted)
+  }
+}
+
+test "a press that's called off doesn't give one event another's heading" {
+  set_time_limit(120s)
+  tab = player.open_phone("/?event=1&clicks=20&heading=-7&grip=6")
+  player.Hand.finger.press(tab, 570.0, left: 100.0)
+  tab.press_in("Event 1: The First Bump", "right")
+  tab.cancel_touch()
+  expect tab.texts(css("h2")) == ["2. Hold Tight"] and dials(tab) == "20 clicks, straight, 6"
 }

@@ -85,6 +85,13 @@ tested claim if @venue is :event(number) and @phase != :planning and @on_screen.
   @prizes.all(rosette => @cabinet.value.has(number, rosette))
 }
 
+// The dials on show are always the ones that the tab has kept for this event, so nothing is lost
+// however the page is left.
+tested claim @chosen == (@shelf.value.plans.get(@venue.number()) else first_plan)
+tested claim if @venue is :guest(sent) {
+  invitation.read(@guest_link.value) == :accepted(sent, dials: none)
+}
+
 task greet {
   if @arrival.venue is :guest(sent) { @guest_link.set(Str(sent.link(none)).trim_prefix("?")) }
   if @arrival.is_refused {
