@@ -26,6 +26,7 @@ The owner has settled these:
 - When an obstacle ends the race, the photograph is of that, with no distance.
 - Only the first flight is chalked, so event 5's ring stays dark, as its caption says.
 - There's no end wall. The track goes on as far as any race takes the bird, and the camera follows, so that both can be seen at the moment of the photograph. With reduced motion the camera doesn't move.
+- Each event keeps its own dials for as long as the tab is open, which must always hold. An address with dials sets them for its own event alone, and one without opens an event or the Workshop as this tab left it.
 - On a phone, the jolts' tags and the rule's numbers are set in at least 10 CSS pixels. No tag covers another tag or a number, or is cut off. The course, the dials and Release fit in 390 by 844.
 - Starting any race brings the whole picture into view. If it's already in view, the page doesn't move.
 - If the window's width changes during a press on the picture, the press is called off, as an interrupted touch is, so the heading or the piece goes back. A change of height alone calls off nothing.
@@ -57,8 +58,8 @@ A course has one ring, and up to three of each other piece, which may overlap. L
 - The stewards try all 14,880 plans, and say how many win each rosette. Changing any piece discards their finding, even one under way, but after a flip they start again by themselves.
 - The stable lad's tip is the plan that wins the most rosettes. Ties go to fewest clicks, then loosest grip, then furthest left. Until one is found, he has no tip.
 - A course can be sent once the stewards have found a plan that counts. The link holds the course, the tip, and a title of up to 40 characters, or "A friend's course" if that's blank. "Copy link" adds the dials.
-- A link opens as a guest event, at 20 clicks, straight, grip 6 unless it carries dials. It leaves the reader's course alone, until "Copy to my workshop", which is a restart.
-- A link that can't be read, breaks a limit, or has a tip that doesn't count is refused whole, with a notice, and event 1 opens.
+- A link opens as a guest event, at 20 clicks, straight, grip 6 unless it carries dials. Choosing Guest gives the dials last set on that course, and never another's. It leaves the reader's course alone, until "Copy to my workshop", which is a restart.
+- A link that can't be read, breaks a limit, or has a tip that doesn't count is refused whole, with a notice, and event 1 opens as this tab left it.
 - Without a fence, the pair can cross the line without ever parting. That doesn't count, and has a report of its own. Its advice is another heading if they met no bump, and otherwise a looser grip or a faster bird.
 - Both of an awning's ends stay between 1200 and 100. Where awnings overlap he bounces off the highest, or the blue one if they're level.
 - The title belongs to the course. It's saved, a spell of typing is one change to undo, a restart clears it, and "Copy to my workshop" brings the guest's. It isn't a piece, so changing it keeps the finding and the results. Its characters are Unicode code points.

@@ -153,7 +153,7 @@ test "a link that's refused opens event 1 with a notice, and changes nothing tha
     "event=3&clicks=9&heading=2&grip=2&title=x&tip=18.0.6&course=bump.1100.4.150.-150_fence.920.110_ring.800.-15.190",
   ] {
     tab.visit("/?{query}")
-    expect tab.texts(css("h2, .reading b")) == ["1. The First Bump", "20 clicks", "straight", "6"]
+    expect tab.texts(css("h2, .reading b")) == ["1. The First Bump", "18 clicks", "straight", "6"]
     expect tab.has_text(css(".toast"), "That link can't be opened.") and not tab.is_visible("Guest")
     expect saved.size == 2 and keys.filter_map(key => tab.stored(:local, key)) == saved
   }
@@ -267,4 +267,42 @@ test "a press that's called off doesn't give one event another's heading" {
   tab.press_in("Event 1: The First Bump", "right")
   tab.cancel_touch()
   expect tab.texts(css("h2")) == ["2. Hold Tight"] and dials(tab) == "20 clicks, straight, 6"
+}
+
+// A test's tab has no cache for Back, so this plays a later page that sets an event's dials, and
+// has the open page read its storage again, as it does on coming out of that cache.
+fn keep_elsewhere(tab: BrowserTab, number: Int, clicks: Int) {
+  plans = `{"plans":[[N,{"clicks":C,"heading":0,"grip":6}]]}`
+  tab.store(:session, "ostrich-plans", plans.replace("N", "{number}").replace("C", "{clicks}"))
+  tab.fire_event(css("main"), "storage")
+}
+
+test "a page that Back brings out of the cache has the dials that its address would open at" {
+  set_time_limit(120s)
+  (query, number, wanted) =
+    each(("event=3", 3, 12), ("event=3&clicks=17&heading=0&grip=6", 3, 17), (course_a, 10, 20))
+  tab = open_tab("/?{query}")
+  keep_elsewhere(tab, number, 12)
+  expect dials(tab) == "{wanted} clicks, straight, 6"
+}
+
+test "such a page offers the tab's last guest, and doesn't give its dials to an earlier one" {
+  set_time_limit(120s)
+  tab = open_tab("/?{course_a}")
+  tab.click("Event 2: Hold Tight")
+  tab.store(:session, "ostrich-guest", "\"{course_b}\"")
+  keep_elsewhere(tab, 10, 21)
+  tab.click("Guest")
+  expect tab.texts(css("h2")) == ["B"] and dials(tab) == "21 clicks, straight, 6"
+}
+
+test "a guest event stays on the card with its dials even if nothing can be saved" {
+  set_time_limit(120s)
+  tab = test_tabs.open_blank_tab()
+  tab.set_storage_full(true)
+  tab.visit("/?{course_a}")
+  tab.type("Spring", "18")
+  tab.click("Event 2: Hold Tight")
+  tab.click("Guest")
+  expect tab.texts(css("h2")) == ["A"] and dials(tab) == "18 clicks, straight, 6"
 }

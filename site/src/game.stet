@@ -2,7 +2,7 @@
 import json { Json }
 import storage
 import widgets/toasts
-import ./address
+import ./address { Arrival }
 import ./card { Fixture }
 import ./cues
 import ./film { Film }
@@ -26,10 +26,13 @@ pub type Phase = planning | racing | finished
 data Shelf { plans: Map<Int, Plan> = Map() }
 Shelf is Json
 
+// How the dials were last set in each event, for as long as this tab is open.
+live shelf = storage.slot("ostrich-plans", Shelf {}, area: :session, on.outside_change: reopen())
+
 var arrival = address.arrival()
 
 pub var venue = @arrival.venue
-pub var chosen = @arrival.dials else first_plan
+pub var chosen = opening_dials(@arrival)
 pub var phase = Phase.planning
 
 // How far the film has played, in ticks.
@@ -38,14 +41,11 @@ pub var time = 0.0
 // The last race that was run to its end in this event.
 pub var last_try: Film? = none
 
-// How the dials were left in the other events, for as long as this tab is open.
-live shelf = storage.slot("ostrich-plans", Shelf {}, area: :session)
-
 // The last course that this tab was sent, which stays on the card while the player is elsewhere.
 // It's kept as its link, so that it's checked again as it's read.
-live guest_link = storage.slot("ostrich-guest", "", area: :session, shows_notice: false)
+live guest_link = storage.slot("ostrich-guest", "", area: :session, shows_notice: false, on.outside_change: reopen())
 
-pub live guest: Invitation? = match (@arrival.venue, invitation.read(@guest_link.value)) {
+pub live guest: Invitation? = match (@venue, invitation.read(@guest_link.value)) {
   (:guest(sent), _) | (_, :accepted(sent, _)) => sent
   else => none
 }
@@ -93,7 +93,7 @@ tested claim if @venue is :guest(sent) {
 }
 
 task greet {
-  if @arrival.venue is :guest(sent) { @guest_link.set(Str(sent.link(none)).trim_prefix("?")) }
+  keep_dials()
   if @arrival.is_refused {
     toasts.show(
       "That link can't be opened. It's damaged, or its course isn't one that the stewards would pass.",
@@ -103,6 +103,28 @@ task greet {
   }
 }
 
+fn kept_dials(place: Venue) -> Plan { @shelf.value.plans.get(place.number()) else first_plan }
+
+// A friend's link starts afresh, since the dials that are kept may be another course's.
+fn opening_dials(asked: Arrival) -> Plan {
+  asked.dials else if asked.venue is :guest(_) { first_plan } else { kept_dials(asked.venue) }
+}
+
+// The guests share one place on the shelf, so the course is kept whenever its dials are.
+fn keep_dials() {
+  if @venue is :guest(sent) { @guest_link.set(Str(sent.link(none)).trim_prefix("?")) }
+  (number, dials) = (@venue.number(), copy @chosen)
+  if dials != kept_dials(@venue) { @shelf.change(it => it.plans[number] = dials) }
+}
+
+// Back can bring this page out of the browser's cache, after others in the tab have set dials.
+fn reopen() {
+  dials = opening_dials(address.arrival())
+  if dials != @chosen { clear_results() }
+  @chosen = dials
+  keep_dials()
+}
+
 pub fn won_in(number: Int) -> List<Rosette> {
   Rosette.all.filter(rosette => @cabinet.value.has(number, rosette))
 }
@@ -110,9 +132,7 @@ pub fn won_in(number: Int) -> List<Rosette> {
 // A race that hasn't reached the line is called off.
 pub fn enter(next: Venue) {
   if next != @venue { @last_try = none }
-  (leaving, dials) = (@venue.number(), copy @chosen)
-  @shelf.change(it => it.plans[leaving] = dials)
-  @chosen = @shelf.value.plans.get(next.number()) else first_plan
+  @chosen = kept_dials(next)
   @venue = next
   @phase = :planning
   address.show(@venue, @chosen)
@@ -130,6 +150,7 @@ pub fn turn(dial: Dial, setting: Int) {
   if turned != @chosen { sound.click(turned.setting(dial)) }
   @chosen = turned
   @phase = :planning
+  keep_dials()
   update_address()
 }
 

@@ -51,6 +51,13 @@ pub view Stage() {
     }
   }
 
+  // A press steers only in the event where it began.
+  task stop_steering {
+    restart on game.venue
+
+    @drag = none
+  }
+
   // In a small window, the player may have scrolled past the picture to reach Release.
   task show_race {
     run while game.is_racing
