@@ -150,3 +150,30 @@ test "nor to the next in a heap, when a finger that was resting there is lifted"
   tab.press("tab")
   expect saved_pieces(tab)[..2].map(it => it.size) == [2, 4]
 }
+
+// The bump's place in its box, in the list and in the saved course.
+fn bump_places(tab: BrowserTab) -> Text {
+  "{tab.value("Place")}, {pieces(tab)[0]}, {saved_pieces(tab)[0].place}"
+}
+
+test "Ctrl+Z in a figure's box discards typing that hasn't taken effect, and otherwise undoes" {
+  set_time_limit(120s)
+  tab = open_tab("/?event=workshop")
+  player.set_figure(tab, "Place", 800)
+  tab.press("ctrl+z")
+  expect bump_places(tab) == "1100, Bump at 1100, 1100"
+
+  tab.press("down")
+  expect bump_places(tab) == "1095, Bump at 1095, 1095"
+  tab.press("ctrl+z")
+  expect bump_places(tab) == "1100, Bump at 1100, 1100"
+
+  player.set_figure(tab, "Place", 800)
+  tab.type("Place", "700")
+  tab.press("ctrl+z")
+  expect bump_places(tab) == "800, Bump at 800, 800"
+  tab.press("ctrl+z")
+  expect bump_places(tab) == "1100, Bump at 1100, 1100" and tab.is_focused("Place")
+  tab.press("tab")
+  expect bump_places(tab) == "1100, Bump at 1100, 1100" and tab.is_disabled("Undo")
+}
