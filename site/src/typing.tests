@@ -1,5 +1,6 @@
 // What's typed in a figure's box, and when it takes effect.
 import json
+import random
 import test_tabs { BrowserTab, css, open_tab, wait }
 import ./layout
 import ./piece { Figure, Piece }
@@ -176,4 +177,97 @@ test "Ctrl+Z in a figure's box discards typing that hasn't taken effect, and oth
   expect bump_places(tab) == "1100, Bump at 1100, 1100" and tab.is_focused("Place")
   tab.press("tab")
   expect bump_places(tab) == "1100, Bump at 1100, 1100" and tab.is_disabled("Undo")
+}
+
+// The bump's place after each change, and what's typed in its box that hasn't taken effect.
+type Model { places: List<Int> = [1100], typed: Text? = none }
+
+fn Model.place(self) -> Int { @places[@places.size - 1] }
+
+fn Model.move_to(edit self, place: Int) {
+  within = place.clamp(100, 1200)
+  if within != @place() { @places.push(within) }
+}
+
+fn Model.enter(edit self) {
+  if @typed.take()?.to_int() is some(place) { @move_to(place) }
+}
+
+fn Model.undo(edit self) {
+  if @places.size > 1 { _ = @places.pop() }
+}
+
+type Stroke = number | nonsense | enter | arrow | leave | undo_key | undo_button
+
+test "through any run of keys, a figure's box, the course and Undo agree with a plain model" {
+  set_time_limit(240s)
+  var rng = random.new(each(0..4)), model = Model {}
+  tab = open_tab("/?event=workshop")
+  for _ in 0..80 {
+    stroke = Stroke.all[rng.below(Stroke.all.size)]
+    match stroke {
+      :number | :nonsense => {
+        text = if stroke == :number { "{50 * rng.below(30)}" } else { ["", "-"][rng.below(2)] }
+        tab.type("Place", text)
+        model.typed = if text == "{model.place()}" { none } else { text }
+      }
+      :enter if model.typed?.to_int() is not none => {
+        tab.press_in("Place", "enter")
+        model.enter()
+      }
+      :arrow if model.typed is none => {
+        tab.press_in("Place", "down")
+        model.move_to(model.place() - 5)
+      }
+      :leave => {
+        tab.press_in("Place", "tab")
+        model.enter()
+      }
+      :undo_key => {
+        tab.press_in("Place", "ctrl+z")
+        if model.typed.take() is none { model.undo() }
+      }
+      :undo_button if model.places.size > 1 => {
+        tab.click("Undo")
+        model.enter()
+        model.undo()
+      }
+      else => continue
+    }
+
+    expect (stroke, saved_pieces(tab)[0].place) == (stroke, model.place())
+    expect tab.is_enabled("Undo") == (model.places.size > 1)
+    if model.typed is none {
+      expect (stroke, tab.value("Place")) == (stroke, "{model.place()}")
+    }
+  }
+}
+
+// The browser keeps one list of edits to undo for all of a page's fields.
+test "wherever the focus has gone from a figure's box, Ctrl+Z truly takes back one change" {
+  set_time_limit(120s)
+  tab = open_tab("/?event=workshop")
+  for place in ["Size", "Title", "Chosen piece", "Flip", "Spring", css("#stage")] {
+    for setting in [800, 700] { player.set_figure(tab, "Place", setting) }
+    for setting in [800, 1100] {
+      tab.press_in(place, "ctrl+z")
+      expect (place, bump_places(tab)) == (place, "{setting}, Bump at {setting}, {setting}")
+    }
+  }
+}
+
+test "Ctrl+Z goes by the number in the box, and leaves no complaint about what it discards" {
+  set_time_limit(120s)
+  tab = open_tab("/?event=workshop")
+  tab.type("Place", "0800")
+  for key in ["enter", "ctrl+z"] { tab.press(key) }
+  expect bump_places(tab) == "1100, Bump at 1100, 1100"
+
+  tab.type("Place", "800.5")
+  for key in ["ctrl+z", "tab"] { tab.press(key) }
+  expect bump_places(tab) == "1100, Bump at 1100, 1100" and tab.count(css("input:invalid")) == 0
+  expect not tab.has_text(css("body"), "Place: ")
+  tab.type("Place", "800.5")
+  tab.press("tab")
+  expect tab.has_text(css("body"), "Place: ")
 }
