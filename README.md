@@ -53,6 +53,7 @@ A course has one ring, and up to three of each other piece, which may overlap. L
 
 - The Workshop begins as a copy of event 1, and can be restarted from any event or a bare track. Its course outlasts closing the browser.
 - A typed figure takes effect at Enter, or however its box is left, by finger as by mouse. Entering a box ends any drag, and another tab's change discards typing that hasn't taken effect.
+- In a figure's box, Ctrl+Z first discards typing that hasn't taken effect, and otherwise does just what Undo does. Either way the box then shows the piece's true figure. A box that reads as that figure has nothing to discard. The browser's own Undo does the same if it reaches a box, as it can from the title.
 - Undo takes back each change in turn, and a whole drag or a restart is one. Nothing can be changed during a race. A change clears the results and the last try's ghost.
 - The events' rules hold, including those for track, camera, tags and advice. He may still leave the picture at the top of a flight, and on a phone the Workshop may scroll. Rosettes show in the results, but aren't kept.
 - The stewards try all 14,880 plans, and say how many win each rosette. Changing any piece discards their finding, even one under way, but after a flip they start again by themselves.

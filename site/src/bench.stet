@@ -2,6 +2,7 @@
 import browser
 import icons { Icon }
 import widgets/menus
+import widgets/shortcuts
 import ./card
 import ./game
 import ./layout
@@ -82,6 +83,16 @@ view FigureControl(figure: Figure) {
     workshop.replace_chosen(workshop.chosen.adjusted(figure, to))
   }
 
+  // This stands in for the browser's undo, which would change the box and not the piece.
+  fn undo(handle: EventHandle) {
+    asked = browser.event_of(handle) else panic("the handler hasn't waited")
+    box = asked.target?.as<HTMLInputElement>() else panic("only the box calls this")
+    asked.prevent_default()
+    if box.value.to_int() == some(@setting) { workshop.take_back() }
+    box.value = "{@setting}"
+    box.set_custom_validity("")
+  }
+
   <div class="figure">
     <span>
       <b>{figure.title}</b><small id="gloss-{figure.name}">{workshop.chosen.gloss(figure)}</small>
@@ -103,6 +114,8 @@ view FigureControl(figure: Figure) {
       value={@setting}
       on.focus={workshop.end_run()}
       on.change={adjust(value)}
+      on.keydown={if shortcuts.keys_of(event) == some("mod+z") { undo(event.handle) }}
+      on.beforeinput={if is_undo(event.handle) { undo(event.handle) }}
     />
     <button
       tabindex="-1"
@@ -112,6 +125,11 @@ view FigureControl(figure: Figure) {
       <Icon name={icons.plus}/>
     </button>
   </div>
+}
+
+// The browser also undoes in a box from its own menus, and for Ctrl+Z in another field.
+fn is_undo(handle: EventHandle) -> Bool {
+  browser.event_of(handle)?.as<InputEvent>()?.input_type == some("historyUndo")
 }
 
 view Restart() {
