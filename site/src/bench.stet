@@ -70,7 +70,10 @@ view ChosenPiece() {
 // Has what's typed in a figure's box take effect. A mouse leaves the box as it's pressed, but a
 // finger only after a tap, and never for a drag.
 pub fn leave_box() {
-  box = document.query_selector(".figure input:focus") else return
+  box = document.query_selector(".figure input:focus")?.as<HTMLInputElement>() else return
+
+  // Stet turns down what isn't a number only when it's the person who leaves the box.
+  if box.value.to_int() is none { return }
   box.blur()
   await next_draw()
 }

@@ -124,6 +124,17 @@ test "however its box is left, a typed figure is the next change, and changes on
   }
 }
 
+test "a box that's left for the track shows its true figure, whatever was typed in it" {
+  set_time_limit(120s)
+  (tab, hand) = (open_phone("/?event=workshop"), each(Hand.all))
+  for typed in ["800.5", "", "1102"] {
+    tab.type("Place", typed)
+    hand.tap(tab, 1100.0)
+    wait(1s)
+    expect (typed, tab.value("Place")) == (typed, "1100") and tab.is_disabled("Undo")
+  }
+}
+
 test "a figure doesn't go to the piece that another tab has put in its own piece's place" {
   (typist, other) = (open_tab("/?event=workshop"), open_tab("/?event=workshop"))
   player.restart_from(other, "7. Separate Ways")
