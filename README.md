@@ -85,11 +85,21 @@ Only the Workshop has Flip.
 - It's a change, so it's saved, clears the results and the ghost, and can't be made during a race. One Undo takes it back, and leaves the dials alone. If it moves no piece, only the heading turns, and there's nothing to undo.
 - If the stewards had reported, or were at work, the flipped course gets its counts and its tip without their being called again. A course that had no inspection still needs one.
 
-The ticket left these open, and they're for the owner to confirm:
+The owner has settled these too:
 
-- After a flip the stewards start again by themselves, so the counts, the tip and sending take their usual two seconds. The old finding can't just be mirrored. Ties still go to the furthest left, and a blue awning turns him left if he lands on it at the track's exact middle, which on a rare course changes the counts.
+- After a flip the stewards start again by themselves, so the counts, the tip and sending take their usual two seconds. The old finding can't just be mirrored. Ties still go to the furthest left, and a blue awning turns him left if he lands on it at the track's exact middle, which on a rare course changes the counts. It goes on doing so, since sent links rest on it.
 - Undoing a flip discards the finding, as undoing any change to a piece does. So does a flip in another tab, which leaves this tab's heading alone.
 - A flip that moves no piece is like any turn of the heading dial. It puts the results away, and keeps the ghost and the finding. Two like pieces that change places have moved.
+
+### Limits
+
+The owner has chosen to leave these as they are:
+
+- "Copy to my workshop" replaces the reader's course without asking. Only Undo in that tab, before a reload, brings it back.
+- Tapping a heap may pass over a piece. The list reaches them all.
+- Typing into a full title drops its end.
+- A fence stops him however far to the side he is, even beyond its posts.
+- After a far miss he may come to rest above the hills, or out of the picture.
 
 ### Proved
 
