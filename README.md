@@ -52,15 +52,15 @@ A course has one ring, and up to three of each other piece, which may overlap. L
 | Ring | 80 to 300 high |
 
 - The Workshop begins as a copy of event 1, and can be restarted from any event or a bare track. Its course outlasts closing the browser.
-- A typed figure takes effect at Enter, or however its box is left, by finger as by mouse. Entering a box ends any drag, and another tab's change discards typing that hasn't taken effect.
-- In a figure's box, Ctrl+Z first discards typing that hasn't taken effect, and otherwise does just what Undo does. Either way the box then shows the piece's true figure. A box that reads as that figure has nothing to discard. The browser's own Undo does the same if it reaches a box, as it can from the title.
+- A typed figure takes effect at Enter, or however its box is left, by finger as by mouse.
+- In a figure's box, Ctrl+Z first discards typing that hasn't taken effect, and otherwise does just what Undo does. Either way the box then shows the piece's true figure.
 - Undo takes back each change in turn, and a whole drag or a restart is one. Nothing can be changed during a race. A change clears the results and the last try's ghost.
 - The events' rules hold, including those for track, camera, tags and advice. He may still leave the picture at the top of a flight, and on a phone the Workshop may scroll. Rosettes show in the results, but aren't kept.
 - The stewards try all 14,880 plans, and say how many win each rosette. Changing any piece discards their finding, even one under way, but after a flip they start again by themselves.
 - The stable lad's tip is the plan that wins the most rosettes. Ties go to fewest clicks, then loosest grip, then furthest left. Until one is found, he has no tip.
 - A course can be sent once the stewards have found a plan that counts. The link holds the course, the tip, and a title of up to 40 characters, or "A friend's course" if that's blank. "Copy link" adds the dials.
 - A link opens as a guest event, at 20 clicks, straight, grip 6 unless it carries dials. Choosing Guest gives the dials last set on that course, and never another's. It leaves the reader's course alone, until "Copy to my workshop", which is a restart.
-- A link that can't be read, breaks a limit, or has a tip that doesn't count is refused whole, with a notice, and event 1 opens as this tab left it.
+- A link that can't be read, breaks a limit, or has a tip that doesn't count is refused whole, with a notice, and event 1 opens.
 - Without a fence, the pair can cross the line without ever parting. That doesn't count, and has a report of its own. Its advice is another heading if they met no bump, and otherwise a looser grip or a faster bird.
 - Both of an awning's ends stay between 1200 and 100. Where awnings overlap he bounces off the highest, or the blue one if they're level.
 - The title belongs to the course. It's saved, a spell of typing is one change to undo, a restart clears it, and "Copy to my workshop" brings the guest's. It isn't a piece, so changing it keeps the finding and the results. Its characters are Unicode code points.
@@ -90,6 +90,16 @@ The owner has settled these too:
 - After a flip the stewards start again by themselves, so the counts, the tip and sending take their usual two seconds. The old finding can't just be mirrored. Ties still go to the furthest left, and a blue awning turns him left if he lands on it at the track's exact middle, which on a rare course changes the counts. It goes on doing so, since sent links rest on it.
 - Undoing a flip discards the finding, as undoing any change to a piece does. So does a flip in another tab, which leaves this tab's heading alone.
 - A flip that moves no piece is like any turn of the heading dial. It puts the results away, and keeps the ghost and the finding. Two like pieces that change places have moved.
+
+### For the owner to confirm
+
+- A link that's refused opens event 1 with the dials that this tab left there.
+- Opening a friend's link again without dials sets that course back to 20 clicks, straight, grip 6, which Guest then gives.
+- Back and a reload count as opening the address. It follows the dials 0.3 s after they come to rest, so a reload within that time brings back the dials that it held.
+- A press on the picture stops steering if the event changes, and entering a figure's box ends a drag.
+- Another tab's change discards typing that hasn't taken effect, since its piece may have gone.
+- A box that already reads as its piece's figure has no typing to discard, so Ctrl+Z undoes. The browser's own Undo does as Ctrl+Z does if it reaches a box, as it can from the title.
+- In a window that's shorter than the picture, such as 640 by 320, a race shows as much of it as fits.
 
 ### Limits
 
@@ -162,6 +172,10 @@ There are too many to try them all, so the tests run 100,000 races on 4,000 rand
 - After every event in every page test, a race that the screen shows as counted in one of the eight events has its rosettes in the cabinet.
 - A course can be laid out by mouse, finger or keyboard, and undone, inspected, sent and opened. A link that's cut short anywhere is refused. After every event in every page test, any inspection is of the course that's laid out.
 - A course can be flipped by mouse, finger or keyboard, and two flips give back the dials at every heading. The stewards carry on through flips, and through no other change to a piece.
+- A typed figure is the next change to the course, and changes only its own piece, through fourteen ways of leaving its box, by finger and by mouse. Through random runs of typing, Enter, Tab, Ctrl+Z and Undo, the box and the saved course match a plain model.
+- After every event in every page test, the dials on show are the ones that the tab has kept for that event. A random walk through events, addresses, links and reloads matches a plain model. The browser's cache for Back is only imitated.
+- Each kind of press on the picture is called off by a change of the window's width, and not by one of its height, and the next press works.
+- In four small windows, a race in an event, a guest event or the Workshop starts with the whole picture in view, and the page moves only if it wasn't.
 - A race on a made course saves no rosette.
 - A double click that puts the results or the instructions away turns no dial, and a second finger doesn't steer.
 - In every event, the picture, the dials and Release fit in 390 by 844 and in 1366 by 768.
@@ -191,7 +205,7 @@ It's all in site/src. The rules use whole numbers, so a plan gives the same race
 | Reading a film | `verdict`, `report`, `shot`, `forecast`, `rosettes`, `cues` and `playback` |
 | The events | `card` |
 | Made courses | `piece` and `layout` have the limits, `inspection` is the stewards' search, and `invitation` is the link |
-| For the tests | `model.tests` is the plain model, `every_race.tests` lists the races, and `made.tests` makes courses |
+| For the tests | `model.tests` is the plain model, `every_race.tests` lists the races, `made.tests` makes courses, and `player.tests` has a player's steps |
 | State | `game`, `venue`, `workshop`, `address` and `sound` |
 | Views | `app`, `stage`, `controls`, `results`, `prizes`, `help` and `shield`, and for made courses `bench`, `stewards` and `sending` |
 | Drawing | `art/`, starting from `scene` and `photo` |
