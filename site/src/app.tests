@@ -187,17 +187,12 @@ fn is_in_window(tab: BrowserTab, target: Str, height: Int) -> Bool {
   box.y > -1.0 and box.y + box.height < F64(height) + 1.0
 }
 
-fn scroll_down(tab: BrowserTab, pixels: F64) {
-  tab.scroll_by(css("#release"), 0.0, pixels)
-  wait(1s)
-}
-
 test "on a phone held sideways, Release brings the picture into view, and the report follows" {
   set_time_limit(120s)
   tab = player.open_phone("/?event=1&clicks=18&heading=0&grip=6")
   tab.set_frame_rate(10)
   tab.resize(844, 390)
-  scroll_down(tab, 0.0)
+  tab.hover("Release!")
   expect not is_in_window(tab, "#stage", 390)
   tab.tap("Release!")
   for _ in 0..8 {

@@ -43,7 +43,13 @@ pub var last_try: Film? = none
 
 // The last course that this tab was sent, which stays on the card while the player is elsewhere.
 // It's kept as its link, so that it's checked again as it's read.
-live guest_link = storage.slot("ostrich-guest", "", area: :session, shows_notice: false, on.outside_change: reopen())
+live guest_link = storage.slot(
+  "ostrich-guest",
+  "",
+  area: :session,
+  shows_notice: false,
+  on.outside_change: reopen(),
+)
 
 pub live guest: Invitation? = match (@venue, invitation.read(@guest_link.value)) {
   (:guest(sent), _) | (_, :accepted(sent, _)) => sent
@@ -88,6 +94,7 @@ tested claim if @venue is :event(number) and @phase != :planning and @on_screen.
 // The dials on show are always the ones that the tab has kept for this event, so nothing is lost
 // however the page is left.
 tested claim @chosen == (@shelf.value.plans.get(@venue.number()) else first_plan)
+
 tested claim if @venue is :guest(sent) {
   invitation.read(@guest_link.value) == :accepted(sent, dials: none)
 }

@@ -59,6 +59,8 @@ pub fn set_dials(tab: BrowserTab, clicks: Int, heading: Int, grip: Int) {
   tab.type("Grip", "{grip}")
 }
 
+pub fn heading(tab: BrowserTab) -> Text { tab.texts(test_tabs.css(".heading b")).join("") }
+
 pub fn run_race(tab: BrowserTab, clicks: Int, heading: Int, grip: Int) {
   set_dials(tab, clicks, heading, grip)
   tab.click(test_tabs.css("#release"))

@@ -1,5 +1,5 @@
 import test_tabs { BrowserTab, TestColor, becomes_true, css, open_blank_tab, open_tab, wait }
-import ./player { pixel }
+import ./player { heading, pixel }
 
 with test_tabs
 
@@ -16,8 +16,6 @@ fn color(tab: BrowserTab, along: F64, left: F64, up: F64) -> TestColor {
 }
 
 fn is_red(it: TestColor) -> Bool { it.r > 150 and it.g < 130 and it.b < 110 }
-
-fn heading(tab: BrowserTab) -> Text { tab.texts(css(".heading b")).join("") }
 
 test "dragging on the track sets the heading, and hovering doesn't" {
   tab = open_tab("/")

@@ -1,10 +1,8 @@
 // What becomes of a press on the picture when the window changes under it.
-import test_tabs { BrowserTab, css }
-import ./player { Hand, at_bump, at_haystack, chosen, open_phone, pieces }
+import test_tabs { BrowserTab }
+import ./player { Hand, at_bump, at_haystack, chosen, heading, open_phone, pieces }
 
 with test_tabs
-
-fn heading(tab: BrowserTab) -> Text { tab.texts(css(".heading b")).join("") }
 
 test "turning the phone with a finger on the chosen piece changes nothing, and the picture works on" {
   set_time_limit(240s)
