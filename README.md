@@ -15,30 +15,67 @@ It's written in Stet, whose pages are experimental. It has been tried only in Ch
 
 ## The rules
 
-The owner has settled these:
+SPEC.md is the brief, and these rules fill in what it leaves open.
 
-- The advice is a rule of thumb, from this race alone. It doesn't run the neighboring races.
-- No advice asks for something that the player can't do. A remedy is left out if it would take a dial past its end, or take away hay or water when the bird had met neither before he came down. A faster bird counts as more clicks. If no remedy is left, the advice is another heading.
-- More hay or water is offered only if some begins nearer the start than the saddle was when he came down.
-- If he's in the saddle at a fence, and they've met no bump since the start, the report says that, and doesn't ask for a jolt that beats his grip.
-- If he misses with both him and the saddle at or past the line, the report also says how far past it he was, rounded up to a millimeter. Its advice is then only to shorten the flight, by fewer clicks or a tighter grip.
-- The saddle's center decides whether a landing is before the finish.
-- When an obstacle ends the race, the photograph is of that, with no distance.
-- Only the first flight is chalked, so event 5's ring stays dark, as its caption says.
-- There's no end wall. The track goes on as far as any race takes the bird, and the camera follows, so that both can be seen at the moment of the photograph. With reduced motion the camera doesn't move.
-- Each event keeps its own dials for as long as the tab is open, which must always hold. An address with dials sets them for its own event alone, and one without opens an event or the Workshop as this tab left it.
-- On a phone, the jolts' tags and the rule's numbers are set in at least 10 CSS pixels. No tag covers another tag or a number, or is cut off. The course, the dials and Release fit in 390 by 844.
-- Starting any race brings the whole picture into view. If it's already in view, the page doesn't move.
-- If the window's width changes during a press on the picture, the press is called off, as an interrupted touch is, so the heading or the piece goes back. A change of height alone calls off nothing.
-
-### Made courses
-
-The owner has settled these too. The first four must always hold:
+### What must always hold
 
 - The page never sends a course that can't be won, or opens one from a link.
 - The stewards' finding is exact, and is always of the course on the screen.
 - The eight events keep every ending, photograph figure and rosette, whatever is done on a made course.
+- Saved courses and links that have been sent go on working, with the same races.
+- Each event keeps its own dials for as long as the tab is open.
 - A typed figure changes only the piece that it was typed for.
+- Flipping twice gives back the same course and dials, figure for figure.
+
+### The race
+
+- A bump throws the jockey only if its jolt exceeds his grip, so the first bump needn't be the one. He may be thrown more than once.
+- He keeps the speed that he had over the ground. The jolt adds an upward toss, which a tighter grip lessens.
+- Awnings bounce him. Where they overlap he bounces off the highest, or the blue one if they're level.
+- A blue awning also turns him back toward the track, at the same speed. At the track's exact middle it turns him left, and sent links rest on that.
+- A fence or a haystack that he meets in the saddle stops them both, and doesn't unseat him.
+- He can't land on a saddle that's buried in hay, or on the other side of a fence.
+- A race counts only if he drops back into the saddle before the finish, and the saddle's center decides that. A pair who cross the line without ever parting don't count.
+- An event's rosettes are kept in the browser from the moment that the pair cross the line. A made course's show in the results, but aren't kept.
+
+### The photograph and the report
+
+- The photograph is of the last time that he came down to the saddle's height, with the distance. If a fence, a haystack or an awning stops him, in the air or in the saddle, it's of that, with no distance, even after a good landing. What he hits after he has missed the saddle doesn't count. If he's neither thrown nor stopped, it's of where the race ended.
+- The report's advice is a rule of thumb from this race alone, and never asks for something that the player can't do. If no remedy is left, the advice is another heading.
+- A remedy is left out if it would take a dial past its end, and a faster bird counts as more clicks. Less hay or water is offered only if the bird had met some before he came down, and more only if some begins nearer the start than the saddle was then.
+- If something kept him from a saddle that was within reach, the report says what it was.
+- If he's in the saddle at a fence, and they've met no bump since the start, the report says so, and doesn't ask for a jolt that beats his grip.
+- If he misses with both him and the saddle at or past the line, the report says how far past it he was, rounded up to a millimeter. It advises only a shorter flight, by fewer clicks or a tighter grip.
+- A pair who never part have a report of their own. It advises another heading if they met no bump, and otherwise a looser grip or a faster bird.
+
+### The picture
+
+These hold on made courses as they do in the events.
+
+- Only the first flight is chalked, so event 5's ring stays dark, as its caption says.
+- There's no end wall. The track runs 1,900 mm past the line, which is further than a whole spring can take the bird. While the player plans, it runs out of the picture.
+- The camera follows the pair so that both can be seen at the moment of the photograph, and draws back if they're far apart or the bird cranes out of hay. After a race that overruns, it settles on a view that keeps the bird. With reduced motion it doesn't move.
+- Hay or an awning that would hide the bird at that moment, even its ducking head, fades for a little while.
+- He may leave the picture at the top of the highest flights, though in the eight events none of those races counts. The ring's balloon may be cut by the top too, so long as the ring shows.
+- Hay and puddles at the track's side are cut off at the rule along its edge. Even a fence 70 high is drawn at its height.
+- In any window 320 wide or more, the jolts' tags and the rule's numbers are at least 10 CSS pixels high. No tag covers a tag or a number, or is cut off. One that has had to grow, or would cover a number, flies from a pole. On a phone the rule has a number every 200 mm.
+- The course, the dials and Release fit in 390 by 844, though the Workshop may scroll. Starting any race brings the whole picture into view, and the page doesn't move if it's in view already.
+
+### Dials and addresses
+
+- Each event, the Workshop and the guest event start at 20 clicks, straight, grip 6, and then keep the dials that this tab last set there.
+- The address holds the event and its dials, and follows them 0.3 s after they come to rest. The Workshop's address holds no course.
+- Opening an address, as Back and a reload also do, sets its dials for its own event alone. Without three whole dials in range, it opens an event or the Workshop as this tab left it. If it names no event that exists, it opens event 1.
+- A course's link opens as a guest event. Without dials it starts afresh, even if it was opened before. The last guest stays on the card for as long as the tab is open, and never has another course's dials.
+- A link that can't be read, breaks a limit, or has a tip that doesn't count is refused whole, with a notice. Event 1 then opens as this tab left it.
+
+### Presses on the picture
+
+- A press on open track steers, and stops steering if the event changes. Only the first finger or the main button counts.
+- In the Workshop a press on a piece takes hold of it, and a finger on the picture never scrolls the page. Where pieces overlap, a drag takes the chosen one, and a tap chooses the next. Undo, or entering a figure's box, ends a drag.
+- A press is called off if the touch is interrupted or the window's width changes, and the heading or the piece goes back. A change of height alone calls off nothing.
+
+### Making a course
 
 A course has one ring, and up to three of each other piece, which may overlap. Lengths go in steps of 5 mm. Places are read off the rule, from 1200 to 100, and lie within 150 of the track's middle. A change stops at its limit.
 
@@ -48,68 +85,39 @@ A course has one ring, and up to three of each other piece, which may overlap. L
 | Fence | 70 to 200 high |
 | Haystack | Radius 40 to 100, and 70 to 150 high |
 | Puddle | Radius 40 to 120 |
-| Awning | Plain or blue, 50 to 250 each way, and 100 to 200 high. Its sides may reach 200 from the middle |
+| Awning | Plain or blue, 50 to 250 each way, and 100 to 200 high. Both ends stay between 1200 and 100, and its sides may reach 200 from the middle |
 | Ring | 80 to 300 high |
 
 - The Workshop begins as a copy of event 1, and can be restarted from any event or a bare track. Its course outlasts closing the browser.
+- Nothing can be changed during a race. A change to the pieces clears the results and the last try's ghost.
+- Undo takes back each change in turn, until a reload. A whole drag, a restart, a flip or a spell of typing in the title is one change.
 - A typed figure takes effect at Enter, or however its box is left, by finger as by mouse.
-- In a figure's box, Ctrl+Z first discards typing that hasn't taken effect, and otherwise does just what Undo does. Either way the box then shows the piece's true figure.
-- Undo takes back each change in turn, and a whole drag or a restart is one. Nothing can be changed during a race. A change clears the results and the last try's ghost.
-- The events' rules hold, including those for track, camera, tags and advice. He may still leave the picture at the top of a flight, and on a phone the Workshop may scroll. Rosettes show in the results, but aren't kept.
-- The stewards try all 14,880 plans, and say how many win each rosette. Changing any piece discards their finding, even one under way, but after a flip they start again by themselves.
+- In a figure's box, Ctrl+Z discards any typing that hasn't taken effect. If the box already reads as its piece's figure, it does what Undo does. Either way the box then shows the true figure. The browser's own Undo does the same if it reaches a box, as it can from the title.
+- The title has up to 40 Unicode code points. It's saved with the course, and a restart clears it. It isn't a piece, so changing it keeps the results and the finding.
+- Flip, which only the Workshop has, mirrors the course about the track's middle, so the two sides of a bump or an awning change over. Every other figure stays, as do the colors, the title and which piece is chosen. The heading flips too, and the spring and grip stay. Undo leaves the dials alone.
+- A flip that moves no piece is only a turn of the heading dial. It puts the results away, keeps the ghost and the finding, and leaves nothing to undo. Two like pieces that change places have moved.
+- Every tab shares the one course. A change in another tab clears this one's steps to undo, discards typing that hasn't taken effect, and calls off a race in its Workshop. It leaves this tab's dials alone.
+
+### Inspecting and sending
+
+- The stewards try all 14,880 plans, and say how many win each rosette. They work on while the player is at another event.
 - The stable lad's tip is the plan that wins the most rosettes. Ties go to fewest clicks, then loosest grip, then furthest left. Until one is found, he has no tip.
-- A course can be sent once the stewards have found a plan that counts. The link holds the course, the tip, and a title of up to 40 characters, or "A friend's course" if that's blank. "Copy link" adds the dials.
-- A link opens as a guest event, at 20 clicks, straight, grip 6 unless it carries dials. Choosing Guest gives the dials last set on that course, and never another's. It leaves the reader's course alone, until "Copy to my workshop", which is a restart.
-- A link that can't be read, breaks a limit, or has a tip that doesn't count is refused whole, with a notice, and event 1 opens.
-- Without a fence, the pair can cross the line without ever parting. That doesn't count, and has a report of its own. Its advice is another heading if they met no bump, and otherwise a looser grip or a faster bird.
-- Both of an awning's ends stay between 1200 and 100. Where awnings overlap he bounces off the highest, or the blue one if they're level.
-- The title belongs to the course. It's saved, a spell of typing is one change to undo, a restart clears it, and "Copy to my workshop" brings the guest's. It isn't a piece, so changing it keeps the finding and the results. Its characters are Unicode code points.
-- In the Workshop a press on a piece takes hold of it, and one on open track steers. Where pieces overlap, a drag takes the chosen one, and a tap chooses the next. A finger on that picture never scrolls the page.
-- The finding and the steps to undo last until a reload, and Undo doesn't bring a finding back. The stewards work on while the player is at another event.
-- Every tab shares the one course. A change in another tab clears this one's steps to undo and its finding, and calls off a race in its Workshop.
-- The last guest event stays on the card for as long as its tab is open. The Workshop's own address holds no course.
-- The track runs 1,900 mm past the line, further than a whole spring can take the bird. The camera draws back further for a pair who are far apart or a bird craning out of hay, and scenery also fades for a ducking bird's head. These can show slightly in the events too.
-- Hay and puddles at the track's side are cut off at the rule, and a fence 70 high is drawn at its height.
-- The ring's balloon may be cut by the top of the picture, so long as the ring shows.
-
-### Flipping
-
-These must always hold:
-
-- Flipping twice gives back the same course and dials, figure for figure.
-- The eight events, saved courses and links that were already sent work as they did before there was Flip.
-
-Only the Workshop has Flip.
-
-- It mirrors the course about the track's middle, so the two sides of a bump or an awning change over. Every other figure stays, as do each awning's color, the title and which piece is chosen. The heading flips too, and the spring and grip stay.
-- It's a change, so it's saved, clears the results and the ghost, and can't be made during a race. One Undo takes it back, and leaves the dials alone. If it moves no piece, only the heading turns, and there's nothing to undo.
-- If the stewards had reported, or were at work, the flipped course gets its counts and its tip without their being called again. A course that had no inspection still needs one.
-
-The owner has settled these too:
-
-- After a flip the stewards start again by themselves, so the counts, the tip and sending take their usual two seconds. The old finding can't just be mirrored. Ties still go to the furthest left, and a blue awning turns him left if he lands on it at the track's exact middle, which on a rare course changes the counts. It goes on doing so, since sent links rest on it.
-- Undoing a flip discards the finding, as undoing any change to a piece does. So does a flip in another tab, which leaves this tab's heading alone.
-- A flip that moves no piece is like any turn of the heading dial. It puts the results away, and keeps the ghost and the finding. Two like pieces that change places have moved.
-
-### For the owner to confirm
-
-- A link that's refused opens event 1 with the dials that this tab left there.
-- Opening a friend's link again without dials sets that course back to 20 clicks, straight, grip 6, which Guest then gives.
-- Back and a reload count as opening the address. It follows the dials 0.3 s after they come to rest, so a reload within that time brings back the dials that it held.
-- A press on the picture stops steering if the event changes, and entering a figure's box ends a drag.
-- Another tab's change discards typing that hasn't taken effect, since its piece may have gone.
-- A box that already reads as its piece's figure has no typing to discard, so Ctrl+Z undoes. The browser's own Undo does as Ctrl+Z does if it reaches a box, as it can from the title.
-- In a window that's shorter than the picture, such as 640 by 320, a race shows as much of it as fits.
+- A finding, even one under way, is discarded by a reload and by any change to a piece, whether that's made here, by Undo or in another tab. Any other change in another tab discards it too, and Undo never brings one back.
+- If the stewards had reported, or were at work, they start again by themselves after a flip in this tab. Their finding can't just be mirrored, since ties and blue awnings favor the left.
+- A course can be sent once the stewards have found a plan that counts. The link holds the course, the tip and the title, which is "A friend's course" if it was blank. "Copy link" adds the dials.
+- A guest event leaves the reader's course alone. "Copy to my workshop" restarts the Workshop with the guest's course and title.
 
 ### Limits
-
-The owner has chosen to leave these as they are:
 
 - "Copy to my workshop" replaces the reader's course without asking. Only Undo in that tab, before a reload, brings it back.
 - Tapping a heap may pass over a piece. The list reaches them all.
 - Typing into a full title drops its end.
 - A fence stops him however far to the side he is, even beyond its posts.
 - After a far miss he may come to rest above the hills, or out of the picture.
+- A reload within 0.3 s of turning a dial brings back the dials that the address held.
+- In a window that's shorter than the picture, such as 640 by 320, a race shows only as much of it as fits.
+
+## What is proved, and what is only tested
 
 ### Proved
 
@@ -129,7 +137,7 @@ In a race:
 - He never gets past a fence, in either direction, except over its top.
 - A race counts just when the bird carries him over the line after he has remounted.
 - A race that doesn't count earns no rosette. One that counts earns Reunion, with Bullseye just if his last landing was within 3 mm, and Brass ring just if he came within 20 mm of the ring at some tick.
-- The photo finish is of the moment described under "What the brief left open". Its distance is from him to the saddle's center at that moment, as seen from above, rounded up to a millimeter.
+- The photo finish is of the moment described under "The photograph and the report". Its distance is from him to the saddle's center at that moment, as seen from above, rounded up to a millimeter.
 - The photograph is given that moment's time, its distance if it has one, and no other number. Spelling them as "2.34 s" and "29 mm", and painting them, are only tested. This proof rests on Stet's experimental model of a page.
 
 On a made course:
@@ -182,18 +190,6 @@ There are too many to try them all, so the tests run 100,000 races on 4,000 rand
 - Tests read back the reports, the forecast's note and a few pixels of each canvas. They see that the lettering on the photograph's plates changes with the race, but can't read it.
 
 Nothing checks the camera through the rest of a race that's lost, most of the drawing, the wording of the instructions, or how the sounds sound.
-
-## What the brief left open
-
-- "The speed he had" is his speed over the ground. The jolt adds an upward toss, which a tighter grip lessens. A blue awning changes his direction, but not that speed.
-- A bump that he can hold doesn't throw him, so the first bump needn't be the one.
-- A fence or a haystack that he meets in the saddle stops them both, and doesn't unseat him.
-- A saddle that's buried in hay, or on the other side of a fence, can't be landed on. The report says what was in the way.
-- He may be thrown more than once. The photo finish is of the last time that he came down to the saddle's height, with the distance. But if a fence, a haystack or an awning stops him, in the air or in the saddle, it's of that, with no distance, even after a good landing. What he hits after he has missed the saddle doesn't count. If he's neither thrown nor stopped, it's of where the race ended.
-- Hay or an awning that would hide the bird at that moment fades for a little while around it.
-- At the top of the very highest flights he may leave the picture. In the eight events, none of those races counts.
-- While the player plans, the track beyond the finish runs out of the picture. After a race that overruns, the camera draws back to a view that keeps the bird.
-- The tags and the rule's numbers keep to 10 pixels in any window of 320 or more, and on a phone the rule has a number every 200 mm. A tag that has had to grow, or would cover a number, flies from a pole above the track.
 
 ## The code
 
