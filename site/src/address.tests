@@ -1,7 +1,7 @@
 import random
 import test_tabs { BrowserTab, css, open_tab, wait }
 import ./invitation { ducks_query, ducks_title }
-import ./player { run_race }
+import ./player { billing, readings, run_race }
 
 with test_tabs
 
@@ -16,8 +16,8 @@ test "a copied link sets up the same race for a friend" {
   expect query == some("event=4&clicks=17&heading=-3&grip=12")
 
   friend = open_tab("/?{query else ""}", browser: "friend")
-  expect friend.texts(css("h2")) == ["4. Market Day"]
-  expect friend.texts(css(".reading b")) == ["17 clicks", "3° right", "12"]
+  expect billing(friend) == "4. Market Day"
+  expect readings(friend) == "17 clicks, 3° right, 12"
 }
 
 test "an address that's out of range, or has half a click, is ignored" {
@@ -28,18 +28,18 @@ test "an address that's out of range, or has half a click, is ignored" {
     "event=x&clicks=12&heading=-16",
   )
   tab = open_tab("/?{query}")
-  expect tab.texts(css("h2")) == ["1. The First Bump"]
-  expect tab.texts(css(".reading b")) == ["20 clicks", "straight", "6"]
+  expect billing(tab) == "1. The First Bump"
+  expect readings(tab) == "20 clicks, straight, 6"
 }
 
 test "each event remembers its own dials" {
   tab = open_tab("/")
   player.set_dials(tab, 17, 3, 9)
   tab.click("Event 2: Hold Tight")
-  expect tab.texts(css(".reading b")) == ["20 clicks", "straight", "6"]
+  expect readings(tab) == "20 clicks, straight, 6"
   tab.click("Event 1: The First Bump")
   tab.reload()
-  expect tab.texts(css(".reading b")) == ["17 clicks", "3° left", "9"]
+  expect readings(tab) == "17 clicks, 3° left, 9"
 }
 
 test "a reload keeps dials that were turned since the last race" {
@@ -48,7 +48,7 @@ test "a reload keeps dials that were turned since the last race" {
   player.set_dials(tab, 17, 3, 9)
   wait(1s)
   tab.reload()
-  expect tab.texts(css(".reading b")) == ["17 clicks", "3° left", "9"]
+  expect readings(tab) == "17 clicks, 3° left, 9"
 }
 
 // Each way of turning a dial is tried in an event of its own.
@@ -81,7 +81,7 @@ test "however a dial is turned, the address follows, and a reload changes no eve
   tab.reload()
   for way in Way.all {
     tab.click(css(".race-card button:nth-of-type({way.event})"))
-    expect tab.texts(css(".reading b")).join(", ") == way.dials
+    expect readings(tab) == way.dials
   }
 }
 
@@ -94,14 +94,14 @@ test "each event remembers its dials even if nothing can be saved" {
   tab.type("Spring", "12")
   tab.click("Event 3: Making Hay")
   tab.click("Event 1: The First Bump")
-  expect tab.texts(css(".reading b")) == ["17 clicks", "3° left", "9"]
+  expect readings(tab) == "17 clicks, 3° left, 9"
 }
 
 test "a course's link opens as a guest event, which outlasts a reload and wins nothing to keep" {
   set_time_limit(120s)
   tab = open_tab("/?{ducks_query}")
-  expect tab.texts(css("h2")) == [ducks_title]
-  expect tab.texts(css(".reading b")) == ["20 clicks", "straight", "6"]
+  expect billing(tab) == ducks_title
+  expect readings(tab) == "20 clicks, straight, 6"
   expect player.tip(tab) == "“Head 6° left. Wind 17 clicks. Grip 10.”"
   run_race(tab, 17, 6, 10)
   expect player.report(tab) == [
@@ -111,15 +111,15 @@ test "a course's link opens as a guest event, which outlasts a reload and wins n
   expect tab.count(css(".report .won")) == 3 and tab.stored_keys(:local).is_empty()
 
   tab.reload()
-  expect tab.texts(css("h2, .reading b")) == [ducks_title, "17 clicks", "6° left", "10"]
+  expect billing(tab) == ducks_title and readings(tab) == "17 clicks, 6° left, 10"
   tab.click("Workshop")
   tab.reload()
   tab.click("Guest")
-  expect tab.texts(css("h2, .reading b")) == [ducks_title, "17 clicks", "6° left", "10"]
+  expect billing(tab) == ducks_title and readings(tab) == "17 clicks, 6° left, 10"
 
   // The link itself still opens at the first plan.
   tab.visit("/?{ducks_query}")
-  expect tab.texts(css(".reading b")) == ["20 clicks", "straight", "6"]
+  expect readings(tab) == "20 clicks, straight, 6"
 }
 
 test "a guest event leaves the Workshop alone until it's copied there, which can be undone" {
@@ -153,17 +153,15 @@ test "a link that's refused opens event 1 with a notice, and changes nothing tha
     "event=3&clicks=9&heading=2&grip=2&title=x&tip=18.0.6&course=bump.1100.4.150.-150_fence.920.110_ring.800.-15.190",
   ] {
     tab.visit("/?{query}")
-    expect tab.texts(css("h2, .reading b")) == ["1. The First Bump", "18 clicks", "straight", "6"]
+    expect billing(tab) == "1. The First Bump" and readings(tab) == "18 clicks, straight, 6"
     expect tab.has_text(css(".toast"), "That link can't be opened.") and not tab.is_visible("Guest")
     expect saved.size == 2 and keys.filter_map(key => tab.stored(:local, key)) == saved
   }
 
   tab.visit("/?event=3&clicks=16&heading=-8&grip=13")
-  expect tab.texts(css("h2, .reading b")) == ["3. Making Hay", "16 clicks", "8° right", "13"]
+  expect billing(tab) == "3. Making Hay" and readings(tab) == "16 clicks, 8° right, 13"
   expect tab.count(css(".toast")) == 0
 }
-
-fn dials(tab: BrowserTab) -> Text { tab.texts(css(".reading b")).join(", ") }
 
 test "opening another address in the tab loses no event's dials, and a new tab has its own" {
   set_time_limit(120s)
@@ -171,18 +169,18 @@ test "opening another address in the tab loses no event's dials, and a new tab h
   tab.click("Event 3: Making Hay")
   run_race(tab, 17, 1, 6)
   tab.visit("/?event=5&clicks=18&heading=-1&grip=11")
-  expect dials(tab) == "18 clicks, 1° right, 11"
+  expect readings(tab) == "18 clicks, 1° right, 11"
   tab.visit("/?event=3")
-  expect dials(tab) == "17 clicks, 1° left, 6"
+  expect readings(tab) == "17 clicks, 1° left, 6"
   tab.click("Event 5: Twice Thrown")
-  expect dials(tab) == "18 clicks, 1° right, 11"
+  expect readings(tab) == "18 clicks, 1° right, 11"
 
   tab.click("Event 1: The First Bump")
   tab.type("Spring", "17")
   tab.click("Event 2: Hold Tight")
   tab.visit("/")
-  expect dials(tab) == "17 clicks, straight, 6"
-  expect dials(open_tab("/")) == "20 clicks, straight, 6"
+  expect readings(tab) == "17 clicks, straight, 6"
+  expect readings(open_tab("/")) == "20 clicks, straight, 6"
 }
 
 const course_a = "title=A&tip=17.6.10&course=bump.1150.5.150.-150_fence.980.150_puddle.700.40.120_puddle.450.40.100_ring.850.30.250"
@@ -194,15 +192,15 @@ test "a guest event doesn't get the dials of the one before" {
   tab.type("Spring", "18")
   tab.click("Event 2: Hold Tight")
   tab.visit("/?{course_b}")
-  expect dials(tab) == "20 clicks, straight, 6"
+  expect readings(tab) == "20 clicks, straight, 6"
   tab.type("Spring", "21")
   tab.visit("/")
   tab.click("Guest")
-  expect tab.texts(css("h2")) == ["B"] and dials(tab) == "21 clicks, straight, 6"
+  expect billing(tab) == "B" and readings(tab) == "21 clicks, straight, 6"
 }
 
-// Where a player can be: its button on the race card, its address without dials, and its heading.
-table Stop | button: Str               | query: Str       | heading: Str {
+// Where a player can be: its button on the race card, its address without dials, and its title.
+table Stop | button: Str               | query: Str       | billing: Str {
   first    | "Event 1: The First Bump" | ""               | "1. The First Bump"
   third    | "Event 3: Making Hay"     | "event=3"        | "3. Making Hay"
   workshop | "Workshop"                | "event=workshop" | "Workshop"
@@ -256,7 +254,7 @@ test "wherever a tab goes, each event has the dials that were last set for it" {
       none => "20 clicks, straight, 6"
     }
 
-    expect (move, tab.texts(css("h2")), dials(tab)) == (move, [here.heading], wanted)
+    expect (move, billing(tab), readings(tab)) == (move, here.billing, wanted)
   }
 }
 
@@ -266,7 +264,7 @@ test "a press that's called off doesn't give one event another's heading" {
   player.Hand.finger.press(tab, 570.0, left: 100.0)
   tab.press_in("Event 1: The First Bump", "right")
   tab.cancel_touch()
-  expect tab.texts(css("h2")) == ["2. Hold Tight"] and dials(tab) == "20 clicks, straight, 6"
+  expect billing(tab) == "2. Hold Tight" and readings(tab) == "20 clicks, straight, 6"
 }
 
 // A test's tab has no cache for Back, so this plays a later page that sets an event's dials, and
@@ -283,7 +281,7 @@ test "a page that Back brings out of the cache has the dials that its address wo
     each(("event=3", 3, 12), ("event=3&clicks=17&heading=0&grip=6", 3, 17), (course_a, 10, 20))
   tab = open_tab("/?{query}")
   keep_elsewhere(tab, number, 12)
-  expect dials(tab) == "{wanted} clicks, straight, 6"
+  expect readings(tab) == "{wanted} clicks, straight, 6"
 }
 
 test "such a page offers the tab's last guest, and doesn't give its dials to an earlier one" {
@@ -293,7 +291,7 @@ test "such a page offers the tab's last guest, and doesn't give its dials to an 
   tab.store(:session, "ostrich-guest", "\"{course_b}\"")
   keep_elsewhere(tab, 10, 21)
   tab.click("Guest")
-  expect tab.texts(css("h2")) == ["B"] and dials(tab) == "21 clicks, straight, 6"
+  expect billing(tab) == "B" and readings(tab) == "21 clicks, straight, 6"
 }
 
 test "a guest event stays on the card with its dials even if nothing can be saved" {
@@ -304,5 +302,5 @@ test "a guest event stays on the card with its dials even if nothing can be save
   tab.type("Spring", "18")
   tab.click("Event 2: Hold Tight")
   tab.click("Guest")
-  expect tab.texts(css("h2")) == ["A"] and dials(tab) == "18 clicks, straight, 6"
+  expect billing(tab) == "A" and readings(tab) == "18 clicks, straight, 6"
 }

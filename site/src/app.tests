@@ -1,36 +1,36 @@
 import test_tabs { BrowserTab, becomes_true, css, open_tab, wait }
-import ./player
+import ./player { billing, grip_note, heading, readings }
 
 with test_tabs
 
 test "the page opens on the first event, and any other can be chosen" {
   tab = open_tab("/")
-  expect tab.texts(css("h2")) == ["1. The First Bump"]
+  expect billing(tab) == "1. The First Bump"
   tab.click("Event 4: Market Day")
-  expect tab.texts(css("h2")) == ["4. Market Day"]
+  expect billing(tab) == "4. Market Day"
   expect tab.texts(css("[aria-selected=true] .numeral")) == ["4"]
 }
 
 test "the dials turn in whole steps, and stop at their ends" {
   tab = open_tab("/")
-  expect tab.texts(css(".reading b")) == ["20 clicks", "straight", "6"]
+  expect readings(tab) == "20 clicks, straight, 6"
   for _ in 0..5 { tab.click("Wind more") }
   tab.click("Steer left")
   tab.click("Loosen grip")
-  expect tab.texts(css(".reading b")) == ["24 clicks", "1° left", "5"]
+  expect readings(tab) == "24 clicks, 1° left, 5"
   tab.type("Spring", "1")
   tab.click("Wind less")
   tab.type("Heading", "7")
-  expect tab.texts(css(".reading b")) == ["1 click", "7° right", "5"]
+  expect readings(tab) == "1 click, 7° right, 5"
 }
 
 test "the grip's note follows the dials" {
   tab = open_tab("/")
   tab.click("Event 2: Hold Tight")
   tab.type("Spring", "18")
-  expect tab.texts(css(".grip small")) == ["A jolt of 8.2 throws him."]
+  expect grip_note(tab) == "A jolt of 8.2 throws him."
   tab.type("Grip", "9")
-  expect tab.texts(css(".grip small")) == ["He holds 8.2, and 14.9 throws him."]
+  expect grip_note(tab) == "He holds 8.2, and 14.9 throws him."
 }
 
 test "the spring only runs down during a race, and the dials are locked until it's over" {
@@ -49,7 +49,7 @@ test "the spring only runs down during a race, and the dials are locked until it
   expect tab.texts(css(".clicks small")) == ["16 clicks left."]
   expect becomes_true(6s, () => tab.is_visible("Run it again"))
   expect tab.is_enabled("Wind more")
-  expect tab.texts(css(".reading b")) == ["20 clicks", "straight", "6"]
+  expect readings(tab) == "20 clicks, straight, 6"
 }
 
 test "a race can be skipped, run again, or called off by changing events" {
@@ -117,7 +117,7 @@ test "a double click that puts the results or the instructions away turns no dia
     for key in keys { tab.press(key) }
     tab.double_click(button)
     wound = if button == "Next event" { "20 clicks" } else { "18 clicks" }
-    expect tab.texts(css(".reading b, #release")) == [wound, "straight", "6", "Release!"]
+    expect readings(tab) == "{wound}, straight, 6" and tab.is_visible("Release!")
   }
 }
 
@@ -135,10 +135,10 @@ test "nor does one on the track beside them, though a later press steers" {
   if target == "dialog" { tab.press("?") } else { player.run_race(tab, 20, 0, 6) }
   double_click_beside(tab, target)
   expect tab.count(css("dialog")) == 0
-  expect tab.texts(css(".reading b, #release")) == ["20 clicks", "straight", "6", "Release!"]
+  expect readings(tab) == "20 clicks, straight, 6" and tab.is_visible("Release!")
   wait(1s)
   double_click_beside(tab, "#stage")
-  expect tab.texts(css(".heading b")) == ["15° left"]
+  expect heading(tab) == "15° left"
 }
 
 test "pressing things at random breaks nothing" {

@@ -1,10 +1,10 @@
 import test_tabs { BrowserTab, css, open_blank_tab, open_tab, role }
 import ./invitation { ducks_query }
-import ./player { pieces, report, restart_from, run_race, set_dials, set_figure, tab_to }
+import ./player {
+  pieces, readings, report, restart_from, run_race, set_dials, set_figure, tab_to, won,
+}
 
 with test_tabs
-
-fn dials(tab: BrowserTab) -> List<Text> { tab.texts(css(".reading b")) }
 
 // Where the chosen piece is from side to side. A bump has two ends, and a fence has nothing.
 fn sides(tab: BrowserTab) -> List<Text> {
@@ -44,7 +44,7 @@ test "a flip clears the results and turns the heading, so the same race is run t
   expect report(tab)[0]
     == "He landed 15 mm ahead of and right of the saddle's center, with 52 mm to go."
   tab.click("Flip")
-  expect not tab.is_visible("Photo finish") and dials(tab) == ["19 clicks", "11° left", "1"]
+  expect not tab.is_visible("Photo finish") and readings(tab) == "19 clicks, 11° left, 1"
 
   tab.click("Release!")
   expect tab.is_disabled("Flip")
@@ -53,7 +53,7 @@ test "a flip clears the results and turns the heading, so the same race is run t
   expect report(tab)[0]
     == "He landed 15 mm ahead of and left of the saddle's center, with 52 mm to go."
   expect tab.has_text(css(".report"), "3.26 s")
-  expect tab.texts(css(".report .won b")) == ["Reunion", "Brass ring"]
+  expect won(tab) == ["Reunion", "Brass ring"]
 }
 
 test "pieces at their limits flip by keyboard, and one Undo puts them back but not the heading" {
@@ -72,7 +72,7 @@ test "pieces at their limits flip by keyboard, and one Undo puts them back but n
   tab_to(tab, "Flip", key: "shift+tab")
   tab.press("enter")
   expect sides(tab) == ["150 left to 200 left"] and tab.is_focused("Flip")
-  expect tab.value("Title") == "Edges" and dials(tab) == ["20 clicks", "15° right", "6"]
+  expect tab.value("Title") == "Edges" and readings(tab) == "20 clicks, 15° right, 6"
   expect sides_of(tab, "Bump at 1100") == ["150 left", "130 left"]
   expect sides_of(tab, "Ring at 800") == ["150 right"]
 
@@ -80,7 +80,7 @@ test "pieces at their limits flip by keyboard, and one Undo puts them back but n
   expect sides_of(tab, "Bump at 1100") == ["130 right", "150 right"]
   expect sides_of(tab, "Awning at 600") == ["200 right to 150 right"]
   expect sides_of(tab, "Ring at 800") == ["150 left"]
-  expect tab.value("Title") == "Edges" and dials(tab) == ["20 clicks", "15° right", "6"]
+  expect tab.value("Title") == "Edges" and readings(tab) == "20 clicks, 15° right, 6"
 }
 
 test "on a phone, a flip that moves no piece turns only the heading, and isn't a step to undo" {
@@ -92,7 +92,7 @@ test "on a phone, a flip that moves no piece turns only the heading, and isn't a
   for control in ["Restart from…", "A bare track"] { tab.tap(control) }
   for _ in 0..5 { tab.tap("Steer left") }
   tab.tap("Flip")
-  expect dials(tab) == ["20 clicks", "5° right", "6"] and sides(tab) == ["the middle"]
+  expect readings(tab) == "20 clicks, 5° right, 6" and sides(tab) == ["the middle"]
   tab.tap("Undo")
   expect pieces(tab) == ["Bump at 1100", "Fence at 920", "Haystack at 730", "Ring at 800"]
   expect tab.is_disabled("Undo")
@@ -105,11 +105,11 @@ test "flipping twice gives back the saved course and the dials, at every heading
   course = tab.stored(:local, "ostrich-workshop")
   for heading in -15..=15 {
     set_dials(tab, 24, heading, 1)
-    before = dials(tab)
+    before = readings(tab)
     tab.click("Flip")
     expect tab.stored(:local, "ostrich-workshop") != course and tab.value("Heading") == "{heading}"
     tab.click("Flip")
-    expect tab.stored(:local, "ostrich-workshop") == course and dials(tab) == before
+    expect tab.stored(:local, "ostrich-workshop") == course and readings(tab) == before
   }
 }
 
@@ -124,7 +124,7 @@ test "only the Workshop has Flip, which leaves the events and their dials alone"
   tab.click("Flip")
   tab.click("Event 1: The First Bump")
   for control in ["Release!", "Skip to the finish"] { tab.click(control) }
-  expect tab.texts(css(".report .won b")) == ["Reunion", "Bullseye", "Brass ring"]
+  expect won(tab) == ["Reunion", "Bullseye", "Brass ring"]
 }
 
 test "the instructions mention Flip" {

@@ -1,4 +1,5 @@
 import test_tabs { css, open_tab, role }
+import ./player { readings }
 
 with test_tabs
 
@@ -22,7 +23,7 @@ test "the stable lad gives one dial at a time, and his tip counts" {
 test "a whole race can be played by keys, which can't wind a running bird" {
   tab = open_tab("/")
   for key in ["a", "a", "a", "d", "w", "s", "s", "e", "e", "q", "r", "d"] { tab.press(key) }
-  expect tab.texts(css(".reading b")) == ["18 clicks", "1° right", "7"]
+  expect readings(tab) == "18 clicks, 1° right, 7"
   tab.press("r")
   expect tab.is_visible("The race counts")
 }

@@ -1,5 +1,5 @@
-// What a player does, for the page tests to share.
-import test_tabs { BrowserTab }
+// What a player does and sees, for the page tests to share.
+import test_tabs { BrowserTab, css }
 
 // A touch screen that's held upright.
 pub fn open_phone(address: Str, browser: Str = "tab") -> BrowserTab {
@@ -12,7 +12,7 @@ pub fn open_phone(address: Str, browser: Str = "tab") -> BrowserTab {
 
 // Where the overview draws a place, which is given in millimeters from the start.
 pub fn pixel(tab: BrowserTab, along: F64, left: F64, up: F64) -> (F64, F64) {
-  box = tab.bounding_box(test_tabs.css("#stage"))
+  box = tab.bounding_box(css("#stage"))
   scale = box.width / 1660.0
   ((158.0 + along + 0.42 * left) * scale, box.height - (150.0 + 0.52 * left + up) * scale)
 }
@@ -27,15 +27,15 @@ pub fn Hand.click(self, tab: BrowserTab, control: Str) {
 
 pub fn Hand.press(self, tab: BrowserTab, along: F64, left: F64 = 0.0) {
   (x, y) = pixel(tab, along, left, 0.0)
-  if self == :finger { return tab.finger_down(test_tabs.css("#stage"), x, y) }
-  tab.point_at(test_tabs.css("#stage"), x, y)
+  if self == :finger { return tab.finger_down(css("#stage"), x, y) }
+  tab.point_at(css("#stage"), x, y)
   tab.pointer_down()
 }
 
 pub fn Hand.slide(self, tab: BrowserTab, along: F64, left: F64 = 0.0) {
   (x, y) = pixel(tab, along, left, 0.0)
-  if self == :finger { return tab.finger_move(test_tabs.css("#stage"), x, y) }
-  tab.point_at(test_tabs.css("#stage"), x, y)
+  if self == :finger { return tab.finger_move(css("#stage"), x, y) }
+  tab.point_at(css("#stage"), x, y)
 }
 
 pub fn Hand.lift(self, tab: BrowserTab) {
@@ -59,11 +59,21 @@ pub fn set_dials(tab: BrowserTab, clicks: Int, heading: Int, grip: Int) {
   tab.type("Grip", "{grip}")
 }
 
-pub fn heading(tab: BrowserTab) -> Text { tab.texts(test_tabs.css(".heading b")).join("") }
+fn text_of(tab: BrowserTab, selector: Str) -> Text { tab.texts(css(selector)).join(", ") }
+
+// The title of the event that's on show.
+pub fn billing(tab: BrowserTab) -> Text { text_of(tab, "h2") }
+
+// What the three dials read, as in "20 clicks, straight, 6".
+pub fn readings(tab: BrowserTab) -> Text { text_of(tab, ".reading b") }
+
+pub fn heading(tab: BrowserTab) -> Text { text_of(tab, ".heading b") }
+
+pub fn grip_note(tab: BrowserTab) -> Text { text_of(tab, ".grip small") }
 
 pub fn run_race(tab: BrowserTab, clicks: Int, heading: Int, grip: Int) {
   set_dials(tab, clicks, heading, grip)
-  tab.click(test_tabs.css("#release"))
+  tab.click(css("#release"))
   tab.click("Skip to the finish")
 }
 
@@ -82,11 +92,13 @@ pub fn restart_from(tab: BrowserTab, course: Str) {
   tab.click(course)
 }
 
-pub fn report(tab: BrowserTab) -> List<Text> {
-  tab.texts(test_tabs.css(".report :is(.finding, .advice)"))
-}
+// The report's finding and its advice.
+pub fn report(tab: BrowserTab) -> List<Text> { tab.texts(css(".report :is(.finding, .advice)")) }
 
-pub fn pieces(tab: BrowserTab) -> List<Text> { tab.texts(test_tabs.css(".bench option")) }
+// The rosettes that the results show as won.
+pub fn won(tab: BrowserTab) -> List<Text> { tab.texts(css(".report .won b")) }
+
+pub fn pieces(tab: BrowserTab) -> List<Text> { tab.texts(css(".bench option")) }
 
 pub fn chosen(tab: BrowserTab) -> Text {
   pieces(tab)[tab.value("Chosen piece").to_int() else panic("a piece is always chosen")]
@@ -97,7 +109,7 @@ pub fn set_figure(tab: BrowserTab, figure: Str, setting: Int) {
   tab.press("enter")
 }
 
-pub fn finding(tab: BrowserTab) -> Text { tab.texts(test_tabs.css(".inspection")).join("") }
+pub fn finding(tab: BrowserTab) -> Text { text_of(tab, ".inspection") }
 
 // Waits for the stewards, if they're at work.
 pub fn final_finding(tab: BrowserTab) -> Text {
@@ -118,5 +130,5 @@ pub fn tip(tab: BrowserTab) -> Text {
   }
 
   expect tab.is_visible("That's all he knows")
-  tab.texts(test_tabs.css(".whisper")).join("")
+  text_of(tab, ".whisper")
 }

@@ -1,5 +1,5 @@
 import test_tabs { BrowserTab, css, open_tab }
-import ./player { run_race }
+import ./player { run_race, won }
 
 with test_tabs
 
@@ -16,7 +16,7 @@ test "rosettes add up over races, belong to their event, and outlast a reload" {
 
   // A worse race wins less, and takes nothing away.
   run_race(tab, 18, 0, 6)
-  expect tab.texts(css(".report .won b")) == ["Reunion"]
+  expect won(tab) == ["Reunion"]
   tab.reload()
   expect cabinet(tab) == ["Reunion", "Bullseye", "Brass ring"]
   tab.click("Event 2: Hold Tight")

@@ -1,10 +1,10 @@
-import test_tabs { BrowserTab, becomes_true, css, open_tab }
+import test_tabs { BrowserTab, TestColor, becomes_true, css, open_tab }
 import ./card
-import ./player { run_race }
+import ./player { billing, readings, report, run_race }
 
 with test_tabs
 
-fn report(tab: BrowserTab) -> List<Text> { tab.texts(css(".report > :is(p, h3)")) }
+fn headlines(tab: BrowserTab) -> List<Text> { tab.texts(css(".report > :is(.stamp, h3)")) }
 
 test "a race that's watched to its end gets a photo finish" {
   set_time_limit(120s)
@@ -12,9 +12,8 @@ test "a race that's watched to its end gets a photo finish" {
   tab.set_frame_rate(10)
   tab.click("Release!")
   expect becomes_true(8s, () => tab.is_visible("Photo finish"))
+  expect headlines(tab) == ["No race", "They finish separately"]
   expect report(tab) == [
-    "No race",
-    "They finish separately",
     "He came down 29 mm behind the saddle's center, and can reach only 18 mm.",
     "The bird got away. Try fewer clicks, or more hay or water in its path.",
   ]
@@ -31,7 +30,7 @@ test "a race that's watched to its end gets a photo finish" {
 test "a miss beyond the finish is reported as one" {
   tab = open_tab("/?event=6")
   run_race(tab, 24, -3, 10)
-  expect report(tab)[2..] == [
+  expect report(tab) == [
     "He came down 162 mm behind the saddle's center, and can reach only 18 mm. He was 583 mm past the line, where no landing counts.",
     "Shorten the flight with fewer clicks or a tighter grip.",
   ]
@@ -40,14 +39,13 @@ test "a miss beyond the finish is reported as one" {
 test "a race that counts leads on to the next event" {
   tab = open_tab("/")
   run_race(tab, 18, 0, 6)
+  expect headlines(tab) == ["The race counts", "Together again!"]
   expect report(tab) == [
-    "The race counts",
-    "Together again!",
     "He landed 8 mm ahead of the saddle's center, with 417 mm to go.",
     "They crossed the line in 3.79 s.",
   ]
   tab.click("Next event")
-  expect tab.texts(css("h2")) == ["2. Hold Tight"] and tab.is_focused("Release!")
+  expect billing(tab) == "2. Hold Tight" and tab.is_focused("Release!")
 }
 
 test "a double click on Try again leaves the plan as it was" {
@@ -56,7 +54,7 @@ test "a double click on Try again leaves the plan as it was" {
   run_race(tab, 20, 0, 6)
   tab.double_click("Try again")
   expect tab.is_focused("Release!")
-  expect tab.texts(css(".reading b")) == ["20 clicks", "straight", "6"]
+  expect readings(tab) == "20 clicks, straight, 6"
 }
 
 test "the last event leads nowhere" {
@@ -80,7 +78,7 @@ test "the race that's played is the one on the dials, right to their ends" {
   ]
   for (clicks, heading, grip, finding) in races {
     run_race(tab, clicks, heading, grip)
-    expect report(tab)[2].starts_with(finding)
+    expect report(tab)[0].starts_with(finding)
   }
 }
 
@@ -92,22 +90,25 @@ test "each event is run on its own course" {
     if i > 0 { tab.click("Next event") }
     tip = card.tip_for(card.fixtures[i])
     run_race(tab, tip.clicks, tip.heading, tip.grip)
-    expect report(tab)[3] == "They crossed the line in {time} s."
+    expect report(tab)[1] == "They crossed the line in {time} s."
   }
 }
 
 // Reads a pixel of the photograph, which is 900 wide.
-fn is_red(tab: BrowserTab, x: F64, y: F64) -> Bool {
+fn color_in_photo(tab: BrowserTab, x: F64, y: F64) -> TestColor {
   scale = tab.bounding_box(css("#photo")).width / 900.0
-  color = tab.color_at(css("#photo"), x * scale, y * scale)
+  tab.color_at(css("#photo"), x * scale, y * scale)
+}
+
+fn has_red_ink(tab: BrowserTab, x: F64, y: F64) -> Bool {
+  color = color_in_photo(tab, x, y)
   color.r > 180 and color.g < 100
 }
 
 // Whether a row of the photograph has any of the cream in which its plates are lettered.
 fn has_lettering(tab: BrowserTab, from: Int, to: Int, y: F64) -> Bool {
-  scale = tab.bounding_box(css("#photo")).width / 900.0
   for x in from..to by 2 {
-    if tab.color_at(css("#photo"), F64(x) * scale, y * scale).b > 205 { return true }
+    if color_in_photo(tab, F64(x), y).b > 205 { return true }
   }
 
   false
@@ -120,22 +121,19 @@ test "the photograph has a clock, and a figure unless it's of an obstacle" {
   tab.set_reduced_motion(true)
   run_race(tab, 17, 6, 5)
   expect has_lettering(tab, 40, 136, 43.0)
-  expect is_red(tab, 369.0, 23.0) and has_lettering(tab, 330, 410, 45.0)
+  expect has_red_ink(tab, 369.0, 23.0) and has_lettering(tab, 330, 410, 45.0)
 
   // He lands in the saddle, and they then meet a fence.
   run_race(tab, 16, -8, 13)
-  expect report(tab)[2] == "He was in the saddle when they met a fence."
+  expect report(tab)[0] == "He was in the saddle when they met a fence."
   expect has_lettering(tab, 40, 136, 43.0)
-  expect not is_red(tab, 369.0, 23.0)
+  expect not has_red_ink(tab, 369.0, 23.0)
 }
 
 // The cream pixels along one row of a plate.
 fn lettering(tab: BrowserTab, from: Int, to: Int, y: F64) -> List<Bool> {
-  scale = tab.bounding_box(css("#photo")).width / 900.0
   var row = List<Bool>()
-  for x in from..to by 3 {
-    row.push(tab.color_at(css("#photo"), F64(x) * scale, y * scale).b > 150)
-  }
+  for x in from..to by 3 { row.push(color_in_photo(tab, F64(x), y).b > 150) }
 
   row
 }
@@ -159,13 +157,13 @@ test "the photograph shows which side of the saddle he came down on" {
   tab = open_tab("/")
   tab.set_reduced_motion(true)
   run_race(tab, 20, 0, 6)
-  expect is_red(tab, 713.0, 112.0) and not is_red(tab, 863.0, 112.0)
+  expect has_red_ink(tab, 713.0, 112.0) and not has_red_ink(tab, 863.0, 112.0)
   run_race(tab, 17, 0, 10)
-  expect is_red(tab, 863.0, 112.0) and not is_red(tab, 713.0, 112.0)
+  expect has_red_ink(tab, 863.0, 112.0) and not has_red_ink(tab, 713.0, 112.0)
 
   // This one is 171 mm behind and 278 mm to the left.
   run_race(tab, 18, 15, 3)
-  expect is_red(tab, 748.0, 47.0) and not is_red(tab, 748.0, 177.0)
+  expect has_red_ink(tab, 748.0, 47.0) and not has_red_ink(tab, 748.0, 177.0)
 }
 
 // He's 29 mm behind, in a picture that's 240 mm wide and centered 22 mm ahead of the pair.
@@ -174,6 +172,6 @@ test "the photograph's red hairline goes through the jockey" {
   tab.set_reduced_motion(true)
   run_race(tab, 20, 0, 6)
   nearby = [-4.0, -2.0, 0.0, 2.0, 4.0]
-  expect nearby.any(dx => is_red(tab, 315.0 + dx, 300.0))
-  expect not nearby.any(dx => is_red(tab, 423.0 + dx, 300.0))
+  expect nearby.any(dx => has_red_ink(tab, 315.0 + dx, 300.0))
+  expect not nearby.any(dx => has_red_ink(tab, 423.0 + dx, 300.0))
 }

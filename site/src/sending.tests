@@ -1,6 +1,6 @@
 import test_tabs { BrowserTab, becomes_true, css, open_tab }
 import ./invitation { ducks_query, ducks_title }
-import ./player { final_finding, finding, inspect, run_race, tab_to }
+import ./player { billing, final_finding, finding, inspect, readings, run_race, tab_to, won }
 
 with test_tabs
 
@@ -63,7 +63,7 @@ test "a course is sent only while it has a finding, and Copy link adds the dials
   tab.click("Copy link")
 
   friend = open_tab("/?{copied_query(tab) else ""}", browser: "friend")
-  expect friend.texts(css("h2, .reading b")) == ["A friend's course", "12 clicks", "3° left", "4"]
+  expect billing(friend) == "A friend's course" and readings(friend) == "12 clicks, 3° left, 4"
 
   // The friend can pass it on.
   run_race(friend, 12, 3, 4)
@@ -104,7 +104,7 @@ test "a course that was inspected and then flipped can be sent, with no second c
   expect player.tip(friend) == "“Head 4° left. Wind 17 clicks. Grip 9.”"
   expect not friend.is_visible("Flip")
   run_race(friend, 17, 4, 9)
-  expect friend.texts(css(".report .won b")) == ["Reunion", "Bullseye", "Brass ring"]
+  expect won(friend) == ["Reunion", "Bullseye", "Brass ring"]
 }
 
 test "one that can't be won is found so again after a flip, and isn't sent" {
@@ -129,7 +129,7 @@ test "a title stops at 40 characters, is one change to undo, and is saved" {
 
   // Its letters aren't taken for the game's keys.
   tab.type("Title", "rewards?")
-  expect tab.texts(css(".reading b, #release")) == ["20 clicks", "straight", "6", "Release!"]
+  expect readings(tab) == "20 clicks, straight, 6" and tab.is_visible("Release!")
   tab.reload()
   expect tab.value("Title") == "rewards?"
 }

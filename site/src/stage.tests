@@ -1,5 +1,5 @@
 import test_tabs { BrowserTab, TestColor, becomes_true, css, open_blank_tab, open_tab, wait }
-import ./player { heading, pixel }
+import ./player { heading, pixel, won }
 
 with test_tabs
 
@@ -172,7 +172,7 @@ test "event 5's ring stays dark for a plan that wins it, and the caption says wh
   )
 
   player.run_race(tab, 18, 1, 9)
-  expect tab.texts(css(".report .won b")) == ["Reunion", "Bullseye", "Brass ring"]
+  expect won(tab) == ["Reunion", "Bullseye", "Brass ring"]
 }
 
 // The ring's balloon is 70 mm above it, and goes when he takes the ring.
@@ -265,7 +265,7 @@ test "a piece follows a drag without steering, and one Undo takes the whole drag
   expect heading(tab) == "straight"
   player.run_race(tab, 17, -4, 9)
   expect player.report(tab)[0] == "He landed 7 mm behind the saddle's center, with 529 mm to go."
-  expect tab.texts(css(".report .won b")) == ["Reunion", "Brass ring"]
+  expect won(tab) == ["Reunion", "Brass ring"]
   tab.press("ctrl+z")
   expect player.pieces(tab)[2] == "Haystack at 730" and tab.is_disabled("Undo")
 

@@ -1,23 +1,21 @@
-import test_tabs { BrowserTab, css, open_tab }
-import ./player { report, restart_from, run_race }
+import test_tabs { css, open_tab }
+import ./player { billing, grip_note, readings, report, restart_from, run_race, won }
 
 with test_tabs
-
-fn note(tab: BrowserTab) -> Text { tab.texts(css(".grip small")).join("") }
 
 test "a new Workshop races as event 1 does, and shows its rosettes without keeping them" {
   tab = open_tab("/")
   tab.click("Workshop")
-  expect tab.texts(css("h2")) == ["Workshop"]
+  expect billing(tab) == "Workshop"
   run_race(tab, 17, -4, 9)
   expect report(tab)[0] == "He landed 1 mm behind the saddle's center, with 535 mm to go."
-  expect tab.texts(css(".report .won b")) == ["Reunion", "Bullseye", "Brass ring"]
+  expect won(tab) == ["Reunion", "Bullseye", "Brass ring"]
   expect tab.texts(css(".tally")) == ["0 of 24 rosettes"] and not tab.is_visible("Next event")
   expect tab.stored(:local, "ostrich-rosettes") is none
 
   // It has dials of its own.
   tab.click("Event 1: The First Bump")
-  expect tab.texts(css(".reading b")) == ["20 clicks", "straight", "6"]
+  expect readings(tab) == "20 clicks, straight, 6"
 }
 
 test "a restart clears the results, and outlasts the tab" {
@@ -25,27 +23,27 @@ test "a restart clears the results, and outlasts the tab" {
   run_race(tab, 20, 0, 6)
   expect tab.is_visible("Photo finish")
   restart_from(tab, "A bare track")
-  expect not tab.is_visible("Photo finish") and note(tab) == "He meets no bump."
+  expect not tab.is_visible("Photo finish") and grip_note(tab) == "He meets no bump."
   tab.close()
 
   later = open_tab("/")
-  expect note(later) == "A jolt of 17.5 throws him."
+  expect grip_note(later) == "A jolt of 17.5 throws him."
   later.click("Workshop")
-  expect note(later) == "He meets no bump."
+  expect grip_note(later) == "He meets no bump."
 }
 
 test "Undo takes back each restart in turn, but not during a race" {
   tab = open_tab("/?event=workshop&clicks=22&heading=-12&grip=16")
-  first = note(tab)
+  first = grip_note(tab)
   restart_from(tab, "8. The Grand Ostrich National")
   restart_from(tab, "A bare track")
   tab.click("Release!")
   expect tab.is_disabled("Undo") and tab.is_disabled("Restart from…")
   tab.click("Skip to the finish")
   tab.click("Undo")
-  expect note(tab) == "He holds 14.0, and 18.6 throws him."
+  expect grip_note(tab) == "He holds 14.0, and 18.6 throws him."
   tab.click("Undo")
-  expect note(tab) == first and tab.is_disabled("Undo")
+  expect grip_note(tab) == first and tab.is_disabled("Undo")
 }
 
 test "two tabs share the course, and neither can undo the other's work" {
@@ -53,7 +51,7 @@ test "two tabs share the course, and neither can undo the other's work" {
   restart_from(first, "2. Hold Tight")
   first.click("Release!")
   restart_from(second, "A bare track")
-  expect note(first) == "He meets no bump."
+  expect grip_note(first) == "He meets no bump."
   expect first.is_visible("Release!") and first.is_disabled("Undo")
 }
 
