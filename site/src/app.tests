@@ -1,5 +1,5 @@
 import test_tabs { BrowserTab, becomes_true, css, open_tab, wait }
-import ./player { billing, grip_note, heading, readings }
+import ./player { Hand, billing, grip_note, heading, readings }
 
 with test_tabs
 
@@ -40,9 +40,7 @@ test "the spring only runs down during a race, and the dials are locked until it
   tab.click("Release!")
   expect tab.texts(css(".clicks small")) == ["20 clicks left."]
   expect ["Wind more", "Spring", "Heading", "Grip"].all(control => tab.is_disabled(control))
-  tab.point_at(css("#stage"), 400.0, 100.0)
-  tab.pointer_down()
-  tab.pointer_up()
+  Hand.mouse.tap(tab, 570.0, left: 100.0)
 
   // At 85 ticks a second, this is about 115 ticks, of which 100 make four whole clicks.
   wait(1350ms)

@@ -1,7 +1,7 @@
-import test_tabs { BrowserTab, css, open_blank_tab, open_tab, role }
+import test_tabs { BrowserTab, css, open_tab, role }
 import ./invitation { ducks_query }
 import ./player {
-  pieces, readings, report, restart_from, run_race, set_dials, set_figure, tab_to, won,
+  open_phone, pieces, readings, report, restart_from, run_race, set_dials, set_figure, tab_to, won,
 }
 
 with test_tabs
@@ -85,10 +85,7 @@ test "pieces at their limits flip by keyboard, and one Undo puts them back but n
 
 test "on a phone, a flip that moves no piece turns only the heading, and isn't a step to undo" {
   set_time_limit(120s)
-  tab = open_blank_tab()
-  tab.add_touch_screen()
-  tab.resize(390, 844)
-  tab.visit("/?event=workshop")
+  tab = open_phone("/?event=workshop")
   for control in ["Restart from…", "A bare track"] { tab.tap(control) }
   for _ in 0..5 { tab.tap("Steer left") }
   tab.tap("Flip")

@@ -1,13 +1,17 @@
 // What a player does and sees, for the page tests to share.
-import test_tabs { BrowserTab, css }
+import test_tabs { BrowserTab, TestColor, css }
 
-// A touch screen that's held upright.
-pub fn open_phone(address: Str, browser: Str = "tab") -> BrowserTab {
-  tab = test_tabs.open_blank_tab(browser: browser)
+pub fn open_touch_screen(address: Str, width: Int = 1280, height: Int = 800) -> BrowserTab {
+  tab = test_tabs.open_blank_tab()
   tab.add_touch_screen()
-  tab.resize(390, 844)
+  tab.resize(width, height)
   tab.visit(address)
   tab
+}
+
+// It's held upright.
+pub fn open_phone(address: Str) -> BrowserTab {
+  open_touch_screen(address, width: 390, height: 844)
 }
 
 // Where the overview draws a place, which is given in millimeters from the start.
@@ -17,33 +21,57 @@ pub fn pixel(tab: BrowserTab, along: F64, left: F64, up: F64) -> (F64, F64) {
   ((158.0 + along + 0.42 * left) * scale, box.height - (150.0 + 0.52 * left + up) * scale)
 }
 
+pub fn color(tab: BrowserTab, along: F64, left: F64, up: F64) -> TestColor {
+  (x, y) = pixel(tab, along, left, up)
+  tab.color_at(css("#stage"), x, y)
+}
+
+// Looks for the ghost of a race at 20 clicks, straight, grip 6 on event 1's course. The bird's body
+// is dark, the track is pale, and anything between the two is a mistake.
+pub fn has_ghost(tab: BrowserTab) -> Bool {
+  red = color(tab, 1017.0, 0.0, 33.0).r
+  expect red < 190 or red > 220
+  red < 190
+}
+
 // What a player presses things with. A place in the picture is on the track's middle, unless it's
 // said to be to the `left`.
-pub type Hand = finger | mouse
+pub table Hand  | finger_number: Int? {
+  mouse         | none
+  finger        | some(1)
+  second_finger | some(2)
+}
 
 pub fn Hand.click(self, tab: BrowserTab, control: Str) {
-  if self == :finger { tab.tap(control) } else { tab.click(control) }
+  if self == :mouse { tab.click(control) } else { tab.tap(control) }
 }
 
 pub fn Hand.press(self, tab: BrowserTab, along: F64, left: F64 = 0.0) {
   (x, y) = pixel(tab, along, left, 0.0)
-  if self == :finger { return tab.finger_down(css("#stage"), x, y) }
+  if @finger_number is some(number) { return tab.finger_down(css("#stage"), x, y, finger: number) }
   tab.point_at(css("#stage"), x, y)
   tab.pointer_down()
 }
 
+// A mouse that isn't pressed only hovers.
 pub fn Hand.slide(self, tab: BrowserTab, along: F64, left: F64 = 0.0) {
   (x, y) = pixel(tab, along, left, 0.0)
-  if self == :finger { return tab.finger_move(css("#stage"), x, y) }
+  if @finger_number is some(number) { return tab.finger_move(css("#stage"), x, y, finger: number) }
   tab.point_at(css("#stage"), x, y)
 }
 
 pub fn Hand.lift(self, tab: BrowserTab) {
-  if self == :finger { tab.finger_up() } else { tab.pointer_up() }
+  if @finger_number is some(number) { tab.finger_up(finger: number) } else { tab.pointer_up() }
 }
 
 pub fn Hand.tap(self, tab: BrowserTab, along: F64, left: F64 = 0.0) {
   @press(tab, along, left: left)
+  @lift(tab)
+}
+
+pub fn Hand.drag(self, tab: BrowserTab, from: F64, to: F64) {
+  @press(tab, from)
+  @slide(tab, to)
   @lift(tab)
 }
 

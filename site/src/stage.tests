@@ -1,52 +1,36 @@
-import test_tabs { BrowserTab, TestColor, becomes_true, css, open_blank_tab, open_tab, wait }
-import ./player { heading, pixel, won }
+import test_tabs { BrowserTab, TestColor, becomes_true, css, open_tab, wait }
+import ./player {
+  Hand, at_bump, at_haystack, color, has_ghost, heading, open_phone, open_touch_screen, pixel, won,
+}
 
 with test_tabs
-
-const stage = "#stage"
-
-fn point_at_track(tab: BrowserTab, along: F64, left: F64) {
-  (x, y) = pixel(tab, along, left, 0.0)
-  tab.point_at(css(stage), x, y)
-}
-
-fn color(tab: BrowserTab, along: F64, left: F64, up: F64) -> TestColor {
-  (x, y) = pixel(tab, along, left, up)
-  tab.color_at(css(stage), x, y)
-}
 
 fn is_red(it: TestColor) -> Bool { it.r > 150 and it.g < 130 and it.b < 110 }
 
 test "dragging on the track sets the heading, and hovering doesn't" {
   tab = open_tab("/")
-  point_at_track(tab, 570.0, 100.0)
+  Hand.mouse.slide(tab, 570.0, left: 100.0)
   expect heading(tab) == "straight"
-  tab.pointer_down()
+  Hand.mouse.press(tab, 570.0, left: 100.0)
   expect heading(tab) == "10° left"
-  point_at_track(tab, 1000.0, -70.0)
-  tab.pointer_up()
-  point_at_track(tab, 300.0, 0.0)
+  Hand.mouse.slide(tab, 1000.0, left: -70.0)
+  Hand.mouse.lift(tab)
+  Hand.mouse.slide(tab, 300.0)
   expect heading(tab) == "4° right"
 }
 
 test "a touch that turns into a scroll leaves the heading as it was" {
-  tab = open_blank_tab()
-  tab.add_touch_screen()
-  tab.visit("/")
-  (x, y) = pixel(tab, 570.0, 100.0, 0.0)
-  tab.finger_down(css(stage), x, y)
+  tab = open_touch_screen("/")
+  Hand.finger.press(tab, 570.0, left: 100.0)
   expect heading(tab) == "10° left"
   tab.cancel_touch()
   expect heading(tab) == "straight"
 }
 
 test "so does a touch with two fingers" {
-  tab = open_blank_tab()
-  tab.add_touch_screen()
-  tab.visit("/")
-  (x, y) = pixel(tab, 570.0, 100.0, 0.0)
-  tab.finger_down(css(stage), x, y)
-  tab.finger_down(css(stage), x + 60.0, y, finger: 2)
+  tab = open_touch_screen("/")
+  Hand.finger.press(tab, 570.0, left: 100.0)
+  Hand.second_finger.press(tab, 650.0, left: 100.0)
   tab.cancel_touch()
   expect heading(tab) == "straight"
 }
@@ -55,27 +39,21 @@ type Stray = rests | slides | taps
 
 test "the first finger steers, whatever the others do meanwhile" {
   set_time_limit(120s)
-  tab = open_blank_tab()
-  tab.add_touch_screen()
-  tab.visit("/")
-  (first, other) = (pixel(tab, 570.0, 100.0, 0.0), pixel(tab, 1000.0, -70.0, 0.0))
+  tab = open_touch_screen("/")
   is_taken_over = each(true, false)
   for stray in Stray.all {
     tab.type("Heading", "-2")
-    tab.finger_down(css(stage), first.0, first.1)
-    tab.finger_down(css(stage), other.0, other.1, finger: 2)
-    if stray == :slides {
-      tab.finger_move(css(stage), other.0 + 8.0, other.1, finger: 2)
-    }
-
-    if stray == :taps { tab.finger_up(finger: 2) }
+    Hand.finger.press(tab, 570.0, left: 100.0)
+    Hand.second_finger.press(tab, 1000.0, left: -70.0)
+    if stray == :slides { Hand.second_finger.slide(tab, 1010.0, left: -70.0) }
+    if stray == :taps { Hand.second_finger.lift(tab) }
     expect heading(tab) == "10° left"
 
     if is_taken_over {
       tab.cancel_touch()
     } else {
-      tab.finger_up()
-      if stray != :taps { tab.finger_up(finger: 2) }
+      Hand.finger.lift(tab)
+      if stray != :taps { Hand.second_finger.lift(tab) }
     }
 
     expect heading(tab) == if is_taken_over { "2° left" } else { "10° left" }
@@ -85,10 +63,9 @@ test "the first finger steers, whatever the others do meanwhile" {
 test "a press beside the results puts them away without steering" {
   tab = open_tab("/")
   player.run_race(tab, 20, 0, 6)
-  point_at_track(tab, -50.0, 140.0)
-  tab.pointer_down()
-  point_at_track(tab, 570.0, 100.0)
-  tab.pointer_up()
+  Hand.mouse.press(tab, -50.0, left: 140.0)
+  Hand.mouse.slide(tab, 570.0, left: 100.0)
+  Hand.mouse.lift(tab)
   expect tab.is_visible("Release!") and heading(tab) == "straight"
 }
 
@@ -146,11 +123,9 @@ test "the last try leaves a ghost where he came down, but not in another event" 
   tab.set_reduced_motion(true)
   player.run_race(tab, 20, 0, 6)
   tab.click("Try again")
-
-  // The track is pale, and the bird's body is dark.
-  expect color(tab, 1017.0, 0.0, 33.0).r < 190
+  expect has_ghost(tab)
   tab.click("Event 2: Hold Tight")
-  expect color(tab, 1017.0, 0.0, 33.0).r > 220
+  expect not has_ghost(tab)
 }
 
 fn is_yellow(it: TestColor) -> Bool { it.r > 245 and it.b < 135 }
@@ -175,8 +150,8 @@ test "event 5's ring stays dark for a plan that wins it, and the caption says wh
   expect won(tab) == ["Reunion", "Bullseye", "Brass ring"]
 }
 
-// The ring's balloon is 70 mm above it, and goes when he takes the ring.
-fn has_balloon(tab: BrowserTab) -> Bool { color(tab, 505.0, -15.0, 256.0).r < 60 }
+// Event 1's ring has a blue balloon 70 mm above it, which goes when he takes the ring.
+fn has_balloon(tab: BrowserTab, left: F64) -> Bool { color(tab, 505.0, left, 256.0).r < 60 }
 
 test "the ring hangs until the moment when he grabs it, and stays if he doesn't" {
   set_time_limit(120s)
@@ -184,15 +159,15 @@ test "the ring hangs until the moment when he grabs it, and stays if he doesn't"
   tab.set_reduced_motion(true)
   tab.set_frame_rate(10)
   player.run_race(tab, 18, 0, 6)
-  expect has_balloon(tab)
+  expect has_balloon(tab, -15.0)
 
   // He reaches it in tick 136, and the film plays 85 ticks a second.
   player.set_dials(tab, 17, -4, 9)
   tab.click("Release!")
   wait(1400ms)
-  expect has_balloon(tab)
+  expect has_balloon(tab, -15.0)
   wait(500ms)
-  expect not has_balloon(tab)
+  expect not has_balloon(tab, -15.0)
 }
 
 // The model has the bird at 580 mm and 61 mm to the right when he lands, which is in the hay.
@@ -211,11 +186,11 @@ test "a landing in a haystack can be seen" {
 // How many rows of the picture have the rule's cream ink in them, where its last number is.
 fn height_of_zero(tab: BrowserTab) -> Int {
   (x, top) = pixel(tab, 1300.0, -150.0, -12.0)
-  bottom = tab.bounding_box(css(stage)).height - 1.0
+  bottom = tab.bounding_box(css("#stage")).height - 1.0
   var rows = 0
   for y in top.to_int_clamped()..bottom.to_int_clamped() {
     is_inked =
-      [-2.0, -1.0, 0.0, 1.0, 2.0].any(dx => tab.color_at(css(stage), x + dx, F64(y)).b > 150)
+      [-2.0, -1.0, 0.0, 1.0, 2.0].any(dx => tab.color_at(css("#stage"), x + dx, F64(y)).b > 150)
     if is_inked { rows += 1 }
   }
 
@@ -250,17 +225,15 @@ test "on a phone, both of event 8's tags are drawn large, one above the other" {
   expect across.any(along => color(tab, thrown.0 + along, 0.0, thrown.1 + 9.0).g > 150)
 }
 
-fn drag(tab: BrowserTab, from: (F64, F64), stops: [(F64, F64)]) {
-  point_at_track(tab, from.0, from.1)
-  tab.pointer_down()
-  for (along, left) in stops { point_at_track(tab, along, left) }
-  tab.pointer_up()
-}
-
 test "a piece follows a drag without steering, and one Undo takes the whole drag back" {
   set_time_limit(120s)
   tab = open_tab("/?event=workshop")
-  drag(tab, (570.0, 0.0), [(700.0, 80.0), (900.0, -40.0), (600.0, 0.0)])
+  Hand.mouse.press(tab, at_haystack)
+  for (along, left) in [(700.0, 80.0), (900.0, -40.0), (600.0, 0.0)] {
+    Hand.mouse.slide(tab, along, left: left)
+  }
+
+  Hand.mouse.lift(tab)
   expect player.pieces(tab)[2] == "Haystack at 700" and tab.value("Across") == "0"
   expect heading(tab) == "straight"
   player.run_race(tab, 17, -4, 9)
@@ -270,7 +243,7 @@ test "a piece follows a drag without steering, and one Undo takes the whole drag
   expect player.pieces(tab)[2] == "Haystack at 730" and tab.is_disabled("Undo")
 
   // Open track still steers.
-  drag(tab, (1000.0, 70.0), [])
+  Hand.mouse.tap(tab, 1000.0, left: 70.0)
   expect heading(tab) == "4° left"
 }
 
@@ -281,9 +254,9 @@ test "the picture and the chalk follow a change, and the last try's ghost goes" 
   player.run_race(tab, 20, 0, 6)
   tab.click("Try again")
   wait(1s)
-  expect color(tab, 1017.0, 0.0, 33.0).r < 190 and is_marked(tab, 988.0)
-  drag(tab, (200.0, 0.0), [(100.0, 0.0)])
-  expect color(tab, 1017.0, 0.0, 33.0).r > 220 and not is_marked(tab, 988.0)
+  expect has_ghost(tab) and is_marked(tab, 988.0)
+  Hand.mouse.drag(tab, at_bump, 100.0)
+  expect not has_ghost(tab) and not is_marked(tab, 988.0)
 }
 
 test "the picture follows a flip, and the ghost goes unless the flip moved no piece" {
@@ -296,13 +269,11 @@ test "the picture follows a flip, and the ghost goes unless the flip moved no pi
   player.run_race(tab, 20, 0, 6)
   tab.click("Try again")
   wait(1s)
-  expect color(tab, 1017.0, 0.0, 33.0).r < 190
-  expect (color(tab, 505.0, -F64(across), 256.0).r < 60) == (across == 0)
+  expect has_ghost(tab)
+  expect has_balloon(tab, -F64(across)) == (across == 0)
   tab.click("Flip")
-  expect (color(tab, 1017.0, 0.0, 33.0).r > 220) == (across != 0)
-
-  // The ring's balloon is blue.
-  expect color(tab, 505.0, -F64(across), 256.0).r < 60
+  expect has_ghost(tab) == (across == 0)
+  expect has_balloon(tab, -F64(across))
 }
 
 test "a bump can't be dragged nearer the finish than 100, and throws him far past it from there" {
@@ -311,7 +282,7 @@ test "a bump can't be dragged nearer the finish than 100, and throws him far pas
   player.restart_from(tab, "A bare track")
   tab.click("Add bump")
   player.set_figure(tab, "Size", 6)
-  drag(tab, (200.0, 0.0), [(1400.0, 0.0)])
+  Hand.mouse.drag(tab, at_bump, 1400.0)
   expect player.pieces(tab)[0] == "Bump at 100"
   player.run_race(tab, 24, 0, 1)
   expect player.report(tab)[0]
@@ -322,20 +293,19 @@ test "neither a drag that's under way nor a key changes the course once the bird
   set_time_limit(120s)
   tab = open_tab("/?event=workshop")
   tab.set_frame_rate(4)
-  point_at_track(tab, 570.0, 0.0)
-  tab.pointer_down()
-  point_at_track(tab, 600.0, 0.0)
+  Hand.mouse.press(tab, at_haystack)
+  Hand.mouse.slide(tab, 600.0)
   tab.press("r")
-  point_at_track(tab, 800.0, 0.0)
-  tab.pointer_up()
-  for key in ["left", "delete", "ctrl+z"] { tab.press_in(css(stage), key) }
+  Hand.mouse.slide(tab, 800.0)
+  Hand.mouse.lift(tab)
+  for key in ["left", "delete", "ctrl+z"] { tab.press_in(css("#stage"), key) }
   expect tab.is_visible("Skip to the finish") and player.pieces(tab)[2] == "Haystack at 700"
 }
 
 test "the arrow keys move the chosen piece, a held key is one change, and Delete removes it" {
   tab = open_tab("/?event=workshop")
   tab.type("Chosen piece", "Haystack at 730")
-  tab.press_in(css(stage), "shift+up")
+  tab.press_in(css("#stage"), "shift+up")
   tab.key_down("right")
   for _ in 0..2 { tab.key_repeat("right") }
   tab.key_up("right")
@@ -350,31 +320,29 @@ test "a figure that's half typed when another piece is pressed goes to the piece
   set_time_limit(120s)
   tab = open_tab("/?event=workshop")
   tab.type("Place", "1150")
-  drag(tab, (570.0, 0.0), [(600.0, 0.0)])
+  Hand.mouse.drag(tab, at_haystack, 600.0)
   expect player.pieces(tab) == ["Bump at 1150", "Fence at 920", "Haystack at 700", "Ring at 800"]
 }
 
 test "on a phone, each of three bumps in a heap can be chosen and dragged, without steering or scrolling" {
   set_time_limit(120s)
-  tab = open_blank_tab()
-  tab.add_touch_screen()
-  tab.resize(390, 844)
-  tab.visit("/?event=workshop&clicks=20&heading=0&grip=20")
+  tab = open_phone("/?event=workshop&clicks=20&heading=0&grip=20")
   for control in ["Restart from…", "A bare track"] { tab.tap(control) }
   for nudges in [2, 1, 0] {
     for control in ["Add bump", "Decrease size", "Decrease size"] { tab.tap(control) }
     for _ in 0..nudges { tab.tap("Decrease place") }
   }
 
-  ((x, y), before) = (pixel(tab, 205.0, 60.0, 0.0), tab.bounding_box(css(stage)))
+  before = tab.bounding_box(css("#stage"))
   for (place, moved) in [("1090", "860"), ("1095", "865"), ("1100", "870")] {
-    tab.finger_down(css(stage), x, y)
-    tab.finger_up()
+    Hand.finger.tap(tab, 205.0, left: 60.0)
     expect tab.value("Place") == place
-    tab.finger_down(css(stage), x, y)
-    tab.finger_move(css(stage), x + 50.0, y - 120.0)
-    tab.finger_up()
-    expect tab.value("Place") == moved and tab.bounding_box(css(stage)) == before
+
+    // This goes 50 pixels to the right, and 120 up into the sky.
+    Hand.finger.press(tab, 205.0, left: 60.0)
+    Hand.finger.slide(tab, -9.0, left: 1112.0)
+    Hand.finger.lift(tab)
+    expect tab.value("Place") == moved and tab.bounding_box(css("#stage")) == before
   }
 
   expect heading(tab) == "straight" and tab.is_disabled("Add bump")
@@ -382,14 +350,11 @@ test "on a phone, each of three bumps in a heap can be chosen and dragged, witho
 
 test "a second finger neither steers nor takes over a drag, and an interrupted one is put back" {
   set_time_limit(120s)
-  tab = open_blank_tab()
-  tab.add_touch_screen()
-  tab.visit("/?event=workshop")
-  (first, other) = (pixel(tab, 570.0, 0.0, 0.0), pixel(tab, 1000.0, -70.0, 0.0))
-  tab.finger_down(css(stage), first.0, first.1)
-  tab.finger_move(css(stage), pixel(tab, 600.0, 0.0, 0.0).0, first.1)
-  tab.finger_down(css(stage), other.0, other.1, finger: 2)
-  tab.finger_move(css(stage), other.0 + 30.0, other.1, finger: 2)
+  tab = open_touch_screen("/?event=workshop")
+  Hand.finger.press(tab, at_haystack)
+  Hand.finger.slide(tab, 600.0)
+  Hand.second_finger.press(tab, 1000.0, left: -70.0)
+  Hand.second_finger.slide(tab, 1040.0, left: -70.0)
   expect player.pieces(tab)[2] == "Haystack at 700" and heading(tab) == "straight"
   tab.cancel_touch()
   expect player.pieces(tab)[2] == "Haystack at 730" and tab.is_disabled("Undo")

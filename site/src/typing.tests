@@ -26,9 +26,7 @@ test "a typed figure and the finger's drag that follows it are two changes, in t
   set_time_limit(120s)
   tab = open_phone("/?event=workshop")
   tab.type("Place", "1000")
-  Hand.finger.press(tab, at_haystack)
-  Hand.finger.slide(tab, 700.0)
-  Hand.finger.lift(tab)
+  Hand.finger.drag(tab, at_haystack, 700.0)
   expect pieces(tab) == ["Bump at 1000", "Fence at 920", "Haystack at 600", "Ring at 800"]
   tab.tap("Undo")
   expect pieces(tab) == ["Bump at 1000", "Fence at 920", "Haystack at 730", "Ring at 800"]
@@ -103,7 +101,7 @@ fn leave_box(tab: BrowserTab, exit: Exit, hand: Hand, other: F64) {
 // The other piece has the same figure at the same setting, at another setting, or not at all.
 test "however its box is left, a typed figure is the next change, and changes only its own piece" {
   set_time_limit(240s)
-  hand = each(Hand.all)
+  hand = each(Hand.finger, Hand.mouse)
   (index, figure, setting, other) = each(
     (1, Figure.height, 150, at_haystack),
     (0, Figure.place, 1000, at_fence),
@@ -126,7 +124,7 @@ test "however its box is left, a typed figure is the next change, and changes on
 
 test "a box that's left for the track shows its true figure, whatever was typed in it" {
   set_time_limit(120s)
-  (tab, hand) = (open_phone("/?event=workshop"), each(Hand.all))
+  (tab, hand) = (open_phone("/?event=workshop"), each(Hand.finger, Hand.mouse))
   for typed in ["800.5", "", "1102"] {
     tab.type("Place", typed)
     hand.tap(tab, 1100.0)
