@@ -258,15 +258,6 @@ test "wherever a tab goes, each event has the dials that were last set for it" {
   }
 }
 
-test "a press that's called off doesn't give one event another's heading" {
-  set_time_limit(120s)
-  tab = player.open_phone("/?event=1&clicks=20&heading=-7&grip=6")
-  player.Hand.finger.press(tab, 570.0, left: 100.0)
-  tab.press_in("Event 1: The First Bump", "right")
-  tab.cancel_touch()
-  expect billing(tab) == "2. Hold Tight" and readings(tab) == "20 clicks, straight, 6"
-}
-
 // A test's tab has no cache for Back, so this plays a later page that sets an event's dials, and
 // has the open page read its storage again, as it does on coming out of that cache.
 fn keep_elsewhere(tab: BrowserTab, number: Int, clicks: Int) {

@@ -34,6 +34,14 @@ test "a typed figure and the finger's drag that follows it are two changes, in t
   expect pieces(tab)[0] == "Bump at 1100" and tab.is_disabled("Undo")
 }
 
+test "a figure that's half typed when another piece is pressed goes to the piece that it was for" {
+  set_time_limit(120s)
+  tab = open_tab("/?event=workshop")
+  tab.type("Place", "1150")
+  Hand.mouse.drag(tab, at_haystack, 600.0)
+  expect pieces(tab) == ["Bump at 1150", "Fence at 920", "Haystack at 700", "Ring at 800"]
+}
+
 fn saved_pieces(tab: BrowserTab) -> List<Piece> {
   text = tab.stored(:local, "ostrich-workshop") else return layout.of_event(1).pieces
   (json.try_decode<Draft>(text) else panic("the saved course can be read")).layout.pieces

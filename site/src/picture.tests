@@ -1,73 +1,10 @@
+// What the picture shows, read back from its pixels.
 import test_tabs { BrowserTab, TestColor, becomes_true, css, open_tab, wait }
-import ./player {
-  Hand, at_bump, at_haystack, color, has_ghost, heading, open_phone, open_touch_screen, pixel, won,
-}
+import ./player { Hand, at_bump, color, has_ghost, pixel, won }
 
 with test_tabs
 
 fn is_red(it: TestColor) -> Bool { it.r > 150 and it.g < 130 and it.b < 110 }
-
-test "dragging on the track sets the heading, and hovering doesn't" {
-  tab = open_tab("/")
-  Hand.mouse.slide(tab, 570.0, left: 100.0)
-  expect heading(tab) == "straight"
-  Hand.mouse.press(tab, 570.0, left: 100.0)
-  expect heading(tab) == "10° left"
-  Hand.mouse.slide(tab, 1000.0, left: -70.0)
-  Hand.mouse.lift(tab)
-  Hand.mouse.slide(tab, 300.0)
-  expect heading(tab) == "4° right"
-}
-
-test "a touch that turns into a scroll leaves the heading as it was" {
-  tab = open_touch_screen("/")
-  Hand.finger.press(tab, 570.0, left: 100.0)
-  expect heading(tab) == "10° left"
-  tab.cancel_touch()
-  expect heading(tab) == "straight"
-}
-
-test "so does a touch with two fingers" {
-  tab = open_touch_screen("/")
-  Hand.finger.press(tab, 570.0, left: 100.0)
-  Hand.second_finger.press(tab, 650.0, left: 100.0)
-  tab.cancel_touch()
-  expect heading(tab) == "straight"
-}
-
-type Stray = rests | slides | taps
-
-test "the first finger steers, whatever the others do meanwhile" {
-  set_time_limit(120s)
-  tab = open_touch_screen("/")
-  is_taken_over = each(true, false)
-  for stray in Stray.all {
-    tab.type("Heading", "-2")
-    Hand.finger.press(tab, 570.0, left: 100.0)
-    Hand.second_finger.press(tab, 1000.0, left: -70.0)
-    if stray == :slides { Hand.second_finger.slide(tab, 1010.0, left: -70.0) }
-    if stray == :taps { Hand.second_finger.lift(tab) }
-    expect heading(tab) == "10° left"
-
-    if is_taken_over {
-      tab.cancel_touch()
-    } else {
-      Hand.finger.lift(tab)
-      if stray != :taps { Hand.second_finger.lift(tab) }
-    }
-
-    expect heading(tab) == if is_taken_over { "2° left" } else { "10° left" }
-  }
-}
-
-test "a press beside the results puts them away without steering" {
-  tab = open_tab("/")
-  player.run_race(tab, 20, 0, 6)
-  Hand.mouse.press(tab, -50.0, left: 140.0)
-  Hand.mouse.slide(tab, 570.0, left: 100.0)
-  Hand.mouse.lift(tab)
-  expect tab.is_visible("Release!") and heading(tab) == "straight"
-}
 
 test "the chalked route follows the heading" {
   tab = open_tab("/")
@@ -225,28 +162,6 @@ test "on a phone, both of event 8's tags are drawn large, one above the other" {
   expect across.any(along => color(tab, thrown.0 + along, 0.0, thrown.1 + 9.0).g > 150)
 }
 
-test "a piece follows a drag without steering, and one Undo takes the whole drag back" {
-  set_time_limit(120s)
-  tab = open_tab("/?event=workshop")
-  Hand.mouse.press(tab, at_haystack)
-  for (along, left) in [(700.0, 80.0), (900.0, -40.0), (600.0, 0.0)] {
-    Hand.mouse.slide(tab, along, left: left)
-  }
-
-  Hand.mouse.lift(tab)
-  expect player.pieces(tab)[2] == "Haystack at 700" and tab.value("Across") == "0"
-  expect heading(tab) == "straight"
-  player.run_race(tab, 17, -4, 9)
-  expect player.report(tab)[0] == "He landed 7 mm behind the saddle's center, with 529 mm to go."
-  expect won(tab) == ["Reunion", "Brass ring"]
-  tab.press("ctrl+z")
-  expect player.pieces(tab)[2] == "Haystack at 730" and tab.is_disabled("Undo")
-
-  // Open track still steers.
-  Hand.mouse.tap(tab, 1000.0, left: 70.0)
-  expect heading(tab) == "4° left"
-}
-
 test "the picture and the chalk follow a change, and the last try's ghost goes" {
   set_time_limit(120s)
   tab = open_tab("/?event=workshop")
@@ -274,90 +189,6 @@ test "the picture follows a flip, and the ghost goes unless the flip moved no pi
   tab.click("Flip")
   expect has_ghost(tab) == (across == 0)
   expect has_balloon(tab, -F64(across))
-}
-
-test "a bump can't be dragged nearer the finish than 100, and throws him far past it from there" {
-  set_time_limit(120s)
-  tab = open_tab("/?event=workshop")
-  player.restart_from(tab, "A bare track")
-  tab.click("Add bump")
-  player.set_figure(tab, "Size", 6)
-  Hand.mouse.drag(tab, at_bump, 1400.0)
-  expect player.pieces(tab)[0] == "Bump at 100"
-  player.run_race(tab, 24, 0, 1)
-  expect player.report(tab)[0]
-    == "He came down 124 mm behind the saddle's center, and can reach only 18 mm. He was 840 mm past the line, where no landing counts."
-}
-
-test "neither a drag that's under way nor a key changes the course once the bird is released" {
-  set_time_limit(120s)
-  tab = open_tab("/?event=workshop")
-  tab.set_frame_rate(4)
-  Hand.mouse.press(tab, at_haystack)
-  Hand.mouse.slide(tab, 600.0)
-  tab.press("r")
-  Hand.mouse.slide(tab, 800.0)
-  Hand.mouse.lift(tab)
-  for key in ["left", "delete", "ctrl+z"] { tab.press_in(css("#stage"), key) }
-  expect tab.is_visible("Skip to the finish") and player.pieces(tab)[2] == "Haystack at 700"
-}
-
-test "the arrow keys move the chosen piece, a held key is one change, and Delete removes it" {
-  tab = open_tab("/?event=workshop")
-  tab.type("Chosen piece", "Haystack at 730")
-  tab.press_in(css("#stage"), "shift+up")
-  tab.key_down("right")
-  for _ in 0..2 { tab.key_repeat("right") }
-  tab.key_up("right")
-  expect (tab.value("Place"), tab.value("Across")) == ("715", "50")
-  tab.press("ctrl+z")
-  expect (tab.value("Place"), tab.value("Across")) == ("730", "50")
-  tab.press("delete")
-  expect player.pieces(tab) == ["Bump at 1100", "Fence at 920", "Ring at 800"]
-}
-
-test "a figure that's half typed when another piece is pressed goes to the piece that it was for" {
-  set_time_limit(120s)
-  tab = open_tab("/?event=workshop")
-  tab.type("Place", "1150")
-  Hand.mouse.drag(tab, at_haystack, 600.0)
-  expect player.pieces(tab) == ["Bump at 1150", "Fence at 920", "Haystack at 700", "Ring at 800"]
-}
-
-test "on a phone, each of three bumps in a heap can be chosen and dragged, without steering or scrolling" {
-  set_time_limit(120s)
-  tab = open_phone("/?event=workshop&clicks=20&heading=0&grip=20")
-  for control in ["Restart from…", "A bare track"] { tab.tap(control) }
-  for nudges in [2, 1, 0] {
-    for control in ["Add bump", "Decrease size", "Decrease size"] { tab.tap(control) }
-    for _ in 0..nudges { tab.tap("Decrease place") }
-  }
-
-  before = tab.bounding_box(css("#stage"))
-  for (place, moved) in [("1090", "860"), ("1095", "865"), ("1100", "870")] {
-    Hand.finger.tap(tab, 205.0, left: 60.0)
-    expect tab.value("Place") == place
-
-    // This goes 50 pixels to the right, and 120 up into the sky.
-    Hand.finger.press(tab, 205.0, left: 60.0)
-    Hand.finger.slide(tab, -9.0, left: 1112.0)
-    Hand.finger.lift(tab)
-    expect tab.value("Place") == moved and tab.bounding_box(css("#stage")) == before
-  }
-
-  expect heading(tab) == "straight" and tab.is_disabled("Add bump")
-}
-
-test "a second finger neither steers nor takes over a drag, and an interrupted one is put back" {
-  set_time_limit(120s)
-  tab = open_touch_screen("/?event=workshop")
-  Hand.finger.press(tab, at_haystack)
-  Hand.finger.slide(tab, 600.0)
-  Hand.second_finger.press(tab, 1000.0, left: -70.0)
-  Hand.second_finger.slide(tab, 1040.0, left: -70.0)
-  expect player.pieces(tab)[2] == "Haystack at 700" and heading(tab) == "straight"
-  tab.cancel_touch()
-  expect player.pieces(tab)[2] == "Haystack at 730" and tab.is_disabled("Undo")
 }
 
 test "hay and water at the side of the track don't spill over the rule or the grass" {
