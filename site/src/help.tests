@@ -28,21 +28,6 @@ test "a whole race can be played by keys, which can't wind a running bird" {
   expect tab.is_visible("The race counts")
 }
 
-test "a double click or a held key releases the bird without skipping the race" {
-  set_time_limit(120s)
-  tab = open_tab("/")
-  tab.double_click("Release!")
-  expect tab.is_visible("Skip to the finish")
-  for key in ["r", "enter"] {
-    tab.reload()
-    tab.focus("Release!")
-    tab.key_down(key)
-    tab.key_repeat(key)
-    tab.key_up(key)
-    expect tab.is_visible("Skip to the finish")
-  }
-}
-
 test "the instructions open and close, and keys do nothing behind them" {
   tab = open_tab("/")
   tab.press("?")

@@ -7,6 +7,10 @@ const ducks_tip = Plan { clicks: 17, heading: 6, grip: 10 }
 // Links that have been sent have to go on working, so this one is written out.
 pub const ducks_query = "title=Zo%C3%AB%27s%20%3Cb%3Educks%3C%2Fb%3E%20%26%20100%25%20mud%3F&tip=17.6.10&course=bump.1150.5.150.-150_fence.980.150_puddle.700.40.120_puddle.450.40.100_ring.850.30.250"
 
+// Two courses that differ only in their titles and their fences.
+pub const course_a = "title=A&tip=17.6.10&course=bump.1150.5.150.-150_fence.980.150_puddle.700.40.120_puddle.450.40.100_ring.850.30.250"
+pub const course_b = "title=B&tip=17.6.10&course=bump.1150.5.150.-150_fence.980.145_puddle.700.40.120_puddle.450.40.100_ring.850.30.250"
+
 fn ducks(title: Title) -> Invitation {
   Invitation.of(title, made.duck_pond(), ducks_tip) else panic("the tip counts")
 }

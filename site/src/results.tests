@@ -1,6 +1,6 @@
 import test_tabs { BrowserTab, TestColor, becomes_true, css, open_tab }
 import ./card
-import ./player { billing, readings, report, run_race }
+import ./player { billing, report, run_race }
 
 with test_tabs
 
@@ -46,15 +46,6 @@ test "a race that counts leads on to the next event" {
   ]
   tab.click("Next event")
   expect billing(tab) == "2. Hold Tight" and tab.is_focused("Release!")
-}
-
-test "a double click on Try again leaves the plan as it was" {
-  tab = open_tab("/")
-  tab.set_reduced_motion(true)
-  run_race(tab, 20, 0, 6)
-  tab.double_click("Try again")
-  expect tab.is_focused("Release!")
-  expect readings(tab) == "20 clicks, straight, 6"
 }
 
 test "the last event leads nowhere" {

@@ -1,0 +1,83 @@
+// A friend's course, from its link to its place on the race card.
+import test_tabs { css, open_tab }
+import ./invitation { course_a, ducks_query, ducks_title }
+import ./player { billing, pieces, readings, report, run_race }
+
+with test_tabs
+
+test "a course's link opens as a guest event, which outlasts a reload and wins nothing to keep" {
+  set_time_limit(120s)
+  tab = open_tab("/?{ducks_query}")
+  expect billing(tab) == ducks_title
+  expect readings(tab) == "20 clicks, straight, 6"
+  expect player.tip(tab) == "“Head 6° left. Wind 17 clicks. Grip 10.”"
+  run_race(tab, 17, 6, 10)
+  expect report(tab) == [
+    "He landed 1 mm ahead of the saddle's center, with 448 mm to go.",
+    "They crossed the line in 4.49 s.",
+  ]
+  expect tab.count(css(".report .won")) == 3 and tab.stored_keys(:local).is_empty()
+
+  tab.reload()
+  expect billing(tab) == ducks_title and readings(tab) == "17 clicks, 6° left, 10"
+  tab.click("Workshop")
+  tab.reload()
+  tab.click("Guest")
+  expect billing(tab) == ducks_title and readings(tab) == "17 clicks, 6° left, 10"
+
+  // The link itself still opens at the first plan.
+  tab.visit("/?{ducks_query}")
+  expect readings(tab) == "20 clicks, straight, 6"
+}
+
+test "a guest event leaves the Workshop alone until it's copied there, which can be undone" {
+  set_time_limit(120s)
+  tab = open_tab("/?event=workshop")
+  player.restart_from(tab, "A bare track")
+  tab.visit("/?{ducks_query}")
+  tab.click("Workshop")
+  expect pieces(tab) == ["Ring at 800"]
+  tab.click("Guest")
+  tab.click("Copy to my workshop")
+  expect pieces(tab)
+    == ["Bump at 1150", "Fence at 980", "Puddle at 700", "Puddle at 450", "Ring at 850"]
+  tab.click("Undo")
+  expect pieces(tab) == ["Ring at 800"]
+}
+
+test "a link that's refused opens event 1 with a notice, and changes nothing that's saved" {
+  set_time_limit(120s)
+  tab = open_tab("/")
+  run_race(tab, 18, 0, 6)
+  tab.click("Workshop")
+  tab.click("Add puddle")
+  keys = ["ostrich-workshop", "ostrich-rosettes"]
+  saved = keys.filter_map(key => tab.stored(:local, key))
+  for query in [
+    ducks_query.replace("0.40.120_puddle.450.40.100_ring.850.30.250", ""),
+    ducks_query.replace("_ring", "_puddle.100.150.40_puddle.100.150.40_ring"),
+    ducks_query.replace("980.150", "980.205"),
+    ducks_query.replace("%C3%AB", "%C"),
+    "event=3&clicks=9&heading=2&grip=2&title=x&tip=18.0.6&course=bump.1100.4.150.-150_fence.920.110_ring.800.-15.190",
+  ] {
+    tab.visit("/?{query}")
+    expect billing(tab) == "1. The First Bump" and readings(tab) == "18 clicks, straight, 6"
+    expect tab.has_text(css(".toast"), "That link can't be opened.") and not tab.is_visible("Guest")
+    expect saved.size == 2 and keys.filter_map(key => tab.stored(:local, key)) == saved
+  }
+
+  tab.visit("/?event=3&clicks=16&heading=-8&grip=13")
+  expect billing(tab) == "3. Making Hay" and readings(tab) == "16 clicks, 8° right, 13"
+  expect tab.count(css(".toast")) == 0
+}
+
+test "a guest event stays on the card with its dials even if nothing can be saved" {
+  set_time_limit(120s)
+  tab = test_tabs.open_blank_tab()
+  tab.set_storage_full(true)
+  tab.visit("/?{course_a}")
+  tab.type("Spring", "18")
+  tab.click("Event 2: Hold Tight")
+  tab.click("Guest")
+  expect billing(tab) == "A" and readings(tab) == "18 clicks, straight, 6"
+}
