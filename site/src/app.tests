@@ -19,14 +19,14 @@ test "the sound stays off once it's been turned off" {
   expect tab.attribute("Sound", "aria-pressed") == some("false")
 }
 
-test "pressing things at random breaks nothing" {
+test "pressing things at random in an event breaks nothing" {
   set_time_limit(120s)
   tab = open_tab("/")
   tab.set_frame_rate(4)
   tab.run_random_steps(60)
 }
 
-test "nor does it in the Workshop" {
+test "pressing things at random in the Workshop breaks nothing" {
   set_time_limit(240s)
   tab = open_tab("/?event=workshop")
   tab.set_frame_rate(4)

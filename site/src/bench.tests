@@ -42,7 +42,7 @@ test "without the haystack he comes down far behind, and hears nothing of hay" {
   expect report(tab)[0] == "He landed 8 mm ahead of the saddle's center, with 417 mm to go."
 }
 
-test "a fourth of a kind can't be added, and Undo takes back each change in turn" {
+test "a fourth of a kind can't be added, and Undo takes back one change at a time" {
   tab = open_tab("/?event=workshop")
   restart_from(tab, "A bare track")
   for _ in 0..3 { tab.click("Add awning") }
@@ -62,7 +62,7 @@ test "a fourth of a kind can't be added, and Undo takes back each change in turn
   }
 }
 
-test "nothing can be changed during a race" {
+test "the Workshop's tools are disabled during a race" {
   tab = open_tab("/?event=workshop")
   tab.click("Release!")
   expect ["Add fence", "Flip", "Remove", "Place", "Increase size"].all(

@@ -8,7 +8,7 @@ test "the stable lad's tip counts in every event" {
 }
 
 // These times come from the model in model.tests.
-test "the tips finish when they should" {
+test "each event's tip crosses the line in the tick that the model gives" {
   expect fixtures.map(event => Film(event.course, tip_for(event)).finish_tick() else 0)
     == [379, 397, 413, 364, 380, 500, 418, 315]
 }

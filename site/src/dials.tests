@@ -159,7 +159,7 @@ test "a page that Back brings out of the cache has the dials that its address wo
   expect readings(tab) == "{wanted} clicks, straight, 6"
 }
 
-test "such a page offers the tab's last guest, and doesn't give its dials to an earlier one" {
+test "a page that Back brings out of the cache offers the tab's last guest, with that guest's dials" {
   set_time_limit(120s)
   tab = open_tab("/?{course_a}")
   tab.click("Event 2: Hold Tight")

@@ -10,7 +10,7 @@ fn finding(course: Layout) -> (List<Int>, Plan?) {
 
 fn tip(clicks: Int, heading: Int, grip: Int) -> Plan? { Plan { clicks, heading, grip } }
 
-test "the stewards find what the owner did" {
+test "an inspection counts the plans that win each rosette, and its tip wins the most" {
   set_time_limit(120s)
   expect finding(layout.of_event(1)) == ([395, 79, 39], tip(17, -4, 9))
   expect finding(layout.of_event(8)) == ([23, 2, 3], tip(19, -11, 1))
@@ -38,7 +38,7 @@ fn models_finding(course: Layout) -> (List<Int>, Plan?) {
   (Rosette.all.map(rosette => winners.count(it => it.1.has(rosette))), best.map(it => it.0))
 }
 
-test "on other courses, they find what the model does" {
+test "an inspection of a random course has the model's counts and tip" {
   set_time_limit(120s)
   var winnable = 0
   for seed in 1..=20 {

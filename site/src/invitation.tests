@@ -48,7 +48,7 @@ test "a link that's cut short anywhere is refused" {
   for size in "title".size..query.size { expect read(query.first_bytes(size)) == :refused }
 }
 
-test "so is one that breaks a limit, can't be read, or has a tip that doesn't count" {
+test "a link that breaks a limit, can't be read, or has a tip that doesn't count is refused" {
   for (part, spoiled) in [
     ("_ring", "_puddle.100.150.40_puddle.100.150.40_ring"),
     ("fence.980.150", "fence.980.205"),

@@ -265,17 +265,20 @@ pub fn course_of(props: [Prop]) -> Course {
   course
 }
 
-test "so does a race on a course that's thrown together" (props: List<Prop>, plan: Plan) {
+test "a race on a course that's thrown together goes as the model's does" (
+  props: List<Prop>,
+  plan: Plan,
+) {
   expect matches_game(course_of(props), plan)
 }
 
-test "so does a race on a made course" {
+test "a race on a made course goes as the model's does" {
   set_time_limit(120s)
   expect made.first_to_break((layout, plan) => matches_game(layout.course(), plan)) == none
 }
 
 // The courses were laid out with another model, which is lost. These numbers are from that one.
-test "the model gives the first model's figures" {
+test "the model gives the distances and times that the events were laid out by" {
   expect figures(entry(1, 18, 0, 6))
     is Figures { gap: some(8), to_go: 417, finish_tick: some(379), .. }
   expect figures(entry(1, 18, 15, 3)).gap == 327

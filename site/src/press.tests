@@ -19,7 +19,7 @@ test "dragging on the track sets the heading, and hovering doesn't" {
   expect heading(tab) == "4° right"
 }
 
-test "a touch that turns into a scroll leaves the heading as it was" {
+test "a touch that becomes a scroll leaves the heading as it was" {
   tab = open_touch_screen("/")
   Hand.finger.press(tab, 570.0, left: 100.0)
   expect heading(tab) == "10° left"
@@ -27,7 +27,7 @@ test "a touch that turns into a scroll leaves the heading as it was" {
   expect heading(tab) == "straight"
 }
 
-test "so does a touch with two fingers" {
+test "a touch with two fingers that becomes a scroll leaves the heading as it was" {
   tab = open_touch_screen("/")
   Hand.finger.press(tab, 570.0, left: 100.0)
   Hand.second_finger.press(tab, 650.0, left: 100.0)
@@ -162,7 +162,7 @@ test "a second finger neither steers nor takes over a drag, and an interrupted o
   expect pieces(tab)[2] == "Haystack at 730" and tab.is_disabled("Undo")
 }
 
-test "turning the phone with a finger on the chosen piece changes nothing, and the picture works on" {
+test "rotating the phone with a finger on the chosen piece changes nothing, and later presses work" {
   set_time_limit(240s)
   tab = open_phone("/?event=workshop")
   counts = "Plans that win: Reunion 395, Bullseye 79, Brass ring 39."
@@ -178,7 +178,7 @@ test "turning the phone with a finger on the chosen piece changes nothing, and t
   expect heading(tab) == "10° left"
 }
 
-test "turning it calls off a drag, and a change of height alone doesn't" {
+test "rotating the phone calls off a drag, and a change of height alone doesn't" {
   set_time_limit(120s)
   tab = open_phone("/?event=workshop")
   Hand.finger.press(tab, at_haystack)

@@ -75,7 +75,7 @@ test "he can't reach through a fence for the saddle" {
   expect not run(Course { ..with_hay, fences }, plan).has_remounted
 }
 
-test "nor can he reach back through a fence that he has just cleared" {
+test "he can't reach back for the saddle through a fence that he has just cleared" {
   plan = Plan { clicks: 5, heading: 0, grip: 1 }
   open = Course { bumps: [bump(50, 6)] }
   descent = run(open, plan).last_descent else panic("he never came down")

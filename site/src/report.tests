@@ -54,7 +54,10 @@ test "the report never disagrees with the race" {
   expect first_to_break(it => agrees_with_race(it.film())) == none
 }
 
-test "nor does it on a course that's thrown together" (props: List<model.Prop>, plan: Plan) {
+test "the report never disagrees with a race on a course that's thrown together" (
+  props: List<model.Prop>,
+  plan: Plan,
+) {
   course = model.course_of(props)
   expect agrees_with_race(Film(course, plan)) and not Report(course, plan).finding.is_empty()
 }
@@ -124,7 +127,7 @@ test "a miss beyond the finish says how far past the line he was, and to shorten
   expect advice(6, 23, 0, 20) == "Shorten the flight with fewer clicks."
 }
 
-test "it's an ordinary miss if only the saddle is past the line, or only he is" {
+test "a miss is an ordinary one if only the saddle is past the line, or only the jockey is" {
   expect finding(4, 24, 12, 7)
     == "He came down 481 mm behind and left of the saddle's center, and can reach only 18 mm."
   expect advice(4, 24, 12, 7)
@@ -135,7 +138,7 @@ test "it's an ordinary miss if only the saddle is past the line, or only he is" 
     == "The bird fell behind. Try more clicks, or less hay or water in its path."
 }
 
-test "being right on the line counts as being past it" {
+test "a miss that's right on the line is reported as beyond the finish" {
   (short, on) = (Point { x: 1_299_999 }, Point { x: 1_300_000 })
   expect [(on, on), (short, on), (on, short)].map(
     ((jockey, saddle)) => verdict.is_beyond_finish(Descent { tick: 1, jockey, saddle })
@@ -252,7 +255,7 @@ test "every report offers just the remedies that can be followed, or else anothe
   expect first_to_break(it => offers_just_what_can_be_done(it.course(), it.plan)) == none
 }
 
-test "so does one on a course that's thrown together, with the dials at their ends" (
+test "with the dials at their ends, a report on any course offers just the remedies that are left" (
   props: List<model.Prop>,
   heading: Heading,
 ) {

@@ -48,7 +48,7 @@ test "a race that counts leads on to the next event" {
   expect billing(tab) == "2. Hold Tight" and tab.is_focused("Release!")
 }
 
-test "the last event leads nowhere" {
+test "a race that counts in the last event offers no next event" {
   tab = open_tab("/")
   tab.click("Event 8: The Grand Ostrich National")
   run_race(tab, 22, -12, 16)

@@ -107,7 +107,7 @@ test "a course that was inspected and then flipped can be sent, with no second c
   expect won(friend) == ["Reunion", "Bullseye", "Brass ring"]
 }
 
-test "one that can't be won is found so again after a flip, and isn't sent" {
+test "a course that can't be won is found so again after a flip, and isn't sent" {
   set_time_limit(240s)
   tab = open_tab("/?event=workshop")
   tab.type("Chosen piece", "Haystack at 730")

@@ -40,7 +40,7 @@ fn double_click_beside(tab: BrowserTab, target: Str) {
   tab.double_click(css(target))
 }
 
-test "nor does one on the track beside them, though a later press steers" {
+test "a double click beside the results or the instructions doesn't steer, though a later press does" {
   tab = open_tab("/")
   tab.set_reduced_motion(true)
   target = each("#stage", "dialog")

@@ -35,7 +35,7 @@ type Upset =
   | flipped_and_undone
   | flipped_in_another_tab
 
-test "no finding appears if the course changes while they're at work" {
+test "no finding appears if the course changes while the stewards are at work" {
   set_time_limit(240s)
   tab = open_tab("/?event=workshop")
   other = open_tab("/?event=workshop")
@@ -62,7 +62,7 @@ test "no finding appears if the course changes while they're at work" {
   expect finding(tab) == uninspected and tip(tab) == no_tip
 }
 
-test "they show their progress, and go on while the player races elsewhere" {
+test "the stewards show their progress, and go on while the player races elsewhere" {
   set_time_limit(240s)
   tab = open_tab("/?event=workshop")
   player.restart_from(tab, "8. The Grand Ostrich National")
@@ -80,7 +80,7 @@ test "they show their progress, and go on while the player races elsewhere" {
   expect tip(tab) == "“Head 11° right. Wind 19 clicks. Grip 1.”"
 }
 
-test "they carry on through any number of flips, but not through another change" {
+test "the stewards carry on through any number of flips, but not through another change" {
   set_time_limit(240s)
   tab = open_tab("/?event=workshop")
   player.restart_from(tab, "7. Separate Ways")
@@ -104,7 +104,7 @@ test "they carry on through any number of flips, but not through another change"
   expect finding(tab) == uninspected
 }
 
-test "a flip that moves no piece doesn't make them start again" {
+test "a flip that moves no piece doesn't make the stewards start again" {
   set_time_limit(240s)
   tab = open_tab("/?event=workshop")
   tab.type("Chosen piece", "Ring at 800")

@@ -153,7 +153,7 @@ test "a figure doesn't go to the piece that another tab has put in its own piece
   expect saved_pieces(typist) == left and typist.value("Height") == "{left[1].height}"
 }
 
-test "nor to the next in a heap, when a finger that was resting there is lifted" {
+test "a typed figure doesn't go to the next piece in a heap when a finger is lifted from it" {
   set_time_limit(120s)
   tab = open_phone("/?event=workshop")
   tab.click("Add bump")

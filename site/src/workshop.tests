@@ -32,7 +32,7 @@ test "a restart clears the results, and outlasts the tab" {
   expect grip_note(later) == "He meets no bump."
 }
 
-test "Undo takes back each restart in turn, but not during a race" {
+test "Undo takes back one restart at a time, but not during a race" {
   tab = open_tab("/?event=workshop&clicks=22&heading=-12&grip=16")
   first = grip_note(tab)
   restart_from(tab, "8. The Grand Ostrich National")

@@ -14,7 +14,7 @@ test "the backdrop fills the picture, from the start to the end of the longest r
   }
 }
 
-test "so it does on the made courses that take the camera furthest along, and furthest back" {
+test "the backdrop fills the picture on the made courses that take the camera furthest" {
   frame = each(Frame { width: 1920.0, height: 700.0 }, Frame { width: 1100.0, height: 640.0 })
   for (layout, plan) in made.extremes() {
     film = Film(layout.course(), plan)

@@ -75,7 +75,7 @@ test "in every race, the whole of both is in the picture at the moment of the ph
   expect first_to_break(it => shows_both_for_the_photograph(it.course(), it.plan)) == none
 }
 
-test "so it is on a made course" {
+test "on a made course, the whole of both is in the picture at the moment of the photograph" {
   set_time_limit(240s)
   expect made.first_to_break((layout, plan) => shows_both_for_the_photograph(layout.course(), plan))
     == none
@@ -94,7 +94,7 @@ test "the camera draws back to the overview, or as far along as keeps the bird i
   expect first_to_break(it => draws_back_with_the_bird(it.film())) == none
 }
 
-test "so it does on a made course" {
+test "on a made course, the camera draws back to a view that keeps the bird" {
   set_time_limit(120s)
   expect made.first_to_break(
     (layout, plan) => draws_back_with_the_bird(Film(layout.course(), plan))

@@ -101,7 +101,7 @@ test "three bumps that are 5 mm apart have three tags that can be read at any wi
   }
 }
 
-test "on a made course too, no tag covers a tag, a number or the flight" {
+test "on a made course, no tag covers a tag, a number or the flight" {
   set_time_limit(240s)
   rules = shown_widths.map(width => (width, numbers(width).map(area_of_number)))
   expect made.first_to_break((layout, plan) => {
@@ -111,7 +111,7 @@ test "on a made course too, no tag covers a tag, a number or the flight" {
 }
 
 // Near the start, a large tag has no room to fly backward.
-test "nor does one in any plan when three bumps are crowded together" {
+test "with three bumps crowded together, no tag in any plan covers a tag, a number or the flight" {
   set_time_limit(240s)
   first = each(1200, 1170, 800)
   course = made.on_bare_track([

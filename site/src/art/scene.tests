@@ -47,7 +47,7 @@ test "in every race, nothing solid hides either of them at the moment of the pho
   expect first_to_break(it => is_in_plain_sight(it.course(), it.plan)) == none
 }
 
-test "nor does anything on a made course" {
+test "on a made course, nothing solid hides either of them at the moment of the photograph" {
   set_time_limit(120s)
   expect made.first_to_break((layout, plan) => is_in_plain_sight(layout.course(), plan)) == none
 }

@@ -21,7 +21,7 @@ test "in every race, the bird has track under its feet from first to last" {
 
 const flat_out = Plan { clicks: 24, heading: 0, grip: 1 }
 
-test "it has track under it when a made course takes it 991 mm past the line" {
+test "the bird has track under it when a made course takes it 991 mm past the line" {
   place = Film(made.on_bare_track([made.bump(100, 6)]).course(), flat_out).ending().bird.place
   expect millimeters(place.x - finish_line).ceil() == 991.0
   expect millimeters(place.x) + 35.0 <= end
