@@ -30,6 +30,20 @@ test "an address that's out of range, or has half a click, is ignored" {
   expect readings(tab) == "20 clicks, straight, 6"
 }
 
+test "an address's bad dials leave its event's alone, and a bad event gives its dials to event 1" {
+  set_time_limit(120s)
+  tab = open_tab("/?event=3")
+  tab.type("Spring", "17")
+  for (query, event, wanted) in [
+    ("event=3&clicks=25&heading=2&grip=9", "3. Making Hay", "17 clicks, straight, 6"),
+    ("event=3&clicks=12", "3. Making Hay", "17 clicks, straight, 6"),
+    ("event=9&clicks=12&heading=2&grip=9", "1. The First Bump", "12 clicks, 2° left, 9"),
+  ] {
+    tab.visit("/?{query}")
+    expect (billing(tab), readings(tab)) == (event, wanted) and tab.count(css(".toast")) == 0
+  }
+}
+
 test "a reload keeps dials that were turned since the last race" {
   tab = open_tab("/")
   run_race(tab, 20, 0, 6)

@@ -1,7 +1,7 @@
 // A friend's course, from its link to its place on the race card.
-import test_tabs { css, open_tab }
-import ./invitation { course_a, ducks_query, ducks_title }
-import ./player { billing, pieces, readings, report, run_race }
+import test_tabs { BrowserTab, css, open_tab }
+import ./invitation { blue_query, course_a, ducks_query, ducks_title }
+import ./player { billing, pieces, readings, report, run_race, won }
 
 with test_tabs
 
@@ -80,4 +80,51 @@ test "a guest event stays on the card with its dials even if nothing can be save
   tab.click("Event 2: Hold Tight")
   tab.click("Guest")
   expect billing(tab) == "A" and readings(tab) == "18 clicks, straight, 6"
+}
+
+fn expect_blue_race(tab: BrowserTab) {
+  run_race(tab, 17, 12, 8)
+  expect report(tab) == [
+    "He landed 3 mm behind and left of the saddle's center, with 234 mm to go.",
+    "They crossed the line in 3.83 s.",
+  ]
+  expect won(tab) == ["Reunion", "Bullseye", "Brass ring"]
+}
+
+fn expect_blue_workshop(tab: BrowserTab) {
+  tab.type("Chosen piece", "Awning at 780")
+  expect tab.value("Title") == "Blue" and tab.is_checked("Blue, which turns him")
+  expect_blue_race(tab)
+}
+
+test "a link's blue awning turns him, and is still blue once it's been copied and saved" {
+  set_time_limit(120s)
+  tab = open_tab("/?{blue_query}")
+  expect_blue_race(tab)
+  tab.click("Copy to my workshop")
+  tab.reload()
+  expect_blue_workshop(tab)
+}
+
+// Courses that have been saved have to go on working, so this one is written out.
+const saved_blue = `{"title":"Blue","layout":{"pieces":[`
+  + `{"kind":"bump","place":1120,"across":25,"size":4,"radius":0,"length":0,"width":125,"height":0,"is_blue":false},`
+  + `{"kind":"fence","place":990,"across":0,"size":0,"radius":0,"length":0,"width":0,"height":140,"is_blue":false},`
+  + `{"kind":"fence","place":370,"across":0,"size":0,"radius":0,"length":0,"width":0,"height":105,"is_blue":false},`
+  + `{"kind":"haystack","place":490,"across":75,"size":0,"radius":75,"length":0,"width":0,"height":95,"is_blue":false},`
+  + `{"kind":"awning","place":780,"across":85,"size":0,"radius":0,"length":190,"width":100,"height":155,"is_blue":true},`
+  + `{"kind":"ring","place":845,"across":105,"size":0,"radius":0,"length":0,"width":0,"height":190,"is_blue":false}]}}`
+
+test "a copy of a guest's course that was saved by an earlier version opens the same" {
+  set_time_limit(120s)
+  tab = test_tabs.open_blank_tab()
+  tab.store(:local, "ostrich-workshop", saved_blue)
+  tab.visit("/?event=workshop")
+  expect_blue_workshop(tab)
+}
+
+test "a link whose tip needs a blue awning is refused if the awning is plain" {
+  tab = open_tab("/?{blue_query.replace("blue-awning", "awning")}")
+  expect billing(tab) == "1. The First Bump"
+  expect tab.has_text(css(".toast"), "That link can't be opened.")
 }

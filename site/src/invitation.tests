@@ -4,8 +4,10 @@ import ./made
 pub const ducks_title = "Zoë's <b>ducks</b> & 100% mud?"
 const ducks_tip = Plan { clicks: 17, heading: 6, grip: 10 }
 
-// Links that have been sent have to go on working, so this one is written out.
+// Links that have been sent have to go on working, so these are written out.
 pub const ducks_query = "title=Zo%C3%AB%27s%20%3Cb%3Educks%3C%2Fb%3E%20%26%20100%25%20mud%3F&tip=17.6.10&course=bump.1150.5.150.-150_fence.980.150_puddle.700.40.120_puddle.450.40.100_ring.850.30.250"
+
+pub const blue_query = "title=Blue&tip=17.12.8&course=bump.1120.4.150.25_fence.990.140_fence.370.105_haystack.490.75.75.95_blue-awning.780.85.190.100.155_ring.845.105.190"
 
 // Two courses that differ only in their titles and their fences.
 pub const course_a = "title=A&tip=17.6.10&course=bump.1150.5.150.-150_fence.980.150_puddle.700.40.120_puddle.450.40.100_ring.850.30.250"

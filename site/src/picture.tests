@@ -1,5 +1,6 @@
 // What the picture shows, read back from its pixels.
 import test_tabs { BrowserTab, TestColor, becomes_true, css, open_tab, wait }
+import ./invitation
 import ./player { Hand, at_bump, color, has_ghost, pixel, won }
 
 with test_tabs
@@ -230,5 +231,22 @@ test "three bumps in a heap have their three tags drawn, one above the other" {
 
       expect line.any(it => it.g > 235 and it.b > 210) and line.any(it => it.r < 110)
     }
+  }
+}
+
+test "made courses have event 8's lilac sky, and earlier events a greener one" {
+  set_time_limit(120s)
+  tab = open_tab("/?{invitation.blue_query}")
+  tab.resize(1366, 768)
+  for (place, is_lilac) in [
+    ("Guest", true),
+    ("Event 1: The First Bump", false),
+    ("Workshop", true),
+    ("Event 6: Running on Empty", false),
+    ("Event 8: The Grand Ostrich National", true),
+  ] {
+    tab.click(place)
+    sky = tab.color_at(css("#stage"), 10.0, 10.0)
+    expect if is_lilac { sky.r > sky.g } else { sky.g > sky.r }
   }
 }

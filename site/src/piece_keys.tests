@@ -1,5 +1,5 @@
 import test_tabs { css, open_tab }
-import ./player { pieces }
+import ./player { chosen, pieces }
 
 with test_tabs
 
@@ -15,4 +15,15 @@ test "the arrow keys move the chosen piece, a held key is one change, and Delete
   expect (tab.value("Place"), tab.value("Across")) == ("730", "50")
   tab.press("delete")
   expect pieces(tab) == ["Bump at 1100", "Fence at 920", "Ring at 800"]
+}
+
+test "an arrow key with Ctrl moves nothing, Backspace removes a piece, and the ring stays" {
+  tab = open_tab("/?event=workshop")
+  tab.press_in(css("#stage"), "ctrl+right")
+  expect chosen(tab) == "Bump at 1100" and tab.is_disabled("Undo")
+  tab.press("backspace")
+  expect pieces(tab) == ["Fence at 920", "Haystack at 730", "Ring at 800"]
+  tab.type("Chosen piece", "Ring at 800")
+  tab.press_in(css("#stage"), "delete")
+  expect pieces(tab) == ["Fence at 920", "Haystack at 730", "Ring at 800"]
 }

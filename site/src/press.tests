@@ -2,7 +2,7 @@
 import test_tabs { BrowserTab, css, open_tab }
 import ./player {
   Hand, at_bump, at_haystack, billing, chosen, heading, open_phone, open_touch_screen, pieces,
-  readings, report, run_race, won,
+  pixel, readings, report, run_race, won,
 }
 
 with test_tabs
@@ -98,6 +98,40 @@ test "a piece follows a drag without steering, and one Undo takes the whole drag
   // Open track still steers.
   Hand.mouse.tap(tab, 1000.0, left: 70.0)
   expect heading(tab) == "4° left"
+}
+
+test "a press that moves only 2 pixels chooses a piece, and doesn't drag it" {
+  set_time_limit(120s)
+  tab = open_tab("/?event=workshop")
+  tab.resize(1366, 768)
+  (x, y) = pixel(tab, at_haystack, 0.0, 0.0)
+  Hand.mouse.press(tab, at_haystack)
+  tab.point_at(css("#stage"), x + 2.0, y)
+  Hand.mouse.lift(tab)
+  expect chosen(tab) == "Haystack at 730" and tab.is_disabled("Undo")
+}
+
+test "Ctrl+Z during a drag puts the piece back, and the rest of the press does nothing" {
+  set_time_limit(120s)
+  tab = open_tab("/?event=workshop")
+  Hand.mouse.press(tab, at_haystack)
+  Hand.mouse.slide(tab, 700.0)
+  expect chosen(tab) == "Haystack at 600"
+  tab.press("ctrl+z")
+  expect chosen(tab) == "Haystack at 730"
+  Hand.mouse.slide(tab, 1000.0, left: 70.0)
+  Hand.mouse.lift(tab)
+  expect chosen(tab) == "Haystack at 730" and heading(tab) == "straight" and tab.is_disabled("Undo")
+}
+
+test "a right click neither chooses a piece nor steers" {
+  set_time_limit(120s)
+  tab = open_tab("/?event=workshop")
+  for (along, left) in [(at_haystack, 0.0), (1000.0, 70.0)] {
+    Hand.mouse.slide(tab, along, left: left)
+    tab.right_click(css("#stage"))
+    expect chosen(tab) == "Bump at 1100" and heading(tab) == "straight"
+  }
 }
 
 test "a bump can't be dragged nearer the finish than 100, and throws him far past it from there" {

@@ -1,5 +1,5 @@
 import test_tabs { css, open_tab }
-import ./player { billing, grip_note, readings, report, restart_from, run_race, won }
+import ./player { billing, grip_note, pieces, readings, report, restart_from, run_race, won }
 
 with test_tabs
 
@@ -44,6 +44,17 @@ test "Undo takes back one restart at a time, but not during a race" {
   expect grip_note(tab) == "He holds 14.0, and 18.6 throws him."
   tab.click("Undo")
   expect grip_note(tab) == first and tab.is_disabled("Undo")
+}
+
+test "Ctrl+Z undoes only while the Workshop is on show" {
+  tab = open_tab("/?event=workshop")
+  tab.click("Remove")
+  tab.click("Event 1: The First Bump")
+  tab.press("ctrl+z")
+  tab.click("Workshop")
+  expect pieces(tab) == ["Fence at 920", "Haystack at 730", "Ring at 800"]
+  tab.press("ctrl+z")
+  expect pieces(tab) == ["Bump at 1100", "Fence at 920", "Haystack at 730", "Ring at 800"]
 }
 
 test "two tabs share the course, and neither can undo the other's work" {
