@@ -2,7 +2,7 @@
 import random
 import test_tabs { BrowserTab, css, open_tab, wait }
 import ./invitation { course_a, course_b }
-import ./player { billing, grip_note, readings, run_race, set_dials }
+import ./player { billing, grip_note, has_ghost, readings, run_race, set_dials }
 
 with test_tabs
 
@@ -167,4 +167,41 @@ test "a page that Back brings out of the cache offers the tab's last guest, with
   keep_elsewhere(tab, 10, 21)
   tab.click("Guest")
   expect billing(tab) == "B" and readings(tab) == "21 clicks, straight, 6"
+}
+
+test "a page that Back brings out of the cache keeps its race and its results" {
+  set_time_limit(120s)
+  tab = open_tab("/?event=3")
+  tab.set_frame_rate(4)
+  set_dials(tab, 17, 6, 5)
+  tab.click("Release!")
+  keep_elsewhere(tab, 3, 12)
+  tab.click("Skip to the finish")
+  keep_elsewhere(tab, 3, 13)
+  expect tab.is_visible("The race counts") and readings(tab) == "17 clicks, 6° left, 5"
+}
+
+test "a page that Back brings out of the cache loses its ghost just if its dials go back" {
+  set_time_limit(120s)
+  (keys, rest, clicks, keeps_ghost) =
+    each(("a", 0s, 20, false), ("a", 1s, 19, true), ("ad", 0s, 20, true))
+  tab = open_tab("/")
+  tab.set_reduced_motion(true)
+  run_race(tab, 20, 0, 6)
+  tab.click("Try again")
+  wait(1s)
+  for key in keys.chars { tab.press("{key}") }
+  wait(rest)
+  keep_elsewhere(tab, 1, 12)
+  expect readings(tab) == "{clicks} clicks, straight, 6" and has_ghost(tab) == keeps_ghost
+}
+
+test "dials that an earlier version kept for the Workshop and the guest are still theirs" {
+  tab = open_tab("/")
+  tab.store(:session, "ostrich-guest", "\"{course_a}\"")
+  for (number, place, clicks) in [(9, "Workshop", 11), (10, "Guest", 12)] {
+    keep_elsewhere(tab, number, clicks)
+    tab.click(place)
+    expect readings(tab) == "{clicks} clicks, straight, 6"
+  }
 }

@@ -1,6 +1,6 @@
 // A friend's course, from its link to its place on the race card.
 import test_tabs { BrowserTab, css, open_tab }
-import ./invitation { blue_query, course_a, ducks_query, ducks_title }
+import ./invitation { blue_query, course_a, course_b, ducks_query, ducks_title }
 import ./player { billing, pieces, readings, report, run_race, won }
 
 with test_tabs
@@ -127,4 +127,31 @@ test "a link whose tip needs a blue awning is refused if the awning is plain" {
   tab = open_tab("/?{blue_query.replace("blue-awning", "awning")}")
   expect billing(tab) == "1. The First Bump"
   expect tab.has_text(css(".toast"), "That link can't be opened.")
+}
+
+test "a guest event that's on show stays so, whatever becomes of the guest that the tab has kept" {
+  set_time_limit(120s)
+  tab = open_tab("/?{course_a}")
+  run_race(tab, 17, 6, 10)
+  for kept in [some("\"{course_b}\""), some("\"title=x\""), some("damaged"), none] {
+    tab.store(:session, "ostrich-guest", kept)
+    tab.fire_event(css("main"), "storage")
+    expect billing(tab) == "A" and tab.is_visible("The race counts")
+  }
+
+  tab.visit("/")
+  tab.click("Guest")
+  expect billing(tab) == "A" and readings(tab) == "17 clicks, 6° left, 10"
+}
+
+test "a guest that can't be saved isn't mistaken for the one before" {
+  set_time_limit(120s)
+  tab = open_tab("/?{course_a}")
+  tab.type("Spring", "12")
+  tab.set_storage_full(true)
+  tab.visit("/?{course_b}")
+  expect billing(tab) == "B" and readings(tab) == "20 clicks, straight, 6"
+  tab.type("Spring", "18")
+  tab.fire_event(css("main"), "storage")
+  expect billing(tab) == "B" and readings(tab) == "18 clicks, straight, 6"
 }

@@ -196,6 +196,61 @@ test "a second finger neither steers nor takes over a drag, and an interrupted o
   expect pieces(tab)[2] == "Haystack at 730" and tab.is_disabled("Undo")
 }
 
+// What else may be done while a finger drags the haystack to 600, and where that leaves it.
+table Interruption | place: Int {
+  arrow_key        | 595
+  held_key         | 595
+  figure_box       | 600
+  title_box        | 600
+  other_piece      | 600
+  other_tab        | 600
+}
+
+test "once something else has ended a drag, no finger moves, chooses or steers until it's lifted" {
+  set_time_limit(240s)
+  is_called_off = each(false, true)
+  (tab, other) = (open_touch_screen("/?event=workshop"), open_tab("/?event=workshop"))
+  for cause in Interruption.all {
+    player.restart_from(tab, "1. The First Bump")
+    tab.focus(css("#stage"))
+    if cause == :held_key { tab.key_down("right") }
+    Hand.finger.press(tab, at_haystack)
+    Hand.finger.slide(tab, 700.0)
+    match cause {
+      :arrow_key => tab.press("right")
+      :held_key => {
+        tab.key_repeat("right")
+        tab.key_up("right")
+      }
+      :figure_box => tab.focus("Radius")
+      :title_box => tab.focus("Title")
+      :other_piece => tab.type("Chosen piece", "Ring at 800")
+      :other_tab => other.type("Title", "Changed")
+    }
+
+    before = chosen(tab)
+    Hand.finger.slide(tab, 900.0)
+    Hand.second_finger.tap(tab, 1100.0, left: 100.0)
+    if is_called_off { tab.cancel_touch() } else { Hand.finger.lift(tab) }
+    expect (cause, pieces(tab)[2]) == (cause, "Haystack at {cause.place}")
+    expect (cause, chosen(tab), heading(tab)) == (cause, before, "straight")
+  }
+}
+
+test "a drag moves nothing while another event is on show, and goes on back in the Workshop" {
+  set_time_limit(120s)
+  tab = open_touch_screen("/?event=workshop")
+  Hand.finger.press(tab, at_haystack)
+  Hand.finger.slide(tab, 700.0)
+  tab.press_in("Workshop", "left")
+  Hand.finger.slide(tab, 800.0, left: 100.0)
+  expect billing(tab) == "8. The Grand Ostrich National" and heading(tab) == "straight"
+  tab.press("right")
+  expect chosen(tab) == "Haystack at 600"
+  Hand.finger.slide(tab, 900.0)
+  expect chosen(tab) == "Haystack at 400"
+}
+
 test "rotating the phone with a finger on the chosen piece changes nothing, and later presses work" {
   set_time_limit(240s)
   tab = open_phone("/?event=workshop")
