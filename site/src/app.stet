@@ -44,7 +44,7 @@ view Page() {
           if game.venue is :event(number) { "{number}. " }
           {game.fixture.title}
         </h2>
-        <p>{game.fixture.advice}</p>
+        <p>{game.fixture.caption}</p>
       </hgroup>
       <div class="scene">
         <Stage/>

@@ -5,7 +5,8 @@ import ./space { Point, mm }
 
 pub data Fixture {
   title: Text,
-  advice: Text,
+  // What the page says under the title.
+  caption: Text,
   course: Course,
   // Where the brass ring hangs.
   ring: Point,
@@ -25,7 +26,7 @@ pub fn fixture(number: Number) -> read Fixture { fixtures[number - 1] }
 pub const fixtures: List<Fixture> = [
   Fixture {
     title: "The First Bump",
-    advice: "The bump throws the jockey, and the hay slows the bird. Land him back in the saddle.",
+    caption: "The bump throws the jockey, and the hay slows the bird. Land him back in the saddle.",
     course: Course {
       bumps: [bump(200, 4)],
       fences: [fence(380, 110)],
@@ -36,7 +37,7 @@ pub const fixtures: List<Fixture> = [
   },
   Fixture {
     title: "Hold Tight",
-    advice: "Grip hard enough to ride out the small bump, and no harder than the big one can break.",
+    caption: "Grip hard enough to ride out the small bump, and no harder than the big one can break.",
     course: Course {
       bumps: [bump(150, 2), bump(450, 4)],
       fences: [fence(590, 140)],
@@ -47,7 +48,7 @@ pub const fixtures: List<Fixture> = [
   },
   Fixture {
     title: "Making Hay",
-    advice: "The more hay the bird plows through, the more it's slowed. Steer for the right amount.",
+    caption: "The more hay the bird plows through, the more it's slowed. Steer for the right amount.",
     course: Course {
       bumps: [bump(190, 4)],
       fences: [fence(340, 125), fence(770, 110)],
@@ -60,7 +61,7 @@ pub const fixtures: List<Fixture> = [
   },
   Fixture {
     title: "Market Day",
-    advice: "It's a long way between the fences. Drop him on the awning, and he'll bounce.",
+    caption: "It's a long way between the fences. Drop him on the awning, and he'll bounce.",
     course: Course {
       bumps: [bump(110, 5)],
       fences: [fence(290, 165), fence(990, 105)],
@@ -73,7 +74,7 @@ pub const fixtures: List<Fixture> = [
   },
   Fixture {
     title: "Twice Thrown",
-    advice: "Two fences, two flights, two landings, and only one grip for them both. The ring is won on the second flight, which isn't chalked, so it won't light.",
+    caption: "Two fences, two flights, two landings, and only one grip for them both. The ring is won on the second flight, which isn't chalked, so it won't light.",
     course: Course {
       bumps: [bump(120, 3), bump(670, 5)],
       fences: [fence(240, 105), fence(810, 130)],
@@ -85,7 +86,7 @@ pub const fixtures: List<Fixture> = [
   },
   Fixture {
     title: "Running on Empty",
-    advice: "Nothing slows the bird after the last bump, unless its spring gives out just then.",
+    caption: "Nothing slows the bird after the last bump, unless its spring gives out just then.",
     course: Course {
       bumps: [bump(210, 2), bump(1040, 6)],
       fences: [fence(1130, 120)],
@@ -96,24 +97,24 @@ pub const fixtures: List<Fixture> = [
   },
   Fixture {
     title: "Separate Ways",
-    advice: "The bird glances off the rail. Only the blue awning can turn the jockey after it.",
+    caption: "The bird glances off the rail. Only the blue awning can turn the jockey after it.",
     course: Course {
       bumps: [bump(180, 4, right: 25)],
       fences: [fence(310, 140), fence(930, 105)],
       haystacks: [haystack(810, 75, 75, 95)],
-      awnings: [awning(520, 710, 85, 185, 155, is_slanted: true)],
+      awnings: [awning(520, 710, 85, 185, 155, is_blue: true)],
     },
     ring: at(455, 105, 190),
     tip: Plan { clicks: 16, heading: 12, grip: 6 },
   },
   Fixture {
     title: "The Grand Ostrich National",
-    advice: "Either bump will do, and everything else is in the way. Good luck.",
+    caption: "Either bump will do, and everything else is in the way. Good luck.",
     course: Course {
       bumps: [bump(150, 3), bump(250, 4, left: -20)],
       fences: [fence(370, 120), fence(950, 100)],
       haystacks: [haystack(470, -80, 60, 105), haystack(840, -65, 65, 115)],
-      awnings: [awning(560, 750, -185, -80, 150, is_slanted: true)],
+      awnings: [awning(560, 750, -185, -80, 150, is_blue: true)],
     },
     ring: at(490, -95, 225),
     tip: Plan { clicks: 22, heading: -12, grip: 16 },
@@ -142,7 +143,7 @@ fn awning(
   right: Int,
   left: Int,
   height: Int,
-  is_slanted: Bool = false,
+  is_blue: Bool = false,
 ) -> Awning {
   Awning {
     start: start * mm,
@@ -150,6 +151,6 @@ fn awning(
     right: right * mm,
     left: left * mm,
     height: height * mm,
-    is_slanted,
+    is_blue,
   }
 }

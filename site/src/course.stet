@@ -19,14 +19,14 @@ pub data Haystack { center: Point, radius: Int, height: Int }
 // A puddle slows the bird, with or without its rider.
 pub data Puddle { center: Point, radius: Int }
 
-// A jockey who falls on an awning bounces. A slanted one also turns him back toward the track.
+// A jockey who falls on an awning bounces. A blue one also turns him back toward the track.
 pub data Awning {
   start: Int,
   end: Int,
   right: Int,
   left: Int,
   height: Int,
-  is_slanted: Bool = false,
+  is_blue: Bool = false,
 }
 
 pub data Course {

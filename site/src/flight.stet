@@ -27,7 +27,7 @@ pub fn Flight.after_tick(self, course: Course) -> Flight {
   awning = course.awning_under(@place, place) else return Flight { place, velocity }
 
   is_leaving_track = (place.y > 0) == (velocity.y > 0)
-  sideways = if awning.is_slanted and is_leaving_track { -velocity.y } else { velocity.y }
+  sideways = if awning.is_blue and is_leaving_track { -velocity.y } else { velocity.y }
   Flight {
     place: Point { ..place, z: awning.height },
     velocity: Point { x: velocity.x, y: sideways, z: -velocity.z * 9 / 10 },

@@ -62,14 +62,14 @@ pub live fixture = match @venue {
   :event(number) => card.fixture(number)
   :workshop => Fixture {
     title: "Workshop",
-    advice: "Drag the pieces, or move the chosen one with the arrow keys.",
+    caption: "Drag the pieces, or move the chosen one with the arrow keys.",
     course: workshop.draft.layout.course(),
     ring: workshop.draft.layout.ring(),
     tip: workshop.finding?.tip,
   }
   :guest(sent) => Fixture {
     title: sent.title,
-    advice: "A guest event. It can be won, but its rosettes aren't kept.",
+    caption: "A guest event. It can be won, but its rosettes aren't kept.",
     course: sent.layout.course(),
     ring: sent.layout.ring(),
     tip: sent.tip,

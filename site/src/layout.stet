@@ -50,7 +50,7 @@ pub fn of_event(number: card.Number) -> Layout {
       length: (it.end - it.start) / mm,
       width: (it.left - it.right) / mm,
       height: it.height / mm,
-      is_blue: it.is_slanted,
+      is_blue: it.is_blue,
     })
     + [Piece { ..at(:ring, fixture.ring.x, fixture.ring.y), height: fixture.ring.z / mm }]
   Layout.of(pieces) else panic("every event is within the Workshop's limits")
@@ -80,14 +80,14 @@ pub fn Layout.course(self) -> Course {
         right,
         left,
         height,
-        is_slanted: it.is_blue,
+        is_blue: it.is_blue,
       })
       :ring => continue
     }
   }
 
   // He can fall past two cloths in one tick, and the race bounces him off the first that's listed.
-  course.awnings.sort_by(it => (-it.height, not it.is_slanted))
+  course.awnings.sort_by(it => (-it.height, not it.is_blue))
   course
 }
 

@@ -132,7 +132,7 @@ fn fall(course: Course, from: Point, edit velocity: Point) -> Point {
   for awning in course.awnings {
     if is_in_plan_of(awning, to) and to.z < awning.height <= from.z {
       velocity.z = -velocity.z * 9 / 10
-      if awning.is_slanted {
+      if awning.is_blue {
         velocity.y = if to.y > 0 { -velocity.y.abs() } else { velocity.y.abs() }
       }
 
@@ -166,7 +166,7 @@ fn is_in_plan_of(awning: Awning, place: Point) -> Bool {
 
 fn squared_gap(a: Point, b: Point) -> Int { (a.x - b.x).pow(2) + (a.y - b.y).pow(2) }
 
-// What the stewards measure, in ticks and in millimeters rounded up.
+// What the photo finish measures, in ticks and in millimeters rounded up.
 pub data Figures {
   fate: Fate,
   counts: Bool,
@@ -241,7 +241,7 @@ test "every race goes as the model's does, tick for tick" {
   expect first_to_break(it => matches_game(it.course(), it.plan)) == none
 }
 
-pub type Kind = bump | fence | haystack | puddle | awning | slanted_awning
+pub type Kind = bump | fence | haystack | puddle | awning | blue_awning
 pub data Prop { kind: Kind, along: u8, across: i8, size: u8, height: u8 }
 
 pub fn course_of(props: [Prop]) -> Course {
@@ -255,9 +255,9 @@ pub fn course_of(props: [Prop]) -> Course {
       :fence => course.fences.push(Fence { x, height })
       :haystack => course.haystacks.push(Haystack { center, radius, height })
       :puddle => course.puddles.push(Puddle { center, radius })
-      :awning | :slanted_awning => {
-        is_slanted = prop.kind == :slanted_awning
-        course.awnings.push(Awning { start: x, end: x + radius, right, left, height, is_slanted })
+      :awning | :blue_awning => {
+        is_blue = prop.kind == :blue_awning
+        course.awnings.push(Awning { start: x, end: x + radius, right, left, height, is_blue })
       }
     }
   }

@@ -86,7 +86,7 @@ test "he can't reach back for the saddle through a fence that he has just cleare
   expect race.last_descent == some(Descent { ..descent, blocked_by: :fence })
 }
 
-test "an awning gives back nine tenths of a fall, and a slanted one turns him toward the track" {
+test "an awning gives back nine tenths of a fall, and a blue one turns him toward the track" {
   flat = Awning { start: 0, end: 99 * mm, right: 0, left: 99 * mm, height: 150 * mm }
   falling = Flight {
     place: Point { x: 50 * mm, y: 50 * mm, z: 151 * mm },
@@ -95,6 +95,6 @@ test "an awning gives back nine tenths of a fall, and a slanted one turns him to
 
   expect falling.after_tick(Course { awnings: [flat] }).velocity
     == Point { x: 3000, y: 700, z: 1800 }
-  expect falling.after_tick(Course { awnings: [Awning { ..flat, is_slanted: true }] }).velocity
+  expect falling.after_tick(Course { awnings: [Awning { ..flat, is_blue: true }] }).velocity
     == Point { x: 3000, y: -700, z: 1800 }
 }

@@ -1,4 +1,4 @@
-// The photo finish and the stewards' report, which cover the toy once a race is over.
+// The photo finish and the report, which cover the toy once a race is over.
 import browser
 import ./art/photo
 import ./card

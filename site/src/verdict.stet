@@ -1,4 +1,4 @@
-// The stewards' reading of a film: how the race ended, and how close it was.
+// What a film shows: how the race ended, and how close it was.
 import ./bird { saddle_height }
 import ./course { Course, Obstacle, finish_line }
 import ./film { Film }

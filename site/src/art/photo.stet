@@ -124,7 +124,7 @@ fn draw_props(pen: Pen, course: Course, bird: Point, jockey: Point) {
   }
 }
 
-// Turns the picture sepia. The stewards' marks go on afterward, in red.
+// Turns the picture sepia. The measuring marks go on afterward, in red.
 fn develop(pen: Pen) {
   pen.reset_transform()
   pen.global_composite_operation = :color

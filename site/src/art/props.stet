@@ -133,7 +133,7 @@ fn awning_stripe(pen: Pen, awning: Awning, i: Int) {
   (start, end, top) =
     (millimeters(awning.start), millimeters(awning.end), millimeters(awning.height))
   (near, far) = (stripe_edge(awning, i), stripe_edge(awning, i + 1))
-  color = if awning.is_slanted { ink.blue } else { ink.teal }
+  color = if awning.is_blue { ink.blue } else { ink.teal }
   stripe = if i % 2 == 0 { color } else { ink.cream }
   if i == 0 or i == awning_stripes - 1 {
     y = (if i == 0 { near } else { far }).clamp(-side, side)
@@ -152,7 +152,7 @@ fn awning_stripe(pen: Pen, awning: Awning, i: Int) {
     scallop(pen, from, to, if piece % 2 == 0 { color } else { ink.cream })
   }
 
-  if awning.is_slanted and awning.left != -awning.right { arrows(pen, awning) }
+  if awning.is_blue and awning.left != -awning.right { arrows(pen, awning) }
 }
 
 // One tongue of the cloth that hangs from an awning's edge.
@@ -164,7 +164,7 @@ fn scallop(pen: Pen, from: Spot, to: Spot, color: Str) {
   ink.paint(pen, color, edge: 0.8)
 }
 
-// The arrows on a slanted awning point the way that it sends the jockey. One that's right in the
+// The arrows on a blue awning point the way that it sends the jockey. One that's right in the
 // middle of the track has none, since it sends him both ways.
 fn arrows(pen: Pen, awning: Awning) {
   y = millimeters(awning.right + awning.left) / 2.0
