@@ -1,7 +1,7 @@
 // The page's address holds the event and the plan, so that a race can be reloaded or sent on.
 import router
 import ./card
-import ./plan { Clicks, Grip, Heading, Plan }
+import ./plan { Dial, Plan }
 import ./venue { Venue }
 import ./invitation
 
@@ -17,20 +17,14 @@ pub fn arrival() -> Arrival {
 }
 
 fn venue() -> Venue? {
-  if router.query("event") == "workshop" { return :workshop }
-  :event(try card.Number.of(try number("event")))
+  event = try router.query("event")
+  if event == "workshop" { return :workshop }
+  :event(try card.Number.of(try event.to_int()))
 }
 
-// An address that anyone could have typed gives a plan only if all three dials are in range.
 fn plan() -> Plan? {
-  Plan {
-    clicks: try Clicks.of(try number("clicks")),
-    heading: try Heading.of(try number("heading")),
-    grip: try Grip.of(try number("grip")),
-  }
+  Plan.read(Dial.all.filter_map(dial => router.query(dial.name)))
 }
-
-fn number(name: Str) -> Int? { (try router.query(name)).to_int() }
 
 // The Workshop's address doesn't hold its course, which may be one that can't be won.
 pub fn show(shown: Venue, dials: Plan) {

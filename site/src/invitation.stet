@@ -9,7 +9,7 @@ import url
 import ./film { Film }
 import ./layout { Layout }
 import ./piece { Kind, Piece }
-import ./plan { Clicks, Dial, Grip, Heading, Plan }
+import ./plan { Dial, Plan }
 
 pub const max_title = 40
 pub const untitled = "A friend's course"
@@ -56,7 +56,7 @@ pub fn read(query: Str) -> Reading {
   invitation = read_invitation(query) else return :refused
   settings = Dial.all.filter_map(dial => url.find_param(query, dial.name))
   if settings.is_empty() { return :accepted(invitation, dials: none) }
-  dials = read_plan(settings) else return :refused
+  dials = Plan.read(settings) else return :refused
   :accepted(invitation, dials: dials)
 }
 
@@ -65,22 +65,13 @@ fn read_invitation(query: Str) -> Invitation? {
   if query.percent_decode() is none { return none }
 
   title = try Title.of(try url.find_param(query, "title"))
-  tip = try read_plan(parts(try url.find_param(query, "tip"), '.'))
+  tip = try Plan.read(parts(try url.find_param(query, "tip"), '.'))
   var pieces = List<Piece>()
   for text in parts(try url.find_param(query, "course"), '_') { pieces.push(try read_piece(text)) }
   Invitation.of(title, try Layout.of(pieces.sorted_by(it => Int(it.kind))), tip)
 }
 
 fn parts(text: Str, mark: Ascii) -> List<Text> { text.split(mark).list().map(part => "{part}") }
-
-fn read_plan(settings: [Text]) -> Plan? {
-  [clicks, heading, grip] = settings else return none
-  Plan {
-    clicks: try Clicks.of(try clicks.to_int()),
-    heading: try Heading.of(try heading.to_int()),
-    grip: try Grip.of(try grip.to_int()),
-  }
-}
 
 fn read_piece(text: Str) -> Piece? {
   words = parts(text.trim_prefix("blue-"), '.')

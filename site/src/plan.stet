@@ -17,6 +17,17 @@ pub Plan is Json
 
 pub type Dial = clicks | heading | grip
 
+// Reads the clicks, the heading and the grip, in that order. Anyone could have typed them, so they
+// give a plan only if all three are there, and are whole numbers in range.
+pub fn Plan.read(settings: [Text]) -> Plan? {
+  [clicks, heading, grip] = settings else return none
+  Plan {
+    clicks: try Clicks.of(try clicks.to_int()),
+    heading: try Heading.of(try heading.to_int()),
+    grip: try Grip.of(try grip.to_int()),
+  }
+}
+
 pub table Dial.range(self) -> (Int, Int) {
   :clicks  => (1, max_clicks)
   :heading => (-max_heading, max_heading)
