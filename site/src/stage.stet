@@ -1,7 +1,7 @@
 // The canvas that shows the toy, on which the player can also point out a heading, and drag the
 // Workshop's pieces.
 import browser
-import ./art/camera { Frame }
+import ./art/camera { Format, Frame }
 import ./art/handles
 import ./art/ink { Spot }
 import ./art/scene
@@ -11,10 +11,8 @@ import ./piece { notch }
 import ./shield
 import ./workshop
 
-// A phone gets a squarer picture, so that the camera can move in further.
 fn frame_for_window() -> Frame {
-  if Window.matches_media("(max-width: 40rem)") { return Frame { width: 1100.0, height: 640.0 } }
-  Frame { width: 1920.0, height: 700.0 }
+  if Window.matches_media("(max-width: 40rem)") { Format.phone.frame } else { Format.wide.frame }
 }
 
 // The one pointer that's steering, and the heading to go back to if the browser takes over to

@@ -9,6 +9,12 @@ import ./track
 // A canvas's size in pixels.
 pub data Frame { width: F64, height: F64 }
 
+// The picture's sizes. A phone's is squarer, so that the camera can move in further.
+pub table Format | frame: Frame {
+  wide           | Frame { width: 1920.0, height: 700.0 }
+  phone          | Frame { width: 1100.0, height: 640.0 }
+}
+
 // The camera looks at a spot, and takes in `width` millimeters from side to side.
 pub data Camera { x: F64, y: F64, width: F64 }
 

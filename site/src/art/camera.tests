@@ -6,7 +6,7 @@ import ../plan { Plan }
 import ../space { Point }
 import ./pose { Pose }
 
-const frames = [Frame { width: 1920.0, height: 700.0 }, Frame { width: 1100.0, height: 640.0 }]
+const frames = Format.all.map(format => format.frame)
 
 // It has to be at least 20 mm inside the picture's edge.
 fn is_in_view(place: Point, lens: Camera, frame: Frame) -> Bool {

@@ -1,7 +1,7 @@
 import ../every_race { entry, first_to_break }
 import ../made
 import ../plan { Plan }
-import ./camera { Frame }
+import ./camera { Format, Frame }
 
 // How wide the canvas is in windows from 320 to 1920 pixels. At 390 it's 364, or 349 beside a
 // scrollbar.
@@ -31,10 +31,9 @@ fn area_of_tag(tag: Tag) -> Area {
   Area { left, top, right: left + tag.extent.0, bottom: top + tag.extent.1 }
 }
 
-// The overview of a wide window, which has less sky than a phone's.
-fn is_in_picture(area: Area) -> Bool {
-  lens = camera.overview(Frame { width: 1920.0, height: 700.0 })
-  (across, up) = (lens.width / 2.0, lens.width * 700.0 / 1920.0 / 2.0)
+fn is_in_overview(area: Area, frame: Frame) -> Bool {
+  lens = camera.overview(frame)
+  (across, up) = (lens.width / 2.0, lens.width * frame.height / frame.width / 2.0)
   lens.x - across <= area.left
     and area.right <= lens.x + across
     and lens.y - up <= area.top
@@ -43,7 +42,8 @@ fn is_in_picture(area: Area) -> Bool {
 
 fn are_clear(areas: [Area]) -> Bool {
   for i, area in areas {
-    if not is_in_picture(area) or areas[..i].any(other => other.overlaps(area)) { return false }
+    if not Format.all.all(format => is_in_overview(area, format.frame)) { return false }
+    if areas[..i].any(other => other.overlaps(area)) { return false }
   }
 
   true
