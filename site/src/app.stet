@@ -3,12 +3,14 @@ import widgets/shortcuts
 import widgets/tabs
 import widgets/toasts
 import ./bench { Bench }
+import ./cabinet
 import ./card
 import ./controls { Controls }
 import ./game
 import ./help { Instructions, StableLad }
 import ./invitation { Invitation }
 import ./prizes { Pips, Prizes }
+import ./projector
 import ./results { Results }
 import ./sending { PostOffice }
 import ./shield { Shield }
@@ -25,7 +27,7 @@ view Page() {
   fn obey(key: KeyEvent) {
     match @keys.press(key, help.commands) {
       some(:nudge(dial, amount)) => game.nudge(dial, amount)
-      some(:release) if not key.repeat => game.release_or_skip()
+      some(:release) if not key.repeat => projector.release_or_skip()
       some(:undo) if game.venue == :workshop => workshop.take_back()
       some(:help) => @shows_help = true
       else => return
@@ -35,7 +37,7 @@ view Page() {
   <main class.workshop={game.venue == :workshop} on.keydown={obey(event)}>
     <header class="masthead">
       <h1>"Ostrich " <i>"and"</i> " Jockey " <small>"Finish Separately"</small></h1>
-      <p class="tally">"{game.tally} of {3 * card.count} rosettes"</p>
+      <p class="tally">"{cabinet.tally} of {3 * card.count} rosettes"</p>
       <RaceCard/>
     </header>
     <tabs.Panel id="events" class="toy">
@@ -49,7 +51,7 @@ view Page() {
       <div class="scene">
         <Stage/>
         <div role="status">
-          if game.phase == :finished { <Results/> }
+          if projector.phase == :finished { <Results/> }
         </div>
       </div>
     </tabs.Panel>
@@ -63,12 +65,12 @@ view Page() {
     }
     <footer>
       <Prizes
-        won={if game.venue is :event(number) { game.won_in(number) } else { [] }}
+        won={if game.venue is :event(number) { cabinet.won_in(number) } else { [] }}
         label="Rosettes in this event"
       />
       <StableLad key={(game.venue.number(), game.fixture.tip)}/>
       if game.venue is :guest(sent) {
-        <button disabled={game.is_racing} on.click={copy_to_workshop(sent, event)}>
+        <button disabled={projector.is_racing} on.click={copy_to_workshop(sent, event)}>
           "Copy to my workshop"
         </button>
       }

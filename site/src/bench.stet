@@ -4,13 +4,13 @@ import icons { Icon }
 import widgets/menus
 import widgets/shortcuts
 import ./card
-import ./game
 import ./layout
 import ./piece { Figure, Kind, Piece }
+import ./projector
 import ./workshop { Draft }
 
 pub view Bench() {
-  <fieldset class="bench" aria-label="Lay out the course" disabled={game.is_racing}>
+  <fieldset class="bench" aria-label="Lay out the course" disabled={projector.is_racing}>
     <div class="row">
       <button aria-disabled={not workshop.can_undo} on.click={workshop.take_back()}>
         <Icon name={icons.undo_2}/>"Undo"

@@ -2,12 +2,13 @@
 import icons { Icon }
 import ./game
 import ./plan { Dial }
+import ./projector
 
 pub view Controls() {
   <section class="controls" aria-label="Controls">
     <DialControl dial={:clicks} title="Spring" less="Wind less" more="Wind more">
-      if game.is_racing {
-        "{game.clicks_left.with_noun("click", "clicks")} left."
+      if projector.is_racing {
+        "{projector.clicks_left.with_noun("click", "clicks")} left."
       } else {
         "More clicks run faster and further."
       }
@@ -22,10 +23,10 @@ pub view Controls() {
     <button
       id="release"
       class="release"
-      on.click={if event.click_count < 2 { game.release_or_skip() }}
+      on.click={if event.click_count < 2 { projector.release_or_skip() }}
       on.keydown.enter={if event.repeat { event.prevent_default() }}
     >
-      match game.phase {
+      match projector.phase {
         :planning => "Release!"
         :racing => "Skip to the finish"
         :finished => "Run it again"
@@ -41,20 +42,20 @@ view DialControl(dial: Dial, title: Str, less: Str, more: Str, children: view())
 
   <div class="dial {dial.name}">
     <p class="reading"><span>{title}</span><b>{game.chosen.reading(dial)}</b></p>
-    <button disabled={game.is_racing} aria-label={less} on.click={game.nudge(dial, -@sense)}>
+    <button disabled={projector.is_racing} aria-label={less} on.click={game.nudge(dial, -@sense)}>
       <Icon name={if dial == :heading { icons.arrow_up_right } else { icons.minus }}/>
     </button>
     <input
       type="range"
       aria-label={title}
       aria-valuetext={game.chosen.reading(dial)}
-      disabled={game.is_racing}
+      disabled={projector.is_racing}
       min={dial.range().0}
       max={dial.range().1}
       value={@position}
       on.input={game.turn(dial, @sense * value)}
     />
-    <button disabled={game.is_racing} aria-label={more} on.click={game.nudge(dial, @sense)}>
+    <button disabled={projector.is_racing} aria-label={more} on.click={game.nudge(dial, @sense)}>
       <Icon name={if dial == :heading { icons.arrow_down_right } else { icons.plus }}/>
     </button>
     <small>children()</small>

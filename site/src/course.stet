@@ -20,14 +20,7 @@ pub data Haystack { center: Point, radius: Int, height: Int }
 pub data Puddle { center: Point, radius: Int }
 
 // A jockey who falls on an awning bounces. A blue one also turns him back toward the track.
-pub data Awning {
-  start: Int,
-  end: Int,
-  right: Int,
-  left: Int,
-  height: Int,
-  is_blue: Bool = false,
-}
+pub data Awning { start: Int, end: Int, right: Int, left: Int, height: Int, is_blue: Bool = false }
 
 pub data Course {
   bumps: List<Bump> = [],

@@ -1,5 +1,5 @@
 // The rosettes, as the page shows them.
-import ./game
+import ./cabinet
 import ./rosettes { Rosette }
 
 // Shows an event's three rosettes, with those that have been won in color.
@@ -31,7 +31,7 @@ view Ribbon() {
 pub view Pips(event: Int) {
   <span class="pips" aria-hidden="true">
     for rosette in Rosette.all {
-      <i class={rosette.name} class.won={game.won_in(event).has(rosette)}></i>
+      <i class={rosette.name} class.won={cabinet.won_in(event).has(rosette)}></i>
     }
   </span>
 }

@@ -3,24 +3,24 @@ import ./player { run_race, won }
 
 with test_tabs
 
-fn cabinet(tab: BrowserTab) -> List<Text> { tab.texts(css("footer .won b")) }
+fn on_display(tab: BrowserTab) -> List<Text> { tab.texts(css("footer .won b")) }
 
 test "rosettes add up over races, belong to their event, and outlast a reload" {
   tab = open_tab("/")
   run_race(tab, 20, 0, 6)
-  expect cabinet(tab).is_empty()
+  expect on_display(tab).is_empty()
   expect tab.texts(css("footer .prizes small"))
     == ["Finish together", "Land within 3 mm", "Grab it on the way"]
   run_race(tab, 17, -4, 9)
-  expect cabinet(tab) == ["Reunion", "Bullseye", "Brass ring"]
+  expect on_display(tab) == ["Reunion", "Bullseye", "Brass ring"]
 
   // A worse race wins less, and takes nothing away.
   run_race(tab, 18, 0, 6)
   expect won(tab) == ["Reunion"]
   tab.reload()
-  expect cabinet(tab) == ["Reunion", "Bullseye", "Brass ring"]
+  expect on_display(tab) == ["Reunion", "Bullseye", "Brass ring"]
   tab.click("Event 2: Hold Tight")
-  expect cabinet(tab).is_empty() and tab.texts(css(".tally")) == ["3 of 24 rosettes"]
+  expect on_display(tab).is_empty() and tab.texts(css(".tally")) == ["3 of 24 rosettes"]
   expect tab.count(css(".race-card button:first-of-type .won")) == 3
     and tab.count(css(".race-card .won")) == 3
 }

@@ -4,6 +4,7 @@ import ./art/photo
 import ./card
 import ./game
 import ./prizes { Prizes }
+import ./projector
 import ./report { Report }
 import ./sending { SendButton }
 import ./shield
@@ -12,7 +13,7 @@ import ./venue { Venue }
 pub view Results() {
   live words = Report(game.fixture.course, game.chosen)
 
-  <section class="results" class.counts={game.footage.counts()} aria-label="Photo finish">
+  <section class="results" class.counts={projector.footage.counts()} aria-label="Photo finish">
     <figure>
       <canvas
         id="photo"
@@ -22,7 +23,7 @@ pub view Results() {
         aria-label="Photo finish. {@words.finding}"
         on.mount={
           if element.get_context("2d") is some(pen) {
-            photo.draw(pen, game.fixture.course, game.footage)
+            photo.draw(pen, game.fixture.course, projector.footage)
           }
         }
       ></canvas>
@@ -30,14 +31,14 @@ pub view Results() {
     </figure>
     <div class="report">
       <p class="stamp">
-        if game.footage.counts() { "The race counts" } else { "No race" }
+        if projector.footage.counts() { "The race counts" } else { "No race" }
       </p>
       <h3>{@words.headline}</h3>
       <p class="finding">{@words.finding}</p>
       <p class="advice">{@words.advice}</p>
-      if game.footage.counts() { <Prizes won={game.prizes} label="Won in this race"/> }
+      if projector.footage.counts() { <Prizes won={projector.prizes} label="Won in this race"/> }
       <div class="row">
-        if game.footage.counts() and game.venue is :event(number) and number < card.count {
+        if projector.footage.counts() and game.venue is :event(number) and number < card.count {
           <button class="primary" on.click={leave_for(:event(number + 1), event)}>
             "Next event"
           </button>

@@ -3,6 +3,7 @@ import browser
 import ./game
 import ./invitation { Invitation }
 import ./plan { Plan }
+import ./projector
 import ./workshop
 
 pub view PostOffice() {
@@ -11,7 +12,7 @@ pub view PostOffice() {
       "Title"
       <input
         placeholder={invitation.untitled}
-        disabled={game.is_racing}
+        disabled={projector.is_racing}
         value={workshop.draft.title[..]}
         on.input={workshop.retitle(value)}
         on.focus={workshop.end_run()}

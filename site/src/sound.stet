@@ -1,7 +1,12 @@
 // Every noise that the toy makes is a few sliding notes.
 import browser
 import storage
-import ./cues
+import ./cues { Cue }
+import ./film { Film }
+import ./playback
+import ./space { mm }
+
+const step_length = 44 * mm
 
 // A note slides from one pitch to another, in hertz. Its times are in seconds.
 data Note { from: F64, to: F64, length: F64, delay: F64 = 0.0, volume: F64 = 0.16 }
@@ -19,11 +24,23 @@ pub fn click(setting: Int) {
   play(Note { from: 1500.0 + 45.0 * F64(setting), to: 500.0, length: 0.035, volume: 0.12 })
 }
 
-pub fn footstep() {
+// Makes the noises of the part of a film that's played between two times.
+pub fn accompany(film: Film, moments: [Cue], start: F64, end: F64) {
+  (from, to) = (playback.tick_at(film, start), playback.tick_at(film, end))
+  for cue in moments {
+    if from < cue.tick <= to { announce(cue.kind) }
+  }
+
+  if steps_taken(film, to) > steps_taken(film, from) { footstep() }
+}
+
+fn steps_taken(film: Film, tick: Int) -> Int { film.frames[tick].bird.place.x / step_length }
+
+fn footstep() {
   play(Note { from: 900.0, to: 350.0, length: 0.025, volume: 0.05 })
 }
 
-pub fn announce(kind: cues.Kind) {
+fn announce(kind: cues.Kind) {
   for note in tune(kind) { play(note) }
 }
 

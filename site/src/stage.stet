@@ -8,6 +8,7 @@ import ./art/scene
 import ./bench
 import ./game
 import ./piece { notch }
+import ./projector
 import ./shield
 import ./workshop
 
@@ -58,7 +59,7 @@ pub view Stage() {
 
   // In a small window, the player may have scrolled past the picture to reach Release.
   task show_race {
-    run while game.is_racing
+    run while projector.is_racing
 
     Window.scroll_into_view("stage")
   }
@@ -68,30 +69,31 @@ pub view Stage() {
       game.venue,
       game.fixture,
       game.chosen,
-      game.phase,
-      game.time,
+      projector.phase,
+      projector.time,
       workshop.chosen
 
     await next_draw()
     canvas = document.element("canvas#stage")
     pen = canvas.get_context("2d") else return
     shown_width = canvas.get_bounding_client_rect().width
-    if game.phase == :planning {
+    if projector.phase == :planning {
       scene.draw_plan(
         pen,
         @frame,
         shown_width,
         game.venue,
         game.fixture,
-        game.footage,
+        projector.footage,
         game.outlook,
         if @is_workshop { workshop.chosen } else { none },
       )
-      if game.last_try is some(film) { scene.draw_ghosts(pen, game.fixture.course, film) }
+      if projector.last_try is some(film) { scene.draw_ghosts(pen, game.fixture.course, film) }
     } else {
       is_still = Window.matches_media("(prefers-reduced-motion: reduce)")
       scene.draw_race(
-        pen, @frame, shown_width, game.venue, game.fixture, game.footage, game.time, is_still,
+        pen, @frame, shown_width, game.venue, game.fixture, projector.footage, projector.time,
+        is_still,
       )
     }
   }
@@ -99,7 +101,7 @@ pub view Stage() {
   // A press beside the results puts them away, and leaves the plan alone.
   fn press(pointer: PointerEvent) {
     if pointer.button != 0 { return }
-    match game.phase {
+    match projector.phase {
       :planning => {
         if @drag is some(first) and first.pointer != pointer.id { return }
         if @grab is some(first) and first.press.id != pointer.id { return }
@@ -116,7 +118,7 @@ pub view Stage() {
   }
 
   fn aim(pointer: PointerEvent) {
-    if @drag?.pointer != some(pointer.id) or game.phase != :planning { return }
+    if @drag?.pointer != some(pointer.id) or projector.phase != :planning { return }
     scale = @frame.width / pointer.width
     degrees = camera.heading_toward((pointer.x * scale, pointer.y * scale), @frame)
     game.turn(:heading, degrees.round().to_int_clamped())

@@ -9,6 +9,7 @@ import ./inspection { Inspection }
 import ./invitation { Invitation, Title, max_title }
 import ./layout { Layout }
 import ./piece { Kind, Piece }
+import ./projector
 
 // The stewards report their progress after this many plans.
 const batch = 310
@@ -113,7 +114,7 @@ pub fn flip() {
 }
 
 pub fn take_back() {
-  if game.is_racing { return }
+  if projector.is_racing { return }
   end_run()
   var earlier = copy @draft
   @history.undo(edit earlier)
@@ -127,7 +128,7 @@ fn change(changed: Draft) {
 }
 
 fn change_in_run(changed: Draft) {
-  if game.is_racing or changed == @draft { return }
+  if projector.is_racing or changed == @draft { return }
   if @run_began is none { @run_began = @draft }
   put(changed)
 }
@@ -169,5 +170,5 @@ pub action call_stewards() {
 fn forget_old_course() {
   call_stewards.stop()
   @inspection = none
-  if game.venue == :workshop { game.clear_results() }
+  if game.venue == :workshop { projector.forget_last_try() }
 }
