@@ -155,3 +155,15 @@ test "a guest that can't be saved isn't mistaken for the one before" {
   tab.fire_event(css("main"), "storage")
   expect billing(tab) == "B" and readings(tab) == "18 clicks, straight, 6"
 }
+
+test "dials that are saved once there's room again aren't given to the guest before" {
+  set_time_limit(120s)
+  tab = open_tab("/?{course_a}")
+  tab.set_storage_full(true)
+  tab.visit("/?{course_b}")
+  tab.set_storage_full(false)
+  tab.type("Spring", "18")
+  tab.visit("/")
+  tab.click("Guest")
+  expect billing(tab) == "B" and readings(tab) == "18 clicks, straight, 6"
+}
