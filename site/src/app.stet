@@ -68,7 +68,7 @@ view Page() {
         won={if game.venue is :event(number) { cabinet.won_in(number) } else { [] }}
         label="Rosettes in this event"
       />
-      <StableLad key={(game.venue.number(), game.fixture.tip)}/>
+      <StableLad key={(game.venue, game.fixture.tip)}/>
       if game.venue is :guest(sent) {
         <button disabled={projector.is_racing} on.click={copy_to_workshop(sent, event)}>
           "Copy to my workshop"

@@ -18,6 +18,13 @@ const first_plan = Plan { clicks: 20, heading: 0, grip: 6 }
 data Shelf { plans: Map<Int, Plan> = Map() }
 Shelf is Json
 
+// These numbers are saved. The guests share one, since a tab keeps only its last.
+table shelf_key(place: Venue) -> Int {
+  :event(number) => number
+  :workshop => card.count + 1
+  :guest(_) => card.count + 2
+}
+
 // How the dials were last set in each event, for as long as this tab is open.
 live shelf = storage.slot("ostrich-plans", Shelf {}, area: :session, on.outside_change: reopen())
 
@@ -63,7 +70,7 @@ pub live outlook = Forecast(@fixture.course, @chosen)
 
 // The dials on show are always the ones that the tab has kept for this event, so nothing is lost
 // however the page is left.
-tested claim @chosen == (@shelf.value.plans.get(@venue.number()) else first_plan)
+tested claim @chosen == (@shelf.value.plans.get(shelf_key(@venue)) else first_plan)
 
 tested claim if @venue is :guest(sent) {
   invitation.read(@guest_link.value) == :accepted(sent, dials: none)
@@ -80,7 +87,7 @@ task greet {
   }
 }
 
-fn kept_dials(place: Venue) -> Plan { @shelf.value.plans.get(place.number()) else first_plan }
+fn kept_dials(place: Venue) -> Plan { @shelf.value.plans.get(shelf_key(place)) else first_plan }
 
 // A friend's link starts afresh, since the dials that are kept may be another course's.
 fn opening_dials(asked: Arrival) -> Plan {
@@ -90,7 +97,7 @@ fn opening_dials(asked: Arrival) -> Plan {
 // The guests share one place on the shelf, so the course is kept whenever its dials are.
 fn keep_dials() {
   if @venue is :guest(sent) { @guest_link.set(Str(sent.link(none)).trim_prefix("?")) }
-  (number, dials) = (@venue.number(), copy @chosen)
+  (number, dials) = (shelf_key(@venue), copy @chosen)
   if dials != kept_dials(@venue) { @shelf.change(it => it.plans[number] = dials) }
 }
 

@@ -1,6 +1,7 @@
 // The fairground that's printed on the toy's back wall.
 import browser
 import math { pi, tau }
+import ../venue { Venue }
 import ./ink { Pen, Spot }
 import ./track
 
@@ -10,17 +11,24 @@ const horizon = -120.0
 
 data Sky { high: Text, low: Text, sun: Spot, hills: Text }
 
-// The day wears on from the first event to the last.
-table sky_for(event: Int) -> Sky {
-  1 or 2 => Sky { high: "#7cc6cf", low: "#fdf0c8", sun: (60.0, -330.0), hills: "#a3cba4" }
-  3 or 4 => Sky { high: "#62b2dc", low: "#e6f4e0", sun: (820.0, -380.0), hills: "#97c6a8" }
-  5 or 6 => Sky { high: "#8fbfc0", low: "#ffdf9c", sun: (1060.0, -330.0), hills: "#b7c48e" }
+// The day wears on from the first event to the last, and made courses are run in the evening.
+table sky_for(venue: Venue) -> Sky {
+  :event(1..=2) => Sky { high: "#7cc6cf", low: "#fdf0c8", sun: (60.0, -330.0), hills: "#a3cba4" }
+  :event(3..=4) => Sky { high: "#62b2dc", low: "#e6f4e0", sun: (820.0, -380.0), hills: "#97c6a8" }
+  :event(5..=6) => Sky { high: "#8fbfc0", low: "#ffdf9c", sun: (1060.0, -330.0), hills: "#b7c48e" }
   else   => Sky { high: "#9a94c9", low: "#ffc796", sun: (1130.0, -230.0), hills: "#b9a5a6" }
 }
 
+// Each venue has clouds and hills of its own.
+table scenery_seed(venue: Venue) -> Int {
+  :event(number) => number
+  :workshop => 9
+  :guest(_) => 10
+}
+
 // The far layers slide with the camera, which is `pan` from its resting place, to look distant.
-pub fn draw(pen: Pen, event: Int, pan: F64) {
-  sky = sky_for(event)
+pub fn draw(pen: Pen, venue: Venue, pan: F64) {
+  (sky, seed) = (sky_for(venue), scenery_seed(venue))
   air = pen.create_linear_gradient(0, -520, 0, horizon)
   air.add_color_stop(0, sky.high)
   air.add_color_stop(1, sky.low)
@@ -29,11 +37,11 @@ pub fn draw(pen: Pen, event: Int, pan: F64) {
 
   ink.placed(pen, (pan * 0.45, 0.0), () => {
     sun(pen, sky.sun)
-    for i in 0..6 { cloud(pen, i + 7 * event) }
+    for i in 0..6 { cloud(pen, i + 7 * seed) }
   })
 
-  ink.placed(pen, (pan * 0.25, 0.0), () => hills(pen, sky.hills, 62.0, F64(event)))
-  hills(pen, "#84b678", 26.0, F64(event) + 2.0)
+  ink.placed(pen, (pan * 0.25, 0.0), () => hills(pen, sky.hills, 62.0, F64(seed)))
+  hills(pen, "#84b678", 26.0, F64(seed) + 2.0)
   ink.box(pen, (left, horizon), (right - left, 700.0), 0, "#6da35f")
   fairground(pen)
 }

@@ -99,7 +99,7 @@ fn draw_setting(
   course: Course,
 ) {
   lens.aim(pen, frame)
-  backdrop.draw(pen, venue.number(), lens.pan())
+  backdrop.draw(pen, venue, lens.pan())
   track.draw(pen, course, shown_width)
   props.draw_shadows(pen, course)
 }
