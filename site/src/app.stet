@@ -6,9 +6,10 @@ import ./bench { Bench }
 import ./cabinet
 import ./card
 import ./controls { Controls }
+import ./dials
 import ./game
+import ./guest
 import ./help { Instructions, StableLad }
-import ./invitation { Invitation }
 import ./prizes { Pips, Prizes }
 import ./projector
 import ./results { Results }
@@ -26,7 +27,7 @@ view Page() {
 
   fn obey(key: KeyEvent) {
     match @keys.press(key, help.commands) {
-      some(:nudge(dial, amount)) => game.nudge(dial, amount)
+      some(:nudge(dial, amount)) => dials.nudge(dial, amount)
       some(:release) if not key.repeat => projector.release_or_skip()
       some(:undo) if game.venue == :workshop => workshop.take_back()
       some(:help) => @shows_help = true
@@ -69,8 +70,8 @@ view Page() {
         label="Rosettes in this event"
       />
       <StableLad key={(game.venue, game.fixture.tip)}/>
-      if game.venue is :guest(sent) {
-        <button disabled={projector.is_racing} on.click={copy_to_workshop(sent, event)}>
+      if game.venue == :guest {
+        <button disabled={projector.is_racing} on.click={copy_to_workshop(event)}>
           "Copy to my workshop"
         </button>
       }
@@ -85,15 +86,15 @@ view Page() {
   </main>
 }
 
-fn copy_to_workshop(sent: Invitation, click: PointerEvent) {
+fn copy_to_workshop(click: PointerEvent) {
   shield.raise(click)
-  workshop.restart(workshop.Draft { title: sent.title, layout: sent.layout })
+  workshop.restart(workshop.Draft { title: guest.on_show.title, layout: guest.on_show.layout })
   game.enter(:workshop)
   Window.focus("stage")
 }
 
 view RaceCard() {
-  live visiting: List<Venue> = if game.guest is some(sent) { [:guest(sent)] } else { [] }
+  live visiting: List<Venue> = if guest.last is none { [] } else { [:guest] }
 
   <tabs.Tabs
     id="events"
@@ -114,7 +115,7 @@ view RaceCard() {
           <Icon name={icons.hammer}/>
           <small>"Workshop"</small>
         }
-        :guest(_) => {
+        :guest => {
           <Icon name={icons.mail_open}/>
           <small>"Guest"</small>
         }

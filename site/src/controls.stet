@@ -1,5 +1,6 @@
 // The three dials, and the button that lets the bird go.
 import icons { Icon }
+import ./dials
 import ./game
 import ./plan { Dial }
 import ./projector
@@ -38,24 +39,24 @@ pub view Controls() {
 view DialControl(dial: Dial, title: Str, less: Str, more: Str, children: view()) {
   // A heading counts degrees to the left, so its slider runs the other way.
   live sense = if dial == :heading { -1 } else { 1 }
-  live position = @sense * game.chosen.setting(dial)
+  live position = @sense * dials.plan.setting(dial)
 
   <div class="dial {dial.name}">
-    <p class="reading"><span>{title}</span><b>{game.chosen.reading(dial)}</b></p>
-    <button disabled={projector.is_racing} aria-label={less} on.click={game.nudge(dial, -@sense)}>
+    <p class="reading"><span>{title}</span><b>{dials.plan.reading(dial)}</b></p>
+    <button disabled={projector.is_racing} aria-label={less} on.click={dials.nudge(dial, -@sense)}>
       <Icon name={if dial == :heading { icons.arrow_up_right } else { icons.minus }}/>
     </button>
     <input
       type="range"
       aria-label={title}
-      aria-valuetext={game.chosen.reading(dial)}
+      aria-valuetext={dials.plan.reading(dial)}
       disabled={projector.is_racing}
       min={dial.range().0}
       max={dial.range().1}
       value={@position}
-      on.input={game.turn(dial, @sense * value)}
+      on.input={dials.turn(dial, @sense * value)}
     />
-    <button disabled={projector.is_racing} aria-label={more} on.click={game.nudge(dial, @sense)}>
+    <button disabled={projector.is_racing} aria-label={more} on.click={dials.nudge(dial, @sense)}>
       <Icon name={if dial == :heading { icons.arrow_down_right } else { icons.plus }}/>
     </button>
     <small>children()</small>

@@ -2,6 +2,7 @@
 import ./address
 import ./cabinet
 import ./cues
+import ./dials
 import ./film { Film }
 import ./game
 import ./playback
@@ -18,7 +19,7 @@ pub var time = 0.0
 // The last race that was run to its end in this event, which leaves a ghost.
 pub var last_try: Film? = none
 
-pub live footage = Film(game.fixture.course, game.chosen)
+pub live footage = Film(game.fixture.course, dials.plan)
 live moments = cues.of(@footage, game.fixture.ring)
 pub live is_racing = @phase == :racing
 live on_screen = @footage.frames[playback.tick_at(@footage, @time)]
@@ -39,7 +40,7 @@ pub fn release_or_skip() {
   } else {
     @time = 0.0
     @phase = :racing
-    address.show(game.venue, game.chosen)
+    address.show()
   }
 }
 

@@ -2,6 +2,7 @@
 import browser
 import ./art/photo
 import ./card
+import ./dials
 import ./game
 import ./prizes { Prizes }
 import ./projector
@@ -11,7 +12,7 @@ import ./shield
 import ./venue { Venue }
 
 pub view Results() {
-  live words = Report(game.fixture.course, game.chosen)
+  live words = Report(game.fixture.course, dials.plan)
 
   <section class="results" class.counts={projector.footage.counts()} aria-label="Photo finish">
     <figure>
@@ -47,7 +48,7 @@ pub view Results() {
         if game.venue is :event(_) {
           <CopyLink/>
         } else {
-          <SendButton label="Copy link" dials={game.chosen}/>
+          <SendButton label="Copy link" dials={dials.plan}/>
         }
       </div>
     </div>

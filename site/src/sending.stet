@@ -1,6 +1,7 @@
 // The buttons that copy a made course's link, or say why there's none.
 import browser
 import ./game
+import ./guest
 import ./invitation { Invitation }
 import ./plan { Plan }
 import ./projector
@@ -25,7 +26,7 @@ pub view PostOffice() {
 pub view SendButton(label: Str, dials: Plan?) {
   var was_copied: Bool? = none
 
-  live offer: Invitation? = if game.venue is :guest(sent) { sent } else { workshop.offer }
+  live offer: Invitation? = if game.venue == :guest { guest.last } else { workshop.offer }
   live link = @offer.map(sent => sent.link(dials))
 
   task forget_last_press {

@@ -6,6 +6,7 @@ import ./art/handles
 import ./art/ink { Spot }
 import ./art/scene
 import ./bench
+import ./dials
 import ./game
 import ./piece { notch }
 import ./projector
@@ -68,7 +69,7 @@ pub view Stage() {
     restart on @resizes,
       game.venue,
       game.fixture,
-      game.chosen,
+      dials.plan,
       projector.phase,
       projector.time,
       workshop.chosen
@@ -106,7 +107,7 @@ pub view Stage() {
         if @drag is some(first) and first.pointer != pointer.id { return }
         if @grab is some(first) and first.press.id != pointer.id { return }
         if @is_workshop and take_hold(pointer) { return }
-        @drag = Drag { pointer: pointer.id, heading_before: game.chosen.heading }
+        @drag = Drag { pointer: pointer.id, heading_before: dials.plan.heading }
         aim(pointer)
       }
       :racing => return
@@ -121,7 +122,7 @@ pub view Stage() {
     if @drag?.pointer != some(pointer.id) or projector.phase != :planning { return }
     scale = @frame.width / pointer.width
     degrees = camera.heading_toward((pointer.x * scale, pointer.y * scale), @frame)
-    game.turn(:heading, degrees.round().to_int_clamped())
+    dials.turn(:heading, degrees.round().to_int_clamped())
   }
 
   fn spot_under(pointer: PointerEvent) -> Spot {
@@ -165,7 +166,7 @@ pub view Stage() {
 
   // Puts back the heading or the piece that the press has moved.
   fn call_off() {
-    if @drag.take() is some(ended) { game.turn(:heading, ended.heading_before) }
+    if @drag.take() is some(ended) { dials.turn(:heading, ended.heading_before) }
     (some(_), some(held)) = (@grab.take(), copy workshop.held) else return
     workshop.slide_chosen(held)
     workshop.end_run()

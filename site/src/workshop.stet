@@ -4,6 +4,7 @@ import storage
 import worker
 import extra/undo
 import widgets/toasts
+import ./dials
 import ./game
 import ./inspection { Inspection }
 import ./invitation { Invitation, Title, max_title }
@@ -106,7 +107,7 @@ fn draft_with(replacement: Piece) -> Draft {
 pub fn flip() {
   had_inspection = @inspection is not none
   change(Draft { ..@draft, layout: @draft.layout.flipped() })
-  game.turn(:heading, -game.chosen.heading)
+  dials.turn(:heading, -dials.plan.heading)
 
   // The stewards start again, since their finding can't just be mirrored. Ties for the tip go to
   // the left, and so does a jockey who lands on a blue awning at the track's exact middle.

@@ -16,14 +16,14 @@ table sky_for(venue: Venue) -> Sky {
   :event(1..=2) => Sky { high: "#7cc6cf", low: "#fdf0c8", sun: (60.0, -330.0), hills: "#a3cba4" }
   :event(3..=4) => Sky { high: "#62b2dc", low: "#e6f4e0", sun: (820.0, -380.0), hills: "#97c6a8" }
   :event(5..=6) => Sky { high: "#8fbfc0", low: "#ffdf9c", sun: (1060.0, -330.0), hills: "#b7c48e" }
-  else   => Sky { high: "#9a94c9", low: "#ffc796", sun: (1130.0, -230.0), hills: "#b9a5a6" }
+  else          => Sky { high: "#9a94c9", low: "#ffc796", sun: (1130.0, -230.0), hills: "#b9a5a6" }
 }
 
 // Each venue has clouds and hills of its own.
 table scenery_seed(venue: Venue) -> Int {
   :event(number) => number
-  :workshop => 9
-  :guest(_) => 10
+  :workshop      => 9
+  :guest         => 10
 }
 
 // The far layers slide with the camera, which is `pan` from its resting place, to look distant.
