@@ -1,21 +1,17 @@
 // The canvas that shows the toy, on which the player can also point out a heading, and drag the
 // Workshop's pieces.
-import browser
-import ./art/camera { Format, Frame }
+import ./art/camera
 import ./art/handles
 import ./art/ink { Spot }
-import ./art/scene
 import ./bench
 import ./dials
 import ./game
+import ./picture { Painter }
 import ./piece { notch }
 import ./projector
 import ./shield
+import ./viewport
 import ./workshop
-
-fn frame_for_window() -> Frame {
-  if Window.matches_media("(max-width: 40rem)") { Format.phone.frame } else { Format.wide.frame }
-}
 
 // The one pointer that's steering, and the heading to go back to if the browser takes over to
 // scroll.
@@ -31,24 +27,16 @@ fn reach(pointer: PointerEvent) -> F64 {
 }
 
 pub view Stage() {
-  var frame = frame_for_window()
   var drag: Drag? = none
   var grab: Grab? = none
 
   live is_workshop = game.venue == :workshop
 
-  // The lettering depends on how wide the canvas is shown, so any resize calls for a new picture.
-  var resizes = 0
-
   // A new width moves the picture out from under a press. A new height may only be the keyboard's.
-  task fit_window {
-    loop {
-      width = Window.size().0
-      await Window.wait_for(["resize"])
-      if Window.size().0 != width { call_off() }
-      @frame = frame_for_window()
-      @resizes += 1
-    }
+  task call_off_on_new_width {
+    restart on viewport.window_width
+
+    call_off()
   }
 
   // A press steers only in the event where it began.
@@ -56,47 +44,6 @@ pub view Stage() {
     restart on game.venue
 
     @drag = none
-  }
-
-  // In a small window, the player may have scrolled past the picture to reach Release.
-  task show_race {
-    run while projector.is_racing
-
-    Window.scroll_into_view("stage")
-  }
-
-  task paint {
-    restart on @resizes,
-      game.venue,
-      game.fixture,
-      dials.plan,
-      projector.phase,
-      projector.time,
-      workshop.chosen
-
-    await next_draw()
-    canvas = document.element("canvas#stage")
-    pen = canvas.get_context("2d") else return
-    shown_width = canvas.get_bounding_client_rect().width
-    if projector.phase == :planning {
-      scene.draw_plan(
-        pen,
-        @frame,
-        shown_width,
-        game.venue,
-        game.fixture,
-        projector.footage,
-        game.outlook,
-        if @is_workshop { workshop.chosen } else { none },
-      )
-      if projector.last_try is some(film) { scene.draw_ghosts(pen, game.fixture.course, film) }
-    } else {
-      is_still = Window.matches_media("(prefers-reduced-motion: reduce)")
-      scene.draw_race(
-        pen, @frame, shown_width, game.venue, game.fixture, projector.footage, projector.time,
-        is_still,
-      )
-    }
   }
 
   // A press beside the results puts them away, and leaves the plan alone.
@@ -120,14 +67,14 @@ pub view Stage() {
 
   fn aim(pointer: PointerEvent) {
     if @drag?.pointer != some(pointer.id) or projector.phase != :planning { return }
-    scale = @frame.width / pointer.width
-    degrees = camera.heading_toward((pointer.x * scale, pointer.y * scale), @frame)
+    scale = viewport.frame.width / pointer.width
+    degrees = camera.heading_toward((pointer.x * scale, pointer.y * scale), viewport.frame)
     dials.turn(:heading, degrees.round().to_int_clamped())
   }
 
   fn spot_under(pointer: PointerEvent) -> Spot {
-    scale = @frame.width / pointer.width
-    camera.spot_at((pointer.x * scale, pointer.y * scale), @frame)
+    scale = viewport.frame.width / pointer.width
+    camera.spot_at((pointer.x * scale, pointer.y * scale), viewport.frame)
   }
 
   // Returns false if there's no piece there. A tap on the chosen piece passes on to the next that's
@@ -190,10 +137,11 @@ pub view Stage() {
     workshop.slide_chosen(workshop.chosen.moved(forward, leftward))
   }
 
+  <Painter/>
   <canvas
     id="stage"
-    width={@frame.width}
-    height={@frame.height}
+    width={viewport.frame.width}
+    height={viewport.frame.height}
     role="img"
     aria-label="The course for {game.fixture.title}"
     tabindex={if @is_workshop { 0 }}
