@@ -21,10 +21,15 @@ data Drag { pointer: Int, heading_before: Int }
 // chooses the piece at `tapped` in the list.
 data Grab { press: PointerEvent, tapped: Int, has_moved: Bool = false }
 
-// How near a piece a press has to be, in the picture's millimeters.
-fn reach(pointer: PointerEvent) -> F64 {
-  (if pointer.touch { 14.0 } else { 6.0 }) * camera.resting_width / pointer.width
+// Turns a length on the screen into the picture's millimeters.
+fn scaled(pixels: F64, pointer: PointerEvent) -> F64 { pixels * camera.resting_width / pointer.width }
+
+fn spot_under(pointer: PointerEvent) -> Spot {
+  camera.spot_at((scaled(pointer.x, pointer), scaled(pointer.y, pointer)), viewport.frame)
 }
+
+// How near a piece a press has to be.
+fn reach(pointer: PointerEvent) -> F64 { scaled(if pointer.touch { 14.0 } else { 6.0 }, pointer) }
 
 pub view Stage() {
   var drag: Drag? = none
@@ -67,14 +72,8 @@ pub view Stage() {
 
   fn aim(pointer: PointerEvent) {
     if @drag?.pointer != some(pointer.id) or projector.phase != :planning { return }
-    scale = viewport.frame.width / pointer.width
-    degrees = camera.heading_toward((pointer.x * scale, pointer.y * scale), viewport.frame)
+    degrees = camera.heading_toward(spot_under(pointer))
     dials.turn(:heading, degrees.round().to_int_clamped())
-  }
-
-  fn spot_under(pointer: PointerEvent) -> Spot {
-    scale = viewport.frame.width / pointer.width
-    camera.spot_at((pointer.x * scale, pointer.y * scale), viewport.frame)
   }
 
   // Returns false if there's no piece there. A tap on the chosen piece passes on to the next that's
@@ -96,8 +95,7 @@ pub view Stage() {
     if not hold.has_moved and x.hypot(y) < 3.0 { return }
 
     @grab = Grab { ..hold, has_moved: true }
-    scale = camera.resting_width / pointer.width
-    workshop.slide_chosen(handles.dragged(held, (x * scale, y * scale)))
+    workshop.slide_chosen(handles.dragged(held, (scaled(x, pointer), scaled(y, pointer))))
   }
 
   fn is_pressing(pointer: PointerEvent) -> Bool {

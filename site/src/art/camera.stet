@@ -95,16 +95,16 @@ pub fn Camera.aim(self, pen: Pen, frame: Frame) {
   pen.line_join = :round
 }
 
-// What's drawn at a pixel of the overview.
-pub fn spot_at(pixel: Spot, frame: Frame) -> Spot {
+// What's drawn at so many millimeters from the overview's top left corner.
+pub fn spot_at(from_corner: Spot, frame: Frame) -> Spot {
   lens = overview(frame)
-  scale = lens.width / frame.width
-  (lens.x + (pixel.0 - frame.width / 2.0) * scale, lens.y + (pixel.1 - frame.height / 2.0) * scale)
+  height = lens.width * frame.height / frame.width
+  (lens.x - lens.width / 2.0 + from_corner.0, lens.y - height / 2.0 + from_corner.1)
 }
 
-// The heading, in degrees, from the start to the ground that's drawn at a pixel of the overview.
-pub fn heading_toward(pixel: Spot, frame: Frame) -> F64 {
-  (x, y) = spot_at(pixel, frame)
+// The heading, in degrees, from the start to the ground that's drawn at a spot.
+pub fn heading_toward(spot: Spot) -> F64 {
+  (x, y) = spot
   across = -y / ink.tilt
   along = x - ink.lean * across
 
