@@ -78,7 +78,8 @@ pub fn leave_box() {
   await next_draw()
 }
 
-// Entering the box lets go of a piece that's held, or lifting the finger could choose another.
+// Entering the box closes the step of Undo, and so ends any drag. Otherwise lifting the finger
+// could choose another piece.
 view FigureControl(figure: Figure) {
   live setting = workshop.chosen.setting(figure)
 
@@ -115,7 +116,7 @@ view FigureControl(figure: Figure) {
       max={workshop.chosen.range(figure).1}
       step={figure.step}
       value={@setting}
-      on.focus={workshop.end_run()}
+      on.focus={workshop.close_undo_step()}
       on.change={adjust(value)}
       on.keydown={if shortcuts.keys_of(event) == some("mod+z") { undo(event.handle) }}
       on.beforeinput={if is_undo(event.handle) { undo(event.handle) }}

@@ -295,7 +295,7 @@ table Gesture | from: F64   | to: F64?    | done: Str                   | called
   drag        | at_haystack | some(700.0) | "Haystack at 600, straight" | "Haystack at 730, straight"
 }
 
-fn begin(tab: BrowserTab, gesture: Gesture, hand: Hand) {
+fn start_gesture(tab: BrowserTab, gesture: Gesture, hand: Hand) {
   hand.press(tab, gesture.from)
   if gesture.to is some(to) {
     hand.slide(tab, to, left: if gesture == :steer { 100.0 } else { 0.0 })
@@ -327,14 +327,14 @@ test "any press is called off just if the window's width changes, and the next o
   for gesture in Gesture.all {
     tab.resize(before.0, before.1)
     start_over(tab)
-    begin(tab, gesture, hand)
+    start_gesture(tab, gesture, hand)
     tab.resize(after.0, after.1)
     if after.0 != before.0 { hand.slide(tab, 900.0, left: -100.0) }
     hand.lift(tab)
     expect outcome(tab) == if after.0 == before.0 { gesture.done } else { gesture.called_off }
 
     start_over(tab)
-    begin(tab, gesture, hand)
+    start_gesture(tab, gesture, hand)
     hand.lift(tab)
     expect outcome(tab) == gesture.done
   }

@@ -16,7 +16,7 @@ pub view PostOffice() {
         disabled={projector.is_racing}
         value={workshop.draft.title[..]}
         on.input={workshop.retitle(value)}
-        on.focus={workshop.end_run()}
+        on.focus={workshop.close_undo_step()}
       />
     </label>
     <SendButton label="Send this course" dials={none}/>

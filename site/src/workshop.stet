@@ -29,16 +29,16 @@ var history = undo.History<Draft>.new(max_steps: Size.largest())
 var choice = 0
 var outside_changes = 0
 
-// How things stood before a run of changes that Undo takes back as one, such as a drag.
-var run_began: Draft? = none
+// How things stood before the changes that Undo will take back as one step, such as a drag's.
+var step_began: Draft? = none
 
-// The piece that's being dragged, as it was when it was picked up.
-pub var held: Piece? = none
+// Tells one step of Undo from the next.
+pub var undo_step = 0
 
 pub var inspection: Inspection? = none
 
 pub live draft = @saved.value
-pub live can_undo = @history.can_undo() or (@run_began is some(before) and before != @draft)
+pub live can_undo = @history.can_undo() or (@step_began is some(before) and before != @draft)
 
 pub live finding: Inspection? = if @inspection is some(found) and found.is_done() {
   found
@@ -63,7 +63,7 @@ pub live chosen = @draft.layout.pieces[@chosen_index]
 pub live chosen_key = (@chosen_index, @outside_changes)
 
 pub fn choose(index: Int) {
-  end_run()
+  close_undo_step()
   @choice = index
 }
 
@@ -73,7 +73,7 @@ pub fn restart(fresh: Draft) {
 }
 
 pub fn retitle(typed: Str) {
-  change_in_run(Draft { ..@draft, title: typed.first_chars(max_title) })
+  change_within_step(Draft { ..@draft, title: typed.first_chars(max_title) })
 }
 
 pub fn add(kind: Kind) {
@@ -91,12 +91,7 @@ pub fn remove_chosen() {
 
 pub fn replace_chosen(replacement: Piece) { change(draft_with(replacement)) }
 
-pub fn pick_up(index: Int) {
-  choose(index)
-  @held = @chosen
-}
-
-pub fn slide_chosen(replacement: Piece) { change_in_run(draft_with(replacement)) }
+pub fn slide_chosen(replacement: Piece) { change_within_step(draft_with(replacement)) }
 
 fn draft_with(replacement: Piece) -> Draft {
   var changed = @draft
@@ -116,27 +111,28 @@ pub fn flip() {
 
 pub fn take_back() {
   if projector.is_racing { return }
-  end_run()
+  close_undo_step()
   var earlier = copy @draft
   @history.undo(edit earlier)
   put(earlier)
 }
 
 fn change(changed: Draft) {
-  end_run()
-  change_in_run(changed)
-  end_run()
+  close_undo_step()
+  change_within_step(changed)
+  close_undo_step()
 }
 
-fn change_in_run(changed: Draft) {
+fn change_within_step(changed: Draft) {
   if projector.is_racing or changed == @draft { return }
-  if @run_began is none { @run_began = @draft }
+  if @step_began is none { @step_began = @draft }
   put(changed)
 }
 
-pub fn end_run() {
-  @held = none
-  if @run_began.take() is some(before) and before != @draft { @history.record(before) }
+// Any later change belongs to a new step.
+pub fn close_undo_step() {
+  @undo_step += 1
+  if @step_began.take() is some(before) and before != @draft { @history.record(before) }
 }
 
 fn put(changed: Draft) {
@@ -146,7 +142,7 @@ fn put(changed: Draft) {
 
 // Undo would otherwise erase that tab's work.
 fn follow_other_tab() {
-  end_run()
+  close_undo_step()
   @history.clear()
   @outside_changes += 1
   forget_old_course()
