@@ -1,17 +1,35 @@
 # Ostrich and Jockey Finish Separately
 
-A puzzle about a tin toy. The windup ostrich can run under fences that its jockey can only fly over, so have him thrown at a bump, and have the bird there to catch him before the finish. A photo finish shows how close it was.
+This is a puzzle about a tin toy, played in a browser. The windup ostrich can run under fences that its jockey can only fly over. Your job is to have him thrown at a bump, and to have the bird there to catch him before the finish. There are eight events to win, and a Workshop where you can make a course for a friend.
 
-Wind the **spring**, pick a **heading** (or point at the track), set his **grip**, and release. The chalk shows where he'll fly, but not where the bird will be by then. Hay and puddles slow the bird, and awnings bounce the jockey. Each of the eight events has three rosettes: for a race that counts, for a last landing within 3 mm, and for grabbing the brass ring. The stable lad has a tip if you're stuck, "How to play" lists the keys, and "Copy link" sets up the same race for a friend. Rosettes are kept in your browser from the moment that the pair cross the line, and each event's dials for as long as the tab is open.
+## Win a first race
 
-In the **Workshop** you lay out a course of your own. Add pieces, drag them in the picture or move them with the arrow keys, and type their figures. "Flip" mirrors the course from left to right. "Call the stewards" finds out whether it can be won, which takes about two seconds, and "Send this course" then copies a link that opens it as a guest event.
+The game is written in Stet, whose pages are experimental, and it has been tried only in Chromium. With Stet and Node 22.15 or later, run this in the project's folder:
 
-    stet run --watch    # serves it at http://127.0.0.1:8080
-    stet test           # needs Node 22.15 or later, and Chromium
-    stet prove
-    stet release        # writes the site to site/dist
+    stet run --watch
 
-It's written in Stet, whose pages are experimental. It has been tried only in Chromium.
+1. Open http://127.0.0.1:8080. Event 1 has its three dials set: the **spring** is at 20 clicks, the **heading** is straight, and the jockey's **grip** is 6. The chalk shows where he'll fly, but not where the bird will be by then.
+2. Click "Release!". He just misses, and the report beside the photo finish says:
+
+   > He came down 29 mm behind the saddle's center, and can reach only 18 mm. The bird got away. Try fewer clicks, or more hay or water in its path.
+
+3. Click "Try again". A faint ghost of the pair marks where he came down. Click the spring's minus button twice, for 18 clicks, and release again. This time the race counts:
+
+   > He landed 8 mm ahead of the saddle's center, with 417 mm to go. They crossed the line in 3.79 s.
+
+That wins Reunion, the first of each event's three rosettes. Bullseye is for a last landing within 3 mm, and Brass ring is for grabbing the ring on the way. Hay and puddles slow the bird, and awnings bounce the jockey. The stable lad has a tip if you're stuck, "How to play" lists the keys, and "Copy link" sets up the same race for a friend.
+
+## Make a course and send it
+
+1. Choose "Workshop", which begins as a copy of event 1. You can add pieces, drag them in the picture, move them with the arrow keys, or type their figures. A piece's place is its distance from the finish, which is marked on the rule along the track's edge.
+2. Click the haystack, type 700 in its Place box, and press Enter.
+3. Click "Call the stewards", who find out whether the course can be won. After about two seconds, their finding is:
+
+   > Plans that win: Reunion 372, Bullseye 76, Brass ring 39.
+
+4. Type a title, and click "Send this course". That copies a link, which opens the course as a guest event for anyone who can reach the page.
+
+To put the page where a friend can reach it, run `stet release`, and serve site/dist at the top of a site.
 
 ## The rules
 
@@ -58,7 +76,7 @@ These hold on made courses as they do in the events.
 - Hay or an awning that would hide the bird at that moment, even its ducking head, fades for a little while.
 - He may leave the picture at the top of the highest flights, though in the eight events none of those races counts. The ring's balloon may be cut by the top too, so long as the ring shows.
 - Hay and puddles at the track's side are cut off at the rule along its edge. Even a fence 70 high is drawn at its height.
-- In any window 320 wide or more, the jolts' tags and the rule's numbers are at least 10 CSS pixels high. No tag covers a tag or a number, or is cut off. One that has had to grow, or would cover a number, flies from a pole. On a phone the rule has a number every 200 mm.
+- In any window 320 wide or more, the jolts' tags and the rule's numbers are set in type of at least 10 CSS pixels. No tag covers a tag or a number, or is cut off. One that has had to grow, or would cover a number, flies from a pole. On a phone the rule has a number every 200 mm.
 - The course, the dials and Release fit in 390 by 844, though the Workshop may scroll. Starting any race brings the whole picture into view, and the page doesn't move if it's in view already.
 
 ### Dials and addresses
@@ -66,7 +84,7 @@ These hold on made courses as they do in the events.
 - Each event, the Workshop and the guest event start at 20 clicks, straight, grip 6, and then keep the dials that this tab last set there.
 - The address holds the event and its dials, and follows them 0.3 s after they come to rest. The Workshop's address holds no course.
 - Opening an address, as Back and a reload also do, sets its dials for its own event alone. Without three whole dials in range, it opens an event or the Workshop as this tab left it. If it names no event that exists, it opens event 1.
-- A course's link opens as a guest event. Without dials it starts afresh, even if it was opened before. The last guest stays on the card for as long as the tab is open, and never has another course's dials.
+- A course's link opens as a guest event. Without dials it goes back to 20 clicks, straight, grip 6, even if it was opened before. The last guest stays on the card for as long as the tab is open, with the dials last set on that course, and never another's.
 - A link that can't be read, breaks a limit, or has a tip that doesn't count is refused whole, with a notice. Event 1 then opens as this tab left it.
 
 ### Presses on the picture
@@ -103,7 +121,7 @@ A course has one ring, and up to three of each other piece, which may overlap. L
 - The stewards try all 14,880 plans, and say how many win each rosette. They work on while the player is at another event.
 - The stable lad's tip is the plan that wins the most rosettes. Ties go to fewest clicks, then loosest grip, then furthest left. Until one is found, he has no tip.
 - A finding, even one under way, is discarded by a reload and by any change to a piece, whether that's made here, by Undo or in another tab. Any other change in another tab discards it too, and Undo never brings one back.
-- If the stewards had reported, or were at work, they start again by themselves after a flip in this tab. Their finding can't just be mirrored, since ties and blue awnings favor the left.
+- If the stewards had reported, or were at work, they start again by themselves after a flip in this tab. A course that had no inspection still needs one. A finding can't just be mirrored, since ties and blue awnings favor the left.
 - A course can be sent once the stewards have found a plan that counts. The link holds the course, the tip and the title, which is "A friend's course" if it was blank. "Copy link" adds the dials.
 - A guest event leaves the reader's course alone. "Copy to my workshop" restarts the Workshop with the guest's course and title.
 
@@ -118,6 +136,8 @@ A course has one ring, and up to three of each other piece, which may overlap. L
 - In a window that's shorter than the picture, such as 640 by 320, a race shows only as much of it as fits.
 
 ## What is proved, and what is only tested
+
+`stet prove` checks the proofs, and `stet test` runs the tests, for which it needs Chromium.
 
 ### Proved
 
@@ -150,64 +170,50 @@ On a made course:
 
 ### Tested on every race
 
-There are 119,040 races: eight events, with 14,880 plans each. The tests run them all, and compare them with a plain model in site/src/model.tests. It shares no function or number with the game except the courses. It was written from the game's rules as they stood, so it catches a change to them, and can't say that they're good ones.
+There are 119,040 races: eight events, with 14,880 plans each. The tests run them all, and compare them with a plain model that shares no function or number with the game except the courses. The model was written from the game's rules, so it catches a change to them, and can't say that they're good ones.
 
-- Every race matches the model tick for tick. That covers what isn't proved: the heading, the bird's pace, how high a jolt throws him, what hay, puddles, rails and awnings do, that the bird runs under fences, and when a race is over.
+- Every race matches the model tick for tick. That covers what isn't proved: the heading, the bird's pace, how high a jolt throws him, what hay, puddles, rails, fences and awnings do, and when a race is over.
 - Every race ends within ten seconds, and nobody finishes without flying.
-- The report's ending and figures, the photograph's time and distance, the rosettes, and the forecast's jolts and flight are the model's. No report has him on the wrong side of the saddle, names the wrong one of the rail and the awning, or blames his grip when he had landed with no bump left.
-- Every report offers just the remedies that suit its ending and can be followed.
-- In every event, winding as advised moves him toward the saddle more often than away. Beyond the finish, each remedy shortens his flight more often than not.
-- The bird always has track under it. At the moment of the photograph both are in the picture, and no solid hay or awning hides them. In every race that counts, they're in the picture throughout.
-- At ten widths of the picture, from a small phone's to a large screen's, every tag is large enough, and clear of the others, the rule's numbers, the chalked flight and the picture's edges. That goes by the layout and a wide font's measurements, and not by the pixels.
+- The report, the photograph's figures, the rosettes and the forecast agree with the model, and every report offers just the remedies that suit its ending. Winding as advised, or shortening a flight as advised, helps more often than not.
+- The bird always has track under it. Both are in plain sight at the moment of the photograph, and in the picture throughout a race that counts.
+- At ten widths of the picture, every tag is large enough and clear of everything else. That goes by the layout and a wide font's measurements, and not by the pixels.
 
-The other tests' distances and times can be worked out from the model too:
+The model also works out the distances and times for other tests:
 
     stet eval site/src/model.tests 'figures(entry(1, 18, 0, 6))'    # event, clicks, heading, grip
 
 ### Tested on made courses
 
-There are too many to try them all, so the tests run 100,000 races on 4,000 random courses, which lean toward the limits.
-
-- The races match the model, and so do the reports' endings, figures and remedies.
-- The rules above for the photograph's moment, the scenery and the tags hold. The camera is also tried on the longest and most widely parted races that a search could find.
-- The track is longer than a whole spring can take a bird with no rider.
-- On 20 of the courses, the stewards' finding is the model's.
+There are too many to try them all, so the tests run 100,000 races on 4,000 random courses, which lean toward the limits. The races and their reports match the model, and the rules for the camera, the scenery and the tags hold. On 20 of the courses, the stewards' finding is the model's.
 
 ### Tested by example
 
-- Each piece of advice is given for the right ending, and every rosette can be won.
-- The page plays the race that's on the dials, right to their ends, on the chosen event's course. The dials are locked during a race, a film only plays forward, and the dials outlast a reload.
-- After every event in every page test, a race that the screen shows as counted in one of the eight events has its rosettes in the cabinet.
-- A course can be laid out by mouse, finger or keyboard, and undone, inspected, sent and opened. A link that's cut short anywhere is refused. After every event in every page test, any inspection is of the course that's laid out.
-- A course can be flipped by mouse, finger or keyboard, and two flips give back the dials at every heading. The stewards carry on through flips, and through no other change to a piece.
-- A typed figure is the next change to the course, and changes only its own piece, through fourteen ways of leaving its box, by finger and by mouse. Through random runs of typing, Enter, Tab, Ctrl+Z and Undo, the box and the saved course match a plain model.
-- After every event in every page test, the dials on show are the ones that the tab has kept for that event. A random walk through events, addresses, links and reloads matches a plain model. The browser's cache for Back is only imitated.
-- Each kind of press on the picture is called off by a change of the window's width, and not by one of its height, and the next press works.
-- In four small windows, a race in an event, a guest event or the Workshop starts with the whole picture in view, and the page moves only if it wasn't.
-- A race on a made course saves no rosette.
-- A double click that puts the results or the instructions away turns no dial, and a second finger doesn't steer.
-- In every event, the picture, the dials and Release fit in 390 by 844 and in 1366 by 768.
-- Tests read back the reports, the forecast's note and a few pixels of each canvas. They see that the lettering on the photograph's plates changes with the race, but can't read it.
+- Page tests play races, and lay out, flip, inspect, send and open courses, by mouse, simulated finger and keyboard, in windows from a phone's to a laptop's. They follow the two examples above, and open links and a saved course from earlier versions.
+- Random walks match plain models of two things: the dials through events, addresses and reloads, and a figure's box through typing and Undo. The browser's cache for Back is only imitated.
+- Three things are checked after every event in every page test. A race that's seen to count in an event has its rosettes in the cabinet. Any inspection is of the course that's laid out. The address agrees with the guest on show, and with the dials once they've come to rest.
+- Tests read back the reports and a few pixels of each canvas. They see that the photograph's lettering changes with the race, but can't read it.
 
-Nothing checks the camera through the rest of a race that's lost, most of the drawing, the wording of the instructions, or how the sounds sound.
+Nothing checks the camera through the rest of a race that's lost, most of the drawing, the wording of the instructions, or the sounds.
 
 ## The code
 
-It's all in site/src. The rules use whole numbers, so a plan gives the same race everywhere.
+It's all in site/src, with each module's tests beside it. The rules use whole numbers, so a plan gives the same race everywhere.
 
-| | |
+| Subject | Where it is |
 |-|-|
-| The rules | `race` has the main claims. It builds on `bird`, `flight`, `course`, `plan` and `space`, and `film` records a whole race |
-| Reading a film | `verdict`, `report`, `shot`, `forecast`, `rosettes`, `cues` and `playback` |
-| The events | `card` |
-| Made courses | `piece` and `layout` have the limits, `inspection` is the stewards' search, and `invitation` is the link |
-| For the tests | `model.tests` is the plain model, `every_race.tests` lists the races, `made.tests` makes courses, and `player.tests` has a player's steps |
-| State | `game`, `venue`, `workshop`, `address` and `sound` |
-| Views | `app`, `stage`, `controls`, `results`, `prizes`, `help` and `shield`, and for made courses `bench`, `stewards` and `sending` |
-| Drawing | `art/`, starting from `scene` and `photo` |
+| The race | `race` has the main claims, and builds on `bird`, `flight`, `course`, `plan` and `space`. `film` records a whole race, and `card` has the eight events. |
+| Reading a film | `verdict` says how it ended, and `report` puts that in words. `shot`, `forecast`, `rosettes`, `cues` and `playback` find the photograph, the chalk, the prizes, the flourishes and the pace. |
+| Made courses | `piece` and `layout` have the limits, `inspection` is the stewards' search, and `invitation` is the link. |
+| State | `game` has the `venue` that the player is at, and `address` reads and writes it. `dials`, `guest`, `cabinet` and `workshop` each keep one thing in the browser's storage. `projector` plays the film, and `sound` makes its noises. |
+| The stage | `stage` is the canvas. `picture` paints it, `viewport` fits it to the window, and `press` and `piece_keys` take its pointer and its keys. |
+| Other views | `app` is the page, with `controls`, `results`, `prizes`, `help` and `shield`. The Workshop adds `bench`, `stewards` and `sending`. |
+| Drawing | `art/` starts from `scene` and `photo`. Its `camera` has the picture's two sizes. |
+| Test helpers | `model.tests` is the plain model, `every_race.tests` lists the races, `made.tests` makes courses, and `player.tests` has what a player does and sees. `flip.tests` and `typing.tests` cover two subjects that span modules. |
+
+Some likenesses are checks, so don't merge them with what they check. They are the tests' plain models, `player.pixel`, the spec functions, `Piece.is_allowed` beside `Piece.range`, and the numbers that claims write out.
 
 The page uses Stet's look, icons, tabs, dialog, menus, toasts, shortcuts and undo. It leaves out these parts:
 
-- The dialog, for the results, since it's modal and the dials should stay usable beside them.
-- Toasts, for "Copied" and the reason that a course can't be sent, since those belong at their button.
-- extra/gestures, since aiming and dragging need only the pointer's place, and nothing is panned or zoomed by hand.
+- The results aren't in a dialog, since that's modal and the dials should stay usable beside them.
+- "Copied" and the reason that a course can't be sent aren't toasts, since those belong at their button.
+- extra/gestures isn't used, since aiming and dragging need only the pointer's place, and nothing is panned or zoomed by hand.
