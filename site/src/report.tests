@@ -255,12 +255,26 @@ test "every report offers just the remedies that can be followed, or else anothe
   expect first_to_break(it => offers_just_what_can_be_done(it.course(), it.plan)) == none
 }
 
+// The rules don't say what to report in two races that no event or made course can have. In one, an
+// awning that's lower than the saddle bounces him back up after a miss, and he's stopped up there.
+// In the other, a bump beyond the line throws him after the race has counted.
+fn is_beyond_the_rules(course: Course, plan: Plan) -> Bool {
+  record = model.run(course, plan)
+  is_stopped_high =
+    record.fate == :missed and record.stills[record.stills.size - 1].jockey.z > 60_000
+  is_lost_late = record.counts and record.fate != :caught
+  (is_stopped_high and course.awnings.any(awning => awning.height <= 60_000))
+    or (is_lost_late and course.bumps.any(bump => bump.x >= 1_300_000))
+}
+
 test "with the dials at their ends, a report on any course offers just the remedies that are left" (
   props: List<model.Prop>,
   heading: Heading,
 ) {
   for (clicks, grip) in [(1, 1), (1, 20), (24, 1), (24, 20)] {
-    expect offers_just_what_can_be_done(model.course_of(props), Plan { clicks, heading, grip })
+    (course, plan) = (model.course_of(props), Plan { clicks, heading, grip })
+    if is_beyond_the_rules(course, plan) { continue }
+    expect offers_just_what_can_be_done(course, plan)
   }
 }
 
